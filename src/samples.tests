@@ -1,6 +1,8 @@
-// The job that most tests use.
+// The job and the histories that tests share.
 import json
+import ./history { Outcome, PastRun }
 import ./job { Job }
+import ./span { Span, WrittenSpan }
 
 pub const dairy_json = """
   \{
@@ -16,4 +18,8 @@ pub const dairy_json = """
 
 pub fn dairy() -> Job {
   json.try_decode<Job>(dairy_json) else panic("the sample is valid")
+}
+
+pub fn past_runs(mode: Str, outcome: Outcome, took: Span, count: Size = 1) -> List<PastRun> {
+  List.filled(count, PastRun { mode, outcome, took: WrittenSpan { length: took } })
 }

@@ -1,0 +1,38 @@
+// The record of past attempts, which has one line of JSON for each, oldest first.
+import io
+import json { Json }
+import ./span { WrittenSpan }
+
+// An abandoned run only shows that the mode would have needed longer than it was given.
+pub type Outcome = succeeded | failed | abandoned
+
+pub data PastRun { mode: Text, outcome: Outcome, took: WrittenSpan, started: Moment? = none }
+
+pub PastRun is Json { is_saved = true }
+
+// The trucks need routes whatever has happened to the history, so damage is only a warning.
+pub fn load(file: Path) -> List<PastRun> {
+  var runs = List<PastRun>(), damaged_lines = 0
+  io.reader(file).each_line(line => {
+    if line.utf8() is some(text) and json.try_decode<PastRun>(text) is some(run) {
+      runs.push(run)
+    } else if not line.trim().is_empty() {
+      damaged_lines += 1
+    }
+  }) catch e {
+    if e.reason is not :missing { Log.line("warning: can't read the history: {e}") }
+  }
+
+  if damaged_lines > 0 {
+    Log.line("warning: damaged lines in the history: {damaged_lines}")
+  }
+
+  runs
+}
+
+// Gives up after `patience` if another process has the file locked.
+pub fn record(file: Path, run: PastRun, patience: Duration) {
+  io.append_lines(file, "{json.encode(run)}\n", wait: patience) catch e {
+    Log.line("warning: can't add to the history: {e}")
+  }
+}
