@@ -76,7 +76,11 @@ fn allowance_from(recent: [Sample], estimate: Span) -> Span {
 
   is_trusted = recent.count(sample => sample.outcome is :succeeded) >= successes_to_trust
   var slowest: Span = if is_trusted { 0s } else { estimate }, longest_abandoned: Span = 0s
-  for sample in recent {
+  for at, sample in recent {
+    invariant every seen in recent[..at] {
+      if seen.outcome is :succeeded { seen.took <= slowest }
+    }
+
     match sample.outcome {
       :succeeded => (slowest, longest_abandoned) = (max(slowest, sample.took), 0s)
       :abandoned => longest_abandoned = max(longest_abandoned, sample.took)
