@@ -1,0 +1,143 @@
+// Which attempts may come next, and when each would have to be abandoned. The rules about time are
+// all here. A plan only picks one of these moves, so a poor forecast of chances can't break them.
+import ./forecast { Forecast }
+import ./history { Outcome, PastRun }
+import ./job { Job, Mode, Quality }
+import ./span { Span }
+
+const fallback_tries = 3
+
+// A fallback that's slow today would be just as slow if it were restarted. So it's only abandoned
+// for another attempt once it has run for this many allowances, and has most likely hung.
+const allowances_until_hung = 4
+
+pub data Contender { mode: Mode, forecast: Forecast }
+
+pub data Problem {
+  fallback: Contender,
+  better: List<Contender>,
+  // The most time that an attempt needs after its limit, either to be stopped, or to be checked and
+  // published.
+  wrap_up: Span,
+  overtime: Span,
+}
+
+// A better mode is identified by its index in the job.
+pub type Choice = fallback | better(Size)
+
+// How far a run has got.
+pub data Position {
+  left: Duration,  // It's negative after the deadline.
+  held: Quality?,  // The quality of the published answer.
+  untried: List<Size>,
+  fallback_tries: Size,
+}
+
+// An attempt, which is abandoned if it's still running after `limit`.
+pub data Move { choice: Choice, limit: Span }
+
+pub fn Problem.new(job: Job, past: [PastRun]) -> Problem {
+  claim result.wrap_up >= job.stop_grace.length + job.margin.length
+  claim result.wrap_up >= job.check_limit.length + job.margin.length
+
+  Problem {
+    fallback: Contender { mode: job.fallback, forecast: Forecast(job.fallback, past) },
+    better: job.better.map(mode => Contender { mode, forecast: Forecast(mode, past) }),
+    wrap_up: max(job.stop_grace.length, job.check_limit.length) + job.margin.length,
+    overtime: job.overtime.length,
+  }
+}
+
+pub fn Problem.contender(self, choice: Choice) -> read Contender {
+  match choice {
+    :fallback => @fallback
+    :better(index) => @better[index]
+  }
+}
+
+// The time that's kept back for running, checking and publishing the fallback.
+pub fn Problem.reserve(self) -> Span { @fallback.forecast.allowance + @wrap_up }
+
+// How long an attempt that starts now may run, unless it's the last resort.
+pub fn Problem.longest_limit(self, left: Duration, has_answer: Bool) -> Duration {
+  if has_answer { left - @wrap_up } else { left - @wrap_up - @reserve() }
+}
+
+pub fn Position.start(job: Job, left: Duration, held: Quality?) -> Position {
+  Position { left, held, untried: List.filled_by(job.better.size, index => index), fallback_tries }
+}
+
+pub fn Position.is_improved_by(self, mode: Mode) -> Bool {
+  if @held is some(held) { mode.quality > held } else { true }
+}
+
+// A last resort may use all the time that's left, and more.
+pub fn Move.is_last_resort(self, position: Position) -> Bool {
+  @choice is :fallback and @limit >= position.left
+}
+
+// Where an attempt leaves the run, apart from the time that it took.
+pub fn Problem.after(self, position: Position, move: Move, outcome: Outcome) -> Position {
+  var next = position
+  match move.choice {
+    :better(index) => next.untried.retain(other => other != index)
+    :fallback if outcome is :abandoned and move.is_last_resort(position) => next.fallback_tries = 0
+    :fallback => next.fallback_tries -= 1
+  }
+
+  if outcome is :succeeded {
+    next.held = @contender(move.choice).mode.quality
+    next.fallback_tries = 0
+  }
+
+  next
+}
+
+// The run is over when there are no moves.
+pub fn Problem.moves(self, position: Position) -> List<Move> {
+  if position.held is not none { return @better_moves(position) }
+  if position.fallback_tries == 0 { return [] }
+
+  better = @better_moves(position)
+  last_resort = Move {
+    choice: :fallback,
+    limit: max(position.left, @fallback.forecast.allowance) + @overtime,
+  }
+
+  // The reserve is only of use while the fallback has a try left.
+  if position.fallback_tries == 1 {
+    return if better.is_empty() { [last_resort] } else { better }
+  }
+
+  until_hung = @fallback.forecast.allowance * allowances_until_hung
+  [last_resort] + @moves_for(:fallback, position, until_hung) + better
+}
+
+fn Problem.better_moves(self, position: Position) -> List<Move> {
+  var found = List<Move>()
+  for index in position.untried {
+    contender = @better[index]
+    if position.is_improved_by(contender.mode) {
+      found.append(@moves_for(:better(index), position, contender.forecast.quickest()))
+    }
+  }
+
+  found
+}
+
+// An attempt is abandoned as late as it can be, or at the last moment when another mode still fits.
+fn Problem.moves_for(self, choice: Choice, position: Position, shortest: Span) -> List<Move> {
+  longest = @longest_limit(position.left, position.held is not none)
+  if longest < shortest { return [] }
+
+  var found: List<Move> = [Move { choice, limit: longest }]
+  for index in position.untried {
+    other = @better[index]
+    limit = longest - @wrap_up - other.forecast.allowance
+    if choice != :better(index) and position.is_improved_by(other.mode) and limit >= shortest {
+      found.push(Move { choice, limit })
+    }
+  }
+
+  found
+}
