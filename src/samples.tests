@@ -23,3 +23,10 @@ pub fn dairy() -> Job {
 pub fn past_runs(mode: Str, outcome: Outcome, took: Span, count: Size = 1) -> List<PastRun> {
   List.filled(count, PastRun { mode, outcome, took: WrittenSpan { length: took } })
 }
+
+// Thirty runs of each mode, which all succeeded and took as long as the job estimates.
+pub fn spotless() -> List<PastRun> {
+  dairy()
+    .modes_best_first()
+    .flat_map(mode => past_runs(mode.name, :succeeded, mode.estimate.length, 30))
+}

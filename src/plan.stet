@@ -1,0 +1,61 @@
+// Decides what to attempt next.
+import ./moves { Move, Position, Problem }
+import ./search { Odds, Rating }
+
+// Forecasts from a few runs can't tell apart moves whose scores are this close.
+const score_tolerance = 0.005
+
+// A mode is dependable if it has at least this chance of succeeding within its limit.
+const dependable_chance = 0.85
+
+pub table Reason    | text: Str {
+  too_slow          | "even the fallback seems too slow, but it's the best hope"
+  nothing_else_fits | "nothing better fits before the fallback's reserve"
+  secure_first      | "securing an answer first"
+  go_straight       | "going straight for a better answer, with the fallback in reserve"
+  improve           | "improving on the published answer"
+}
+
+// Only the first move is fixed, since there's a new plan however that ends.
+pub data Plan { move: Move, reason: Reason, odds: Odds }
+
+// Returns none when there's nothing left to try.
+pub fn next(problem: Problem, position: Position) -> Plan? {
+  narrowed = search.shortlist(problem, position)
+  options = problem.moves(narrowed)
+  ratings = search.rate(problem, narrowed, options)
+  best = try ratings.max_by(rating => rating.score)
+  chosen = try List.filled_by(options.size, index => index).max_by(index => {
+    preference(problem, options[index], ratings[index], best.score)
+  })
+
+  move = options[chosen]
+  Plan { move, reason: reason_for(problem, position, move, options), odds: ratings[chosen].odds }
+}
+
+// Among the moves that are about as good as the best, the best dependable mode comes first, since
+// it will probably make the lesser ones needless. Without one, it's better to have an answer in
+// hand.
+fn preference(
+  problem: Problem,
+  move: Move,
+  rating: Rating,
+  best_score: F64,
+) -> (Bool, Int, F64, Duration) {
+  contender = problem.contender(move.choice)
+  is_dependable =
+    move.choice is :fallback or contender.forecast.chance_within(move.limit) >= dependable_chance
+  (
+    rating.score >= best_score - score_tolerance,
+    if is_dependable { contender.mode.quality } else { 0 },
+    (rating.score * 1e9).round(),  // A rounding error mustn't bring a limit forward.
+    move.limit,
+  )
+}
+
+fn reason_for(problem: Problem, position: Position, move: Move, options: [Move]) -> Reason {
+  if position.held is not none { return :improve }
+  if position.left < problem.reserve() { return :too_slow }
+  if move.choice is :better(_) { return :go_straight }
+  if options.any(other => other.choice is :better(_)) { :secure_first } else { :nothing_else_fits }
+}
