@@ -1,0 +1,75 @@
+// A shift's folder, and the answer that's published there.
+//
+// `answer` is a link to a file named `checked.MODE.QUALITY`. So one rename publishes an answer and
+// its quality together, and no crash can leave the two disagreeing.
+import error
+import file_details
+import io
+import ./job { Name, Quality }
+
+// Where an answer came from.
+pub data Grade { mode: Name, quality: Quality }
+
+// It keeps other runs out of the folder. The system releases the lock however this process ends.
+pub type Shift { path: Path, folder: io.Folder, _lock: io.Lock }
+
+pub fn Shift.open(path: Path) -> Shift {
+  io.make_folders(path)
+  folder = io.Folder.open_to_edit(path)
+  lock = folder.lock(0s) catch io.Error { reason: :busy, .. } {
+    fail error.other("another run is working on {path.display()}")
+  }
+
+  folder.sync()  // An earlier run may have been killed before its link was durable.
+  Shift { path, folder, _lock: lock }
+}
+
+// The file that an attempt writes, and that the check reads.
+pub fn Shift.candidate(self) -> Path { "{@path}/candidate" }
+
+pub fn Shift.log(self, mode: Name) -> Path { "{@path}/{mode}.log" }
+
+pub fn Shift.discard_candidate(self) { @folder.remove("candidate", durable: false) }
+
+pub fn Shift.published(self) -> Grade? { published_in(@path) }
+
+// Returns none if there's no answer, or if someone has removed the file that it links to.
+pub fn published_in(path: Path) -> Grade? {
+  answer: Path = "{path}/answer"
+  if io.stat(answer) is none { return none }
+  target = file_details.link_target(answer) catch io.Error { reason: :invalid, .. } { [] }
+  grade = Grade.from_file_name(target)
+    else fail error.other("{answer.display()} has an unknown quality, so it won't be replaced")
+  grade
+}
+
+// Publishes the candidate unless the answer is already as good, and returns the answer's grade.
+pub fn Shift.publish(self, grade: Grade) -> Grade {
+  claim before Shift.replace_answer(_, new) {
+    last Shift.published returned was and outranks(new, was)
+  }
+
+  claim if succeeds { result.quality >= grade.quality }
+
+  if @published() is some(standing) and standing.quality >= grade.quality { return standing }
+  @replace_answer(grade)
+  grade
+}
+
+spec fn outranks(new: Grade, was: Grade?) -> Bool {
+  if was is some(standing) { new.quality > standing.quality } else { true }
+}
+
+fn Shift.replace_answer(self, grade: Grade) {
+  @folder.rename("candidate", grade.file_name())
+  @folder.remove("answer.new", durable: false)
+  file_details.make_symlink_below(@folder, "answer.new", grade.file_name())
+  @folder.rename("answer.new", "answer")
+}
+
+fn Grade.file_name(self) -> Text { "checked.{@mode}.{@quality}" }
+
+fn Grade.from_file_name(name: [u8]) -> Grade? {
+  ["checked", mode, quality] = (try name.utf8()).split('.').list() else return none
+  Grade { mode: try Name.of(mode), quality: try Quality.of(try quality.to_int()) }
+}
