@@ -1,0 +1,67 @@
+// Runs the job's commands, and stops them along with every process that they started.
+import clock
+import error
+import exec
+import tasks
+import ./job { Words }
+
+// How often to look at the wall clock, in case it was set or the machine was suspended.
+const clock_check_interval = 250ms
+
+pub type Exit = exited(Int) | killed(Int) | not_started(Text) | out_of_time | interrupted
+
+pub data Invocation {
+  words: Words,
+  folder: Path,
+  input: exec.Stdio = :discard,
+  output: exec.Stdio,
+  log: Path,  // Standard error is added to this file.
+}
+
+// Fails unless the command names a program that can be run from `folder`.
+pub fn require_program(words: Words, folder: Path) {
+  exec.check_exists(command_for(words), exec.Start { folder }) catch e {
+    fail error.other("can't run {words[0]}: {e}")
+  }
+}
+
+// At `cutoff` the command gets SIGTERM, and after `grace` SIGKILL.
+pub fn Invocation.run_until(self, cutoff: Moment, grace: Duration) -> Exit {
+  @run(grace, () => { _ = clock.sleep_until(cutoff, clock_check_interval) })
+}
+
+// After `limit` the command is killed, with no grace.
+pub fn Invocation.run_for(self, limit: Duration) -> Exit {
+  @run(0s, () => { _ = tasks.sleep(limit) })
+}
+
+fn Invocation.run(self, grace: Duration, wait_for_cutoff: concurrent fn()) -> Exit {
+  options = exec.Start {
+    folder: @folder,
+    input: @input,
+    output: @output,
+    error: :file(@log, :append),
+    // A process that was left behind could change the answer after its check, or slow the fallback.
+    group: :tree(0s),
+  }
+
+  child = match exec.start(command_for(@words), options) {
+    :started(started) => started
+    :not_runnable => return :not_started("it isn't a program")
+    :failed(:canceled) => return :interrupted
+    :failed(cause) => return :not_started("{cause}")
+  }
+
+  match tasks.cancel_when(() => exec.wait_for_end(child), wait_for_cutoff) {
+    :exited(code) => :exited(code)
+    :killed(signal) => :killed(signal)
+    :gone => panic("nothing else waits for the child")
+    :timed_out => {
+      // Even if it now exits with 0, it was cut short, and so isn't of its mode's quality.
+      _ = exec.stop(child, :term, grace)
+      if tasks.is_canceled() { :interrupted } else { :out_of_time }
+    }
+  }
+}
+
+fn command_for(words: Words) -> Command { exec.any_program(words[0], words[1..]) }

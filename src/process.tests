@@ -1,0 +1,40 @@
+import exec { FakeExec, FakeStreams, Script, Scripts }
+import sim
+
+with Exec, Scripts = FakeExec.new(), Net = FakeStreams.new()
+
+// Runs a script with a cutoff in 60s and 5s of grace, and returns its exit and the seconds taken.
+fn timed(script: Script) -> (Exit, Int) {
+  sim.set_max_delay(0ms)
+  Exec.register("planner", script)
+  began = Clock.now()
+  planner = Invocation { words: ["planner"], folder: "dairy", output: :discard, log: "log" }
+  exit = planner.run_until(began + 60s, 5s)
+  (exit, (Clock.now() - began).seconds())
+}
+
+test "a command that ends by itself gets no signal" {
+  expect timed(Script { steps: [:sleep(20s)], code: 3 }) == (:exited(3), 20)
+  expect Exec.signals == []
+}
+
+test "a slow command is stopped at the cutoff" {
+  expect timed(Script { steps: [:sleep(1h)] }) == (:out_of_time, 60)
+  expect Exec.signals[0] == :term
+}
+
+test "one that ignores SIGTERM is killed after the grace" {
+  expect timed(Script { steps: [:sleep(1h)], ignores_signals: true }) == (:out_of_time, 65)
+}
+
+test "a cancel stops the command, and isn't taken for its being slow" {
+  ended = tasks.cancel_when(
+    () => timed(Script { steps: [:sleep(1h)] }),
+    () => { _ = tasks.sleep(10500ms) },
+  )
+  expect ended == (:interrupted, 10)
+}
+
+test "a file that isn't a program doesn't start" {
+  expect timed(Script { runnable: false }) == (:not_started("it isn't a program"), 0)
+}
