@@ -1,25 +1,49 @@
-// best-answer plan FOLDER
+// best-answer plan FOLDER --by DEADLINE [--shift NAME]
 import cli
 import io
-import settings
-import ./job { Job }
-import ./span
+import ./assignment { Assignment }
+import ./history
+import ./job { Name }
+import ./moves { Position, Problem }
+import ./plan
+import ./shift
+import ./wording
 
 // Gets the best checked answer that a command's modes can give before a deadline.
+// FOLDER holds job.json, and the history and the answers are kept there too.
 type Action =
-  | plan(folder: cli.File)  // show the job's modes
+  | plan(folder: cli.File, Options)  // show the forecasts and the first attempt, and run nothing
+
+data Options {
+  due: Text,     // the deadline: 05:30, 2027-03-01T05:30:00Z, or 45m from now
+  shift: Name?,  // what the answer is for (default: the deadline's date)
+}
 
 Action is cli.Cli
+Options is cli.Cli { due as "--by DEADLINE", shift as "--shift NAME" }
 
-fn show_plan(folder: Path) {
-  job = settings.json_file<Job>("{folder}/job.json")
-  for mode in job.modes_best_first() {
-    Console.print("{mode.name} {mode.quality} {span.describe(mode.estimate.length)}")
+fn show_plan(assignment: Assignment) -> u8 {
+  problem = Problem(assignment.job, history.load(assignment.history_file()))
+  held = shift.published_in(assignment.shift_folder())?.quality
+  now = Clock.now()
+  left = assignment.due - now
+  Console.print("{assignment.title()}\n{wording.forecasts(problem, left)}")
+  if plan.next(problem, Position.start(assignment.job, left, held)) is some(first) {
+    wording.announce(assignment, problem, first, now)
+  } else {
+    Console.print("Nothing can improve on the published answer in time.")
+  }
+
+  0
+}
+
+fn perform(action: Action) -> u8 {
+  match action {
+    :plan(folder, options) => show_plan(Assignment.load(folder.path(), options.due, options.shift))
   }
 }
 
 fn main() -> u8 {
-  :plan(folder) = cli.read<Action>("best-answer") catch e { return cli.report(e) }
-  show_plan(folder.path()) catch e { return io.report(2, "best-answer: {e}") }
-  0
+  action = cli.read<Action>("best-answer") catch e { return cli.report(e) }
+  perform(action) catch e { io.report(2, "best-answer: {e}") }
 }

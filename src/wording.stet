@@ -1,0 +1,51 @@
+// Puts forecasts and plans into words.
+import io
+import unicode
+import ./assignment { Assignment }
+import ./moves { Problem }
+import ./plan { Plan }
+import ./span
+
+pub fn forecasts(problem: Problem, left: Duration) -> Text {
+  longest = problem.longest_limit(left, has_answer: true)
+  var rows: List<List<Text>> = [["mode", "quality", "quickest", "allowance", "chance in time"]]
+  for contender in (problem.better + [problem.fallback]).sorted_by(other => -other.mode.quality) {
+    forecast = contender.forecast
+    rows.push([
+      contender.mode.name,
+      "{contender.mode.quality}",
+      span.describe(forecast.quickest()),
+      span.describe(forecast.allowance),
+      percent(forecast.chance_within(longest)),
+    ])
+  }
+
+  unicode.format_table(rows, [:left, :right, :right, :right, :right]).trim_end()
+}
+
+// Prints a plan that was made at `now`.
+pub fn announce(assignment: Assignment, problem: Problem, plan: Plan, now: Moment) {
+  name = problem.contender(plan.move.choice).mode.name
+  if plan.reason is :too_slow {
+    io.print_error("warning: {too_slow(problem, assignment.due - now)}")
+  }
+
+  Console.print("{assignment.time_of_day(now)} {name}: {plan.reason.text}")
+  cutoff = assignment.time_of_day(now + plan.move.limit)
+  odds =
+    "expected quality {plan.odds.quality.to_fixed(1)}, risk of a miss {percent(plan.odds.miss)}"
+  Console.print("         to be abandoned at {cutoff}; {odds}")
+}
+
+fn too_slow(problem: Problem, left: Duration) -> Text {
+  shortage = if left < 0s {
+    "the deadline was {span.describe(-left)} ago"
+  } else {
+    "only {span.describe(left)} is left"
+  }
+
+  need = "{problem.fallback.mode.name} may need {span.describe(problem.reserve())}"
+  "even the fallback seems too slow: {need}, and {shortage}"
+}
+
+fn percent(chance: F64) -> Text { "{(chance * 100.0).to_fixed(1)}%" }
