@@ -1,4 +1,4 @@
-// best-answer plan FOLDER --by DEADLINE [--shift NAME]
+// best-answer run|plan FOLDER --by DEADLINE [--shift NAME]
 import cli
 import io
 import ./assignment { Assignment }
@@ -6,12 +6,14 @@ import ./history
 import ./job { Name }
 import ./moves { Position, Problem }
 import ./plan
-import ./shift
+import ./run
+import ./shift { Shift }
 import ./wording
 
 // Gets the best checked answer that a command's modes can give before a deadline.
 // FOLDER holds job.json, and the history and the answers are kept there too.
 type Action =
+  | run(folder: cli.File, Options)   // make attempts, and publish the best checked answer
   | plan(folder: cli.File, Options)  // show the forecasts and the first attempt, and run nothing
 
 data Options {
@@ -21,6 +23,12 @@ data Options {
 
 Action is cli.Cli
 Options is cli.Cli { due as "--by DEADLINE", shift as "--shift NAME" }
+
+fn run_job(assignment: Assignment) -> u8 {
+  opened = Shift.open(assignment.shift_folder())
+  Console.print(assignment.title())
+  if run.to_the_end(assignment, opened) is none { 1 } else { 0 }
+}
 
 fn show_plan(assignment: Assignment) -> u8 {
   problem = Problem(assignment.job, history.load(assignment.history_file()))
@@ -39,6 +47,7 @@ fn show_plan(assignment: Assignment) -> u8 {
 
 fn perform(action: Action) -> u8 {
   match action {
+    :run(folder, options) => run_job(Assignment.load(folder.path(), options.due, options.shift))
     :plan(folder, options) => show_plan(Assignment.load(folder.path(), options.due, options.shift))
   }
 }

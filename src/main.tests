@@ -1,13 +1,12 @@
 // These tests run the real main on a simulated machine, whose clock starts just after 09:00.
-import server/scenarios { CommandResult, run_command }
-import ./samples { dairy_json }
+import server/scenarios { CommandResult, read_file, run_command, write_file }
+import ./fake_dairy { answer, attempted, behave, give_history, in_dairy }
+import ./samples { spotless }
 
-fn in_dairy(scene: fn()) {
-  scenarios.run(main, autostart: false, files: [("dairy/job.json", dairy_json)], scene)
-}
+with scenarios
 
 // Rough only runs if tuned misses, so the quality is .6 * 70 + .4 * .8 * 40, and the risk .4 * .2.
-test "plan shows the forecasts and the first attempt" with scenarios {
+test "plan shows the forecasts and the first attempt" {
   in_dairy(() => {
     expect run_command("plan dairy --by 09:15") == CommandResult {
       stdout: """
@@ -24,7 +23,7 @@ test "plan shows the forecasts and the first attempt" with scenarios {
   })
 }
 
-test "a missing job, a bad deadline or a bad shift is refused" with scenarios {
+test "a missing job, a bad deadline or a bad shift is refused" {
   (arguments, complaint) = each(
     ("bakery --by 1h", "bakery/job.json"),
     ("dairy --by dawn", "--by has to be"),
@@ -33,5 +32,33 @@ test "a missing job, a bad deadline or a bad shift is refused" with scenarios {
   in_dairy(() => {
     result = run_command("plan {arguments}")
     expect result.exit_code == 2 and result.stderr.contains(complaint)
+  })
+}
+
+test "with no history it secures an answer and improves on it, and later it goes straight" {
+  in_dairy(() => {
+    expect run_command("run dairy --by 11:00").exit_code == 0
+    expect attempted() == "rough exact" and answer() == "exact routes\n"
+    expect read_file("dairy/history.jsonl")?.count(`"outcome":"succeeded"`) == 2
+
+    give_history(spotless())
+    expect run_command("run dairy --by 12:00 --shift noon").exit_code == 0
+    expect attempted() == "rough exact exact"
+  })
+}
+
+test "an answer isn't published unless both its planner and its check succeed" {
+  in_dairy(() => {
+    behave("tuned", each(:crashes, :is_wrong, :hangs_the_check))
+    expect run_command("run dairy --by 09:15").exit_code == 0
+    expect attempted() == "tuned rough" and answer() == "rough routes\n"
+  })
+}
+
+test "a fallback that always fails is tried three times, and nothing is published" {
+  in_dairy(() => {
+    behave("rough", :is_wrong)
+    expect run_command("run dairy --by 09:08").exit_code == 1
+    expect attempted() == "rough rough rough" and answer() is none
   })
 }

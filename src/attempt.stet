@@ -1,0 +1,108 @@
+// One attempt: run a mode, check its answer, and publish that.
+import ./assignment { Assignment }
+import ./history { Outcome }
+import ./job { Mode }
+import ./process { Exit, Invocation }
+import ./shift { Grade, Shift }
+import ./span { Span }
+
+pub type Ending =
+  | published(Grade)
+  | unfinished(Exit)  // The planner didn't succeed.
+  | unchecked(Exit)   // The check didn't succeed.
+  | too_late
+  | disk_failed(Text)
+
+// `took` is the planner's time alone.
+pub data Attempt { mode: Mode, started: Moment, took: Span, ending: Ending }
+
+pub fn make(assignment: Assignment, shift: Shift, mode: Mode, cutoff: Moment) -> Attempt {
+  started = Clock.now()
+  began = Clock.monotonic()
+  exit = run_planner(assignment, shift, mode, cutoff)
+  took = Clock.monotonic() - began
+  ending: Ending = if exit is :exited(0) {
+    check_and_publish(assignment, shift, mode) catch e { :disk_failed("{e}") }
+  } else {
+    :unfinished(exit)
+  }
+
+  // A partial answer may have filled the disk.
+  shift.discard_candidate() catch e { Log.line("warning: {e}") }
+  Attempt { mode, started, took, ending }
+}
+
+fn run_planner(assignment: Assignment, shift: Shift, mode: Mode, cutoff: Moment) -> Exit {
+  // The planner of a run that was just killed may still have the old file open.
+  shift.discard_candidate() catch e { return :not_started("{e}") }
+  planner = Invocation {
+    words: assignment.job.command + mode.arguments,
+    folder: assignment.folder,
+    output: :file(shift.candidate(), :truncate),
+    log: shift.log(mode.name),
+  }
+
+  planner.run_until(cutoff, assignment.job.stop_grace.length)
+}
+
+fn run_check(assignment: Assignment, shift: Shift, mode: Mode) -> Exit {
+  checker = Invocation {
+    words: assignment.job.check,
+    folder: assignment.folder,
+    input: :file(shift.candidate(), :read),
+    output: :file(shift.log(mode.name), :append),
+    log: shift.log(mode.name),
+  }
+
+  checker.run_for(assignment.job.check_limit.length)
+}
+
+fn check_and_publish(assignment: Assignment, shift: Shift, mode: Mode) -> Ending {
+  verdict = run_check(assignment, shift, mode)
+  if verdict is not :exited(0) { return :unchecked(verdict) }
+
+  // The trucks may already have left with the published answer.
+  if Clock.now() > assignment.due and shift.published() is not none { return :too_late }
+  :published(shift.publish(Grade { mode: mode.name, quality: mode.quality }))
+}
+
+pub fn Ending.outcome(self) -> Outcome {
+  match self {
+    :published(_) => :succeeded
+    :unfinished(:out_of_time | :interrupted) => :abandoned
+    :unfinished(_) | :unchecked(_) | :too_late | :disk_failed(_) => :failed
+  }
+}
+
+// Whether it says something about the mode, and not just about this machine or its operator.
+pub fn Ending.belongs_in_history(self) -> Bool {
+  match self {
+    :published(_) => true
+    :unfinished(exit) | :unchecked(exit) => not (exit is :interrupted | :not_started(_))
+    :too_late | :disk_failed(_) => false
+  }
+}
+
+pub fn Attempt.describe(self) -> Text {
+  took = span.describe(@took)
+  match @ending {
+    :published(_) => "finished in {took}, and passed the check"
+    :unfinished(:out_of_time) => "was abandoned after {took}"
+    :unfinished(:not_started(cause)) => "couldn't start: {cause}"
+    :unfinished(exit) => "{describe_exit(exit)} after {took}"
+    :unchecked(:exited(code)) => "finished in {took}, but the check rejected it with code {code}"
+    :unchecked(exit) => "finished in {took}, but the check {describe_exit(exit)}"
+    :too_late => "finished in {took}, but too late to replace the published answer"
+    :disk_failed(cause) => "finished in {took}, but couldn't be published: {cause}"
+  }
+}
+
+fn describe_exit(exit: Exit) -> Text {
+  match exit {
+    :exited(code) => "failed with code {code}"
+    :killed(signal) => "was killed by signal {signal}"
+    :not_started(cause) => "couldn't start: {cause}"
+    :out_of_time => "took too long"
+    :interrupted => "was interrupted"
+  }
+}

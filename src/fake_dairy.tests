@@ -1,0 +1,87 @@
+// A simulated machine with the sample job, and a planner and a checker that can misbehave.
+import exec
+import io
+import json
+import sockets
+import tasks
+import server/scenarios { run_command, write_file }
+import ./history { PastRun }
+import ./main
+import ./samples { dairy, dairy_json }
+
+with scenarios
+
+pub type Behavior = works | crashes | is_wrong | hangs | ignores_sigterm | hangs_the_check
+
+pub fn in_dairy(scene: fn()) {
+  scenarios.run(
+    main.main,
+    autostart: false,
+    files: [("dairy/job.json", dairy_json)],
+    other_programs: name => other_program(name) catch _ { 74 },
+    scene,
+  )
+}
+
+pub fn behave(mode: Str, behavior: Behavior) { write_file("dairy/{mode}.behavior", behavior.name) }
+
+pub fn give_history(runs: [PastRun]) {
+  write_file("dairy/history.jsonl", runs.map(run => "{json.encode(run)}\n").join(""))
+}
+
+// Reads through the link, as the dairy's own programs would.
+pub fn answer() -> Text? {
+  result = run_command("", program: "dispatcher")
+  if result.exit_code == 0 { result.stdout } else { none }
+}
+
+// The modes that have been started, in order.
+pub fn attempted() -> Text {
+  Exec.calls.filter(words => words[0] == "planner").map(words => words[1]).join(" ")
+}
+
+fn other_program(name: Str) -> u8 {
+  match name {
+    "planner" => planner()
+    "checker" => checker()
+    "dispatcher" => dispatcher()
+    else => panic("no such program")
+  }
+}
+
+// Unless it hangs, a mode takes as long as the job estimates. It prints its routes first, so that
+// one that crashes or is abandoned leaves some that would pass the check.
+fn planner() -> u8 {
+  name = "{Env.args()[0]}"
+  behavior = io.read_text("./{name}.behavior") catch io.Error { reason: :missing, .. } { "works" }
+  modes = dairy().modes_best_first()
+  mode = modes.first_where(other => other.name == name) else panic("no such mode")
+  play(name, mode.estimate.length, Behavior.from_name(behavior) else panic("no such behavior"))
+}
+
+fn play(name: Str, usual_time: Duration, behavior: Behavior) -> u8 {
+  Console.print(match behavior {
+    :is_wrong => "nonsense"
+    :hangs_the_check => "a riddle"
+    else => "{name} routes"
+  })
+
+  _ = match behavior {
+    :hangs => tasks.sleep(100h)
+    :ignores_sigterm => sockets.ignore_signals([:term], () => tasks.sleep(100h))
+    else => tasks.sleep(usual_time)
+  }
+
+  if behavior is :crashes { 9 } else { 0 }
+}
+
+fn checker() -> u8 {
+  routes = io.read_stdin()
+  if routes.contains("riddle") { _ = tasks.sleep(100h) }
+  if routes.ends_with(" routes\n") { 0 } else { 1 }
+}
+
+fn dispatcher() -> u8 {
+  io.write_stdout(io.read("dairy/shifts/2027-03-01/answer"))
+  0
+}
