@@ -7,7 +7,7 @@ import tasks
 import server/scenarios { run_command, write_file }
 import ./history { PastRun }
 import ./main
-import ./samples { dairy, dairy_json }
+import ./samples { dairy_json, dairy_modes }
 
 with scenarios
 
@@ -54,7 +54,7 @@ fn other_program(name: Str) -> u8 {
 fn planner() -> u8 {
   name = "{Env.args()[0]}"
   behavior = io.read_text("./{name}.behavior") catch io.Error { reason: :missing, .. } { "works" }
-  modes = dairy().modes_best_first()
+  modes = dairy_modes()
   mode = modes.first_where(other => other.name == name) else panic("no such mode")
   play(name, mode.estimate.length, Behavior.from_name(behavior) else panic("no such behavior"))
 }

@@ -43,7 +43,3 @@ fn has_distinct_names(fallback: Mode, better: [Mode]) -> Bool {
   names = Set.of(better.map(mode => mode.name))
   names.size == better.size and not names.has(fallback.name)
 }
-
-pub fn Job.modes_best_first(self) -> List<Mode> {
-  @better.sorted_by(mode => -mode.quality) + [@fallback]
-}

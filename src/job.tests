@@ -5,10 +5,6 @@ fn complaint(part: Str, replacement: Str) -> Text {
   "accepted"
 }
 
-test "modes are listed best first" {
-  expect dairy().modes_best_first().map(mode => mode.name) == ["exact", "tuned", "rough"]
-}
-
 test "a job that makes no sense is refused, with the reason" {
   expect complaint("70", "40").contains("a higher quality than the fallback")
   expect complaint("40,", "0,").contains("fallback.quality")

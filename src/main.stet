@@ -7,7 +7,7 @@ import ./job { Name }
 import ./moves { Position, Problem }
 import ./plan
 import ./run
-import ./shift { Shift }
+import ./shift
 import ./wording
 
 // Gets the best checked answer that a command's modes can give before a deadline.
@@ -23,12 +23,6 @@ data Options {
 
 Action is cli.Cli
 Options is cli.Cli { due as "--by DEADLINE", shift as "--shift NAME" }
-
-fn run_job(assignment: Assignment) -> u8 {
-  opened = Shift.open(assignment.shift_folder())
-  Console.print(assignment.title())
-  if run.to_the_end(assignment, opened) is none { 1 } else { 0 }
-}
 
 fn show_plan(assignment: Assignment) -> u8 {
   problem = Problem(assignment.job, history.load(assignment.history_file()))
@@ -47,7 +41,8 @@ fn show_plan(assignment: Assignment) -> u8 {
 
 fn perform(action: Action) -> u8 {
   match action {
-    :run(folder, options) => run_job(Assignment.load(folder.path(), options.due, options.shift))
+    :run(folder, options) =>
+      run.to_the_end(Assignment.load(folder.path(), options.due, options.shift))
     :plan(folder, options) => show_plan(Assignment.load(folder.path(), options.due, options.shift))
   }
 }

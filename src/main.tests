@@ -1,6 +1,8 @@
 // These tests run the real main on a simulated machine, whose clock starts just after 09:00.
-import server/scenarios { CommandResult, read_file, run_command, write_file }
-import ./fake_dairy { answer, attempted, behave, give_history, in_dairy }
+import server/scenarios {
+  CommandResult, move_clock, read_file, run_command, start_command, wait, write_file,
+}
+import ./fake_dairy { Behavior, answer, attempted, behave, give_history, in_dairy }
 import ./samples { spotless }
 
 with scenarios
@@ -60,5 +62,83 @@ test "a fallback that always fails is tried three times, and nothing is publishe
     behave("rough", :is_wrong)
     expect run_command("run dairy --by 09:08").exit_code == 1
     expect attempted() == "rough rough rough" and answer() is none
+  })
+}
+
+test "modes that hang are abandoned in time for the fallback, and the drop is explained" {
+  in_dairy(() => {
+    give_history(spotless())
+    behave("exact", :hangs)
+    behave("tuned", :ignores_sigterm)
+    result = run_command("run dairy --by 2h")
+    explanation = """
+      Published: rough, quality 40 of 100.
+        exact (100) was abandoned after 1h41m.
+        tuned (70) was abandoned after 15m18s.
+
+      """
+    expect result.exit_code == 0 and result.stderr == "" and result.stdout.ends_with(explanation)
+    expect attempted() == "exact tuned rough" and answer() == "rough routes\n"
+    expect read_file("dairy/shifts/2027-03-01/report.txt")
+      == "Shift 2027-03-01, due 2027-03-01 11:00:00 UTC\n{explanation}"
+  })
+}
+
+test "each way of falling short has its own explanation" {
+  (behavior, fate) = each(
+    (Behavior.crashes, "failed with code 9 after 10m"),
+    (Behavior.is_wrong, "finished in 10m, but the check rejected it with code 1"),
+    (Behavior.hangs_the_check, "finished in 10m, but the check took too long"),
+    (Behavior.ignores_sigterm, "was abandoned after 11m36s"),
+  )
+  in_dairy(() => {
+    behave("tuned", behavior)
+    expect run_command("run dairy --by 15m").stdout.ends_with("""
+      Published: rough, quality 40 of 100.
+        exact (100) wasn't tried: it needs at least 20m14s, and the run began with 14m59s left.
+        tuned (70) {fate}.
+
+      """)
+  })
+}
+
+test "a fallback that seems too slow is announced at once, tried, and reported as late" {
+  in_dairy(() => {
+    running = start_command("run dairy --by 1m")
+    wait(1s)
+    expect running.stderr()
+      == "warning: even the fallback seems too slow: rough may need 3m14s, and only 59.9s is left\n"
+    expect running.wait_for_exit(5m) == 3 and answer() == "rough routes\n"
+    expect running.stdout().contains("Published: rough, quality 40 of 100, 1m after the deadline.")
+  })
+}
+
+test "a fallback that seems too slow may still be on time" {
+  in_dairy(() => {
+    result = run_command("run dairy --by 150s")
+    expect result.exit_code == 0 and result.stderr.contains("seems too slow")
+  })
+}
+
+test "a second run keeps the first one's answer unless it can do better" {
+  in_dairy(() => {
+    _ = run_command("run dairy --by 15m")
+    hurried = run_command("run dairy --by 4m")
+    expect hurried.exit_code == 0 and answer() == "tuned routes\n"
+    expect hurried.stdout.contains("Published: tuned, quality 70 of 100, from an earlier run.")
+    expect run_command("plan dairy --by 4m").stdout.contains("Nothing can improve")
+
+    expect run_command("run dairy --by 1h").stdout
+      .ends_with("Published: exact, quality 100 of 100.\n")
+    expect attempted() == "tuned exact" and answer() == "exact routes\n"
+  })
+}
+
+test "yesterday's answer doesn't count for today" {
+  in_dairy(() => {
+    _ = run_command("run dairy --by 15m")
+    move_clock(24h)
+    expect run_command("run dairy --by 4m").stdout.contains("Published: rough")
+    expect read_file("dairy/shifts/2027-03-02/checked.rough.40") == "rough routes\n"
   })
 }

@@ -55,6 +55,10 @@ pub fn Problem.contender(self, choice: Choice) -> read Contender {
   }
 }
 
+pub fn Problem.best_first(self) -> List<Contender> {
+  @better.sorted_by(contender => -contender.mode.quality) + [@fallback]
+}
+
 // The time that's kept back for running, checking and publishing the fallback.
 pub fn Problem.reserve(self) -> Span { @fallback.forecast.allowance + @wrap_up }
 

@@ -45,3 +45,8 @@ test "a last resort is tried again if it fails, but not once it has used up the 
   expect problem.after(start, move, :failed).fallback_tries == 2
   expect problem.moves(problem.after(start, move, :abandoned)) == []
 }
+
+test "modes are listed best first" {
+  expect Problem(dairy(), []).best_first().map(next => next.mode.name)
+    == ["exact", "tuned", "rough"]
+}

@@ -6,21 +6,26 @@ import ./history { PastRun }
 import ./moves { Position, Problem }
 import ./plan
 import ./process
-import ./shift { Grade, Shift }
+import ./report { Report }
+import ./shift { Shift }
 import ./span { WrittenSpan }
 import ./wording
 
-// Fails only if it can't begin. After that, trouble just ends the attempt that meets it.
-pub fn to_the_end(assignment: Assignment, shift: Shift) -> Grade? {
+// Returns the exit code. It fails only if it can't begin, since later trouble just ends the attempt
+// that meets it.
+pub fn to_the_end(assignment: Assignment) -> u8 {
   job = assignment.job
   process.require_program(job.command, assignment.folder)
   process.require_program(job.check, assignment.folder)
+  shift = Shift.open(assignment.shift_folder())
+  answer = shift.published()
+  Console.print(assignment.title())
 
   var past = history.load(assignment.history_file())
-  var answer = shift.published()
+  var problem = Problem(job, past)
   var position = Position.start(job, assignment.due - Clock.now(), answer?.quality)
+  var report = Report { answer, left_at_start: position.left, left_at_end: position.left }
   while not tasks.is_canceled() {
-    problem = Problem(job, past)
     now = Clock.now()
     position.left = assignment.due - now
     next = plan.next(problem, position) else break
@@ -29,14 +34,18 @@ pub fn to_the_end(assignment: Assignment, shift: Shift) -> Grade? {
     // The cutoff counts from before the planning, so that slow planning can't eat into the reserve.
     mode = problem.contender(next.move.choice).mode
     made = attempt.make(assignment, shift, mode, now + next.move.limit)
-    Console.print("{assignment.time_of_day(Clock.now())} {mode.name} {made.describe()}")
-    if made.ending is :published(grade) { answer = grade }
+    ended = Clock.now()
+    Console.print("{assignment.time_of_day(ended)} {mode.name} {made.describe()}")
+    report.add(made, assignment.due - ended)
 
-    if made.ending.belongs_in_history() { past.push(remember(assignment, made)) }
     position = problem.after(position, next.move, made.ending.outcome())
+    if made.ending.belongs_in_history() { past.push(remember(assignment, made)) }
+    problem = Problem(job, past)
   }
 
-  answer
+  report.left_at_end = position.left
+  conclude(assignment, shift, report.explain(problem))
+  report.exit_code()
 }
 
 fn remember(assignment: Assignment, made: Attempt) -> PastRun {
@@ -49,4 +58,12 @@ fn remember(assignment: Assignment, made: Attempt) -> PastRun {
 
   history.record(assignment.history_file(), run, patience: assignment.job.margin.length / 4)
   run
+}
+
+fn conclude(assignment: Assignment, shift: Shift, explanation: Str) {
+  shift.add_report("{assignment.title()}\n{explanation}\n") catch e {
+    Log.line("warning: can't save the report: {e}")
+  }
+
+  Console.print(explanation)
 }

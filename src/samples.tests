@@ -1,7 +1,7 @@
 // The job and the histories that tests share.
 import json
 import ./history { Outcome, PastRun }
-import ./job { Job }
+import ./job { Job, Mode }
 import ./span { Span, WrittenSpan }
 
 pub const dairy_json = """
@@ -20,13 +20,13 @@ pub fn dairy() -> Job {
   json.try_decode<Job>(dairy_json) else panic("the sample is valid")
 }
 
+pub fn dairy_modes() -> List<Mode> { dairy().better + [dairy().fallback] }
+
 pub fn past_runs(mode: Str, outcome: Outcome, took: Span, count: Size = 1) -> List<PastRun> {
   List.filled(count, PastRun { mode, outcome, took: WrittenSpan { length: took } })
 }
 
 // Thirty runs of each mode, which all succeeded and took as long as the job estimates.
 pub fn spotless() -> List<PastRun> {
-  dairy()
-    .modes_best_first()
-    .flat_map(mode => past_runs(mode.name, :succeeded, mode.estimate.length, 30))
+  dairy_modes().flat_map(mode => past_runs(mode.name, :succeeded, mode.estimate.length, 30))
 }

@@ -31,6 +31,9 @@ pub fn Shift.log(self, mode: Name) -> Path { "{@path}/{mode}.log" }
 
 pub fn Shift.discard_candidate(self) { @folder.remove("candidate", durable: false) }
 
+// A second run adds to the file, so that the reasons that the first one gave aren't lost.
+pub fn Shift.add_report(self, lines: Str) { @folder.append_lines("report.txt", lines) }
+
 pub fn Shift.published(self) -> Grade? { published_in(@path) }
 
 // Returns none if there's no answer, or if someone has removed the file that it links to.

@@ -9,7 +9,7 @@ import ./span
 pub fn forecasts(problem: Problem, left: Duration) -> Text {
   longest = problem.longest_limit(left, has_answer: true)
   var rows: List<List<Text>> = [["mode", "quality", "quickest", "allowance", "chance in time"]]
-  for contender in (problem.better + [problem.fallback]).sorted_by(other => -other.mode.quality) {
+  for contender in problem.best_first() {
     forecast = contender.forecast
     rows.push([
       contender.mode.name,
