@@ -66,8 +66,8 @@ fn prospects_from(samples: [Sample]) -> List<Prospect> {
   prospects
 }
 
-// An abandoned run only counts until the next success, or one long hang would make the mode look
-// slow for weeks.
+// One long hang mustn't make a mode look hopelessly slow. So each abandoned run at most doubles the
+// allowance, and only until the next success.
 fn allowance_from(recent: [Sample], estimate: Span) -> Span {
   // It would have been enough for each recent success.
   claim every sample in recent {
@@ -75,20 +75,20 @@ fn allowance_from(recent: [Sample], estimate: Span) -> Span {
   }
 
   is_trusted = recent.count(sample => sample.outcome is :succeeded) >= successes_to_trust
-  var slowest: Span = if is_trusted { 0s } else { estimate }, longest_abandoned: Span = 0s
+  var slowest: Span = if is_trusted { 0s } else { estimate }, suspected: Span = 0s
   for at, sample in recent {
     invariant every seen in recent[..at] {
       if seen.outcome is :succeeded { seen.took <= slowest }
     }
 
     match sample.outcome {
-      :succeeded => (slowest, longest_abandoned) = (max(slowest, sample.took), 0s)
-      :abandoned => longest_abandoned = max(longest_abandoned, sample.took)
+      :succeeded => (slowest, suspected) = (max(slowest, sample.took), 0s)
+      :abandoned => suspected = max(suspected, min(sample.took, max(slowest, suspected) * 2))
       :failed => {}
     }
   }
 
-  with_headroom(max(slowest, longest_abandoned))
+  with_headroom(max(slowest, suspected))
 }
 
 fn with_headroom(length: Span) -> Span { length + length / 2 }

@@ -23,9 +23,10 @@ test "one slow success raises the allowance, for thirty runs" {
   expect rough(slow + past_runs("rough", :succeeded, 10s, 30)).allowance == 15s
 }
 
-test "an abandoned run raises the allowance until the next success" {
+test "each abandoned run at most doubles the allowance, until the next success" {
   hung = past_runs("rough", :abandoned, 2h)
-  expect rough(hung).allowance == 3h
+  expect rough(hung).allowance == 6m and rough(hung + hung).allowance == 12m
+  expect rough(past_runs("rough", :abandoned, 2h, 30)).allowance == 3h
   expect rough(hung + past_runs("rough", :succeeded, 1m)).allowance == 3m
 }
 

@@ -142,3 +142,13 @@ test "yesterday's answer doesn't count for today" {
     expect read_file("dairy/shifts/2027-03-02/checked.rough.40") == "rough routes\n"
   })
 }
+
+test "a fallback that hangs gives way to another mode, that day and the next" {
+  in_dairy(() => {
+    behave("rough", :hangs)
+    for shift in ["monday", "tuesday"] {
+      result = run_command("run dairy --by 8h --shift {shift}")
+      expect result.stderr == "" and result.stdout.contains("Published: exact")
+    }
+  })
+}

@@ -85,8 +85,9 @@ pub fn Problem.after(self, position: Position, move: Move, outcome: Outcome) -> 
   var next = position
   match move.choice {
     :better(index) => next.untried.retain(other => other != index)
-    :fallback if outcome is :abandoned and move.is_last_resort(position) => next.fallback_tries = 0
-    :fallback => next.fallback_tries -= 1
+    :fallback if outcome is not :abandoned => next.fallback_tries -= 1
+    // A fallback that has hung may well hang again, so it keeps only its last try.
+    :fallback => next.fallback_tries = if move.is_last_resort(position) { 0 } else { 1 }
   }
 
   if outcome is :succeeded {

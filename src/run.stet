@@ -21,8 +21,8 @@ pub fn to_the_end(assignment: Assignment) -> u8 {
   answer = shift.published()
   Console.print(assignment.title())
 
-  var past = history.load(assignment.history_file())
-  var problem = Problem(job, past)
+  // The forecasts stay as they are for the whole run, so that a reserve that was kept stays enough.
+  problem = Problem(job, history.load(assignment.history_file()))
   var position = Position.start(job, assignment.due - Clock.now(), answer?.quality)
   var report = Report { answer, left_at_start: position.left, left_at_end: position.left }
   while not tasks.is_canceled() {
@@ -39,8 +39,7 @@ pub fn to_the_end(assignment: Assignment) -> u8 {
     report.add(made, assignment.due - ended)
 
     position = problem.after(position, next.move, made.ending.outcome())
-    if made.ending.belongs_in_history() { past.push(remember(assignment, made)) }
-    problem = Problem(job, past)
+    if made.ending.belongs_in_history() { remember(assignment, made) }
   }
 
   report.left_at_end = position.left
@@ -48,7 +47,7 @@ pub fn to_the_end(assignment: Assignment) -> u8 {
   report.exit_code()
 }
 
-fn remember(assignment: Assignment, made: Attempt) -> PastRun {
+fn remember(assignment: Assignment, made: Attempt) {
   run = PastRun {
     mode: made.mode.name,
     outcome: made.ending.outcome(),
@@ -57,7 +56,6 @@ fn remember(assignment: Assignment, made: Attempt) -> PastRun {
   }
 
   history.record(assignment.history_file(), run, patience: assignment.job.margin.length / 4)
-  run
 }
 
 fn conclude(assignment: Assignment, shift: Shift, explanation: Str) {
