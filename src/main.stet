@@ -1,6 +1,7 @@
 // best-answer run|plan FOLDER --by DEADLINE [--shift NAME]
 import cli
 import io
+import sockets
 import ./assignment { Assignment }
 import ./history
 import ./job { Name }
@@ -24,6 +25,15 @@ data Options {
 Action is cli.Cli
 Options is cli.Cli { due as "--by DEADLINE", shift as "--shift NAME" }
 
+// A signal stops the attempt as its cutoff would, and then ends this program.
+fn run_job(assignment: Assignment) -> u8 {
+  grace = assignment.job.stop_grace.length + assignment.job.margin.length
+  (exit_code, received) =
+    sockets.until_signal([:int, :term, :hup], grace, () => run.to_the_end(assignment))
+  if received is some(signal) { Signals.exit_with_signal(signal) }
+  exit_code
+}
+
 fn show_plan(assignment: Assignment) -> u8 {
   problem = Problem(assignment.job, history.load(assignment.history_file()))
   held = shift.published_in(assignment.shift_folder())?.quality
@@ -41,8 +51,7 @@ fn show_plan(assignment: Assignment) -> u8 {
 
 fn perform(action: Action) -> u8 {
   match action {
-    :run(folder, options) =>
-      run.to_the_end(Assignment.load(folder.path(), options.due, options.shift))
+    :run(folder, options) => run_job(Assignment.load(folder.path(), options.due, options.shift))
     :plan(folder, options) => show_plan(Assignment.load(folder.path(), options.due, options.shift))
   }
 }

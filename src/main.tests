@@ -152,3 +152,21 @@ test "a fallback that hangs gives way to another mode, that day and the next" {
     }
   })
 }
+
+test "SIGTERM stops the attempt and keeps the answer, and isn't held against the mode" {
+  in_dairy(() => {
+    behave("exact", :ignores_sigterm)
+    running = start_command("run dairy --by 11:00")
+    wait(330500ms)
+    running.signal(:term)
+    expect running.wait_for_exit(6s) == 143 and answer() == "rough routes\n"
+    expect read_file("dairy/history.jsonl")?.contains("exact") == false
+    expect read_file("dairy/shifts/2027-03-01/report.txt") == """
+      Shift 2027-03-01, due 2027-03-01 11:00:00 UTC
+      Published: rough, quality 40 of 100.
+        exact (100) was interrupted after 3m35s.
+        tuned (70) wasn't tried before the run was interrupted.
+
+      """
+  })
+}

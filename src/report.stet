@@ -10,6 +10,7 @@ pub data Report {
   attempts: List<Attempt> = [],
   left_at_start: Duration,
   left_at_end: Duration,
+  is_interrupted: Bool = false,
 }
 
 // Adds an attempt that ended with `left` to go.
@@ -54,6 +55,7 @@ fn Report.headline(self, top_quality: Int) -> Text {
 fn Report.fate(self, problem: Problem, contender: Contender) -> Text {
   tries = @attempts.filter(made => made.mode.name == contender.mode.name)
   if not tries.is_empty() { return tries.map(made => made.describe()).join("; then it ") }
+  if @is_interrupted { return "wasn't tried before the run was interrupted" }
 
   need = contender.forecast.quickest() + problem.wrap_up
   shortage = if @left_at_start < need {

@@ -43,7 +43,8 @@ pub fn to_the_end(assignment: Assignment) -> u8 {
   }
 
   report.left_at_end = position.left
-  conclude(assignment, shift, report.explain(problem))
+  report.is_interrupted = tasks.is_canceled()
+  tasks.uncanceled(forever, () => conclude(assignment, shift, report.explain(problem)))
   report.exit_code()
 }
 
