@@ -11,7 +11,14 @@ import ./samples { dairy_json, dairy_modes }
 
 with scenarios
 
-pub type Behavior = works | crashes | is_wrong | hangs | ignores_sigterm | hangs_the_check
+pub type Behavior =
+  | works
+  | crashes
+  | is_wrong
+  | hangs
+  | ignores_sigterm
+  | slows_the_check
+  | hangs_the_check
 
 pub fn in_dairy(scene: fn()) {
   scenarios.run(
@@ -62,6 +69,7 @@ fn planner() -> u8 {
 fn play(name: Str, usual_time: Duration, behavior: Behavior) -> u8 {
   Console.print(match behavior {
     :is_wrong => "nonsense"
+    :slows_the_check => "intricate {name} routes"
     :hangs_the_check => "a riddle"
     else => "{name} routes"
   })
@@ -77,6 +85,7 @@ fn play(name: Str, usual_time: Duration, behavior: Behavior) -> u8 {
 
 fn checker() -> u8 {
   routes = io.read_stdin()
+  if routes.contains("intricate") { _ = tasks.sleep(9s) }
   if routes.contains("riddle") { _ = tasks.sleep(100h) }
   if routes.ends_with(" routes\n") { 0 } else { 1 }
 }

@@ -1,0 +1,99 @@
+// The rules that must always hold, tried on the whole program while things go wrong.
+import server/scenarios {
+  move_clock, power_loss, read_file, run_command, set_disk_fault, start_command, wait,
+}
+import ./fake_dairy { Behavior, answer, attempted, behave, give_history, in_dairy }
+import ./samples { spotless }
+
+with scenarios
+
+test "however the better modes behave, routes are on time and any drop is explained" (
+  exact: Behavior,
+  tuned: Behavior,
+  spare_minutes: u8,
+  has_history: Bool,
+) {
+  in_dairy(() => {
+    if has_history { give_history(spotless()) }
+    behave("exact", exact)
+    behave("tuned", tuned)
+    minutes = 4 + Int(spare_minutes) / 2
+    running = start_command("run dairy --by {minutes}m")
+    expect running.wait_for_exit(minutes * 1m) == 0 and running.stderr() == ""
+
+    routes = (answer() else "none").replace("intricate ", "")
+    expect routes == "rough routes\n"
+      or (routes == "tuned routes\n" and tuned is :works | :slows_the_check)
+      or (routes == "exact routes\n" and exact is :works | :slows_the_check)
+    expect running.stdout().contains("  exact (100) ") == (routes != "exact routes\n")
+    expect running.stdout().contains("  tuned (70) ") == (routes == "rough routes\n")
+  })
+}
+
+test "whatever fails during an improvement, the answer stays whole and gets no worse" {
+  in_dairy(() => {
+    _ = run_command("run dairy --by 15m")
+    result = simulate(() => run_command("run dairy --by 45m"))
+    power_loss()
+    survivor = answer()
+    expect survivor == "exact routes\n"
+      or (survivor == "tuned routes\n" and not result.stdout.contains("Published: exact"))
+    expect run_command("run dairy --by 4m").exit_code == 0 and answer() == survivor
+  })
+}
+
+test "of three runs that start together for one shift, one works and the others are refused" {
+  in_dairy(() => {
+    results = simulate(only: [], () => tasks.map_index(3, _ => run_command("run dairy --by 5m")))
+    expect results.map(result => result.exit_code).sorted() == [0, 2, 2]
+    expect attempted() == "rough" and answer() == "rough routes\n"
+  })
+}
+
+test "runs for different shifts work side by side, and all reach the history" {
+  in_dairy(() => {
+    results = simulate(only: [], () => {
+      tasks.map_index(3, n => run_command("run dairy --by 5m --shift depot{n}"))
+    })
+
+    expect results.all(result => result.exit_code == 0)
+    expect read_file("dairy/history.jsonl")?.count("succeeded") == 3
+  })
+}
+
+test "a cutoff follows the wall clock when that jumps forward" {
+  in_dairy(() => {
+    behave("tuned", :hangs)
+    running = start_command("run dairy --by 09:15")
+    wait(1m)
+    move_clock(10m)
+    expect running.wait_for_exit(4m) == 0 and answer() == "rough routes\n"
+  })
+}
+
+test "an answer isn't replaced after the deadline" {
+  in_dairy(() => {
+    _ = run_command("run dairy --by 4m")
+    behave("tuned", :slows_the_check)
+    running = start_command("run dairy --by 11m")
+    wait(10m)
+    wait(3s)
+    move_clock(1h)
+    expect running.wait_for_exit(1m) == 0 and answer() == "rough routes\n"
+    expect running.stdout().contains("too late to replace the published answer")
+  })
+}
+
+test "a disk that fails as one answer is published doesn't cost the fallback its turn" {
+  in_dairy(() => {
+    behave("tuned", :slows_the_check)
+    running = start_command("run dairy --by 15m")
+    wait(10m)
+    wait(3s)
+    set_disk_fault(:error)
+    wait(30s)
+    set_disk_fault(:ok)
+    expect running.wait_for_exit(4m) == 0 and answer() == "rough routes\n"
+    expect running.stdout().contains("tuned (70) finished in 10m, but couldn't be published")
+  })
+}
