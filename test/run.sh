@@ -1,0 +1,92 @@
+#!/bin/sh
+# Runs the built program, $PROGRAM, with real processes and real time. It starts in an empty folder.
+set -eu
+
+fail() { echo "$1"; cat out err; exit 1; }
+
+# Makes a job whose two modes, rough and exact, run the given shell lines. Its history is spotless,
+# so a run goes straight for exact.
+make_job() {
+  mkdir "$1"
+  echo "$2" > "$1/rough"
+  echo "$3" > "$1/exact"
+  cat > "$1/job.json" <<'JSON'
+{
+  "command": ["sh"],
+  "check": ["grep", "-q", "routes"],
+  "fallback": {"name": "rough", "quality": 40, "arguments": ["rough"], "estimate": "1s"},
+  "better": [{"name": "exact", "quality": 100, "arguments": ["exact"], "estimate": "1s"}],
+  "stop_grace": "1s", "check_limit": "2s", "margin": "1s"
+}
+JSON
+  for mode in rough exact; do
+    for _ in $(seq 30); do echo "{\"mode\":\"$mode\",\"outcome\":\"succeeded\",\"took\":\"1s\"}"; done
+  done > "$1/history.jsonl"
+}
+
+# Takes the exit code to expect, the job and the deadline.
+run_job() {
+  code=0
+  "$PROGRAM" run "$2" --by "$3" --shift today > out 2> err || code=$?
+  [ "$code" = "$1" ] || fail "$2: expected exit code $1, but got $code"
+}
+
+expect_text() { grep -qF -- "$2" "$1" || fail "expected '$2' in $1"; }
+
+eventually() {
+  for _ in $(seq 200); do
+    if "$@"; then return; fi
+    sleep 0.1
+  done
+  fail "never true: $*"
+}
+
+is_gone() { ! kill -0 "$(cat "$1")" 2> /dev/null; }
+
+# It ignores SIGTERM, and so does a helper that has left its process group and its session.
+stubborn='trap "" TERM; echo exact routes; setsid sleep 60 & echo $! > helper; sleep 60'
+
+echo "A stubborn attempt is gone before the fallback starts, and the fallback is on time."
+make_job stubborn 'kill -0 "$(cat helper)" || echo rough routes' "$stubborn"
+run_job 0 stubborn 10s
+expect_text stubborn/shifts/today/answer "rough routes"
+expect_text stubborn/shifts/today/report.txt "exact (100) was abandoned after"
+
+echo "An attempt that exits with 0 when it's stopped isn't published."
+make_job polite 'echo rough routes' 'trap "echo exact routes; echo bye >&2; exit 0" TERM; sleep 60'
+run_job 0 polite 10s
+expect_text polite/shifts/today/answer "rough routes"
+expect_text polite/shifts/today/exact.log bye
+
+for signal in TERM KILL; do
+  echo "SIG$signal leaves no process running, and no lock."
+  make_job $signal 'echo rough routes' "$stubborn"
+  "$PROGRAM" run $signal --by 1m --shift today > first_out &
+  first=$!
+  eventually test -s $signal/helper
+  run_job 2 $signal 1m
+  expect_text err "another run is working on"
+  kill -$signal $first
+  wait $first || true
+  eventually is_gone $signal/helper
+  run_job 0 $signal 8s
+  expect_text $signal/shifts/today/answer "rough routes"
+done
+
+echo "A deadline that has passed gets a warning and a late answer."
+make_job late 'echo rough routes' 'echo exact routes'
+run_job 3 late 2020-01-01T05:30:00Z
+expect_text err "even the fallback seems too slow"
+expect_text late/shifts/today/answer "rough routes"
+
+echo "A large answer is published whole."
+make_job large 'echo rough routes' 'echo routes; seq 5000000'
+run_job 0 large 1m
+sh large/exact | cmp - large/shifts/today/answer
+
+echo "A missing checker is reported before any attempt."
+make_job unchecked 'touch ran' 'touch ran'
+sed -i 's|"grep"|"./missing"|' unchecked/job.json
+run_job 2 unchecked 1m
+expect_text err "can't run ./missing"
+[ ! -e unchecked/ran ]
