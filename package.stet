@@ -6,3 +6,4 @@ limits src/main.stet
   may edit $1/history.jsonl, $1/shifts
   may run anything
   only src/process may use programs
+  only src/attempt may use src/shift.Shift.publish

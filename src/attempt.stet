@@ -17,6 +17,10 @@ pub type Ending =
 pub data Attempt { mode: Mode, started: Moment, took: Span, ending: Ending }
 
 pub fn make(assignment: Assignment, shift: Shift, mode: Mode, cutoff: Moment) -> Attempt {
+  claim before Shift.publish(_, _) {
+    last run_planner returned :exited(0) and last run_check returned :exited(0)
+  }
+
   started = Clock.now()
   began = Clock.monotonic()
   exit = run_planner(assignment, shift, mode, cutoff)

@@ -98,8 +98,27 @@ pub fn Problem.after(self, position: Position, move: Move, outcome: Outcome) -> 
   next
 }
 
+// The rule that every move keeps. It's in exact microseconds, and doesn't use the code's sums.
+pub spec fn Problem.allows(self, left: Duration, held: Quality?, move: Move) -> Bool {
+  left_once_stopped = left.micros() - move.limit.micros() - @wrap_up.micros()
+  keeps_reserve = left_once_stopped >= @fallback.forecast.allowance.micros() + @wrap_up.micros()
+  match move.choice {
+    :fallback => held is none
+      and move.limit >= @fallback.forecast.allowance
+      and (keeps_reserve or move.limit >= left)
+    :better(index) => if held is some(quality) {
+      index < @better.size and @better[index].mode.quality > quality and left_once_stopped >= 0
+    } else {
+      keeps_reserve
+    }
+  }
+}
+
 // The run is over when there are no moves.
 pub fn Problem.moves(self, position: Position) -> List<Move> {
+  claim every move in result { @allows(position.left, position.held, move) }
+  claim if position.held is none and position.fallback_tries > 0 { result.size > 0 }
+
   if position.held is not none { return @better_moves(position) }
   if position.fallback_tries == 0 { return [] }
 
@@ -119,6 +138,8 @@ pub fn Problem.moves(self, position: Position) -> List<Move> {
 }
 
 fn Problem.better_moves(self, position: Position) -> List<Move> {
+  claim every move in result { @allows(position.left, position.held, move) }
+
   var found = List<Move>()
   for index in position.untried {
     contender = @better[index]

@@ -21,6 +21,21 @@ pub data Plan { move: Move, reason: Reason, odds: Odds }
 
 // Returns none when there's nothing left to try.
 pub fn next(problem: Problem, position: Position) -> Plan? {
+  claim if result is some(plan) { problem.allows(position.left, position.held, plan.move) }
+
+  // It never gives up empty-handed while the fallback has a try left.
+  claim if position.held is none and position.fallback_tries > 0 { result is not none }
+
+  // If even the fallback seems too slow, the plan says so, and doesn't stop it before the deadline.
+  claim if position.held is none and result is some(plan) {
+    needed = problem.fallback.forecast.allowance.micros() + problem.wrap_up.micros()
+    if position.left.micros() < needed {
+      plan.reason is :too_slow
+        and plan.move.choice is :fallback
+        and plan.move.limit >= position.left
+    }
+  }
+
   narrowed = search.shortlist(problem, position)
   options = problem.moves(narrowed)
   ratings = search.rate(problem, narrowed, options)
@@ -55,7 +70,7 @@ fn preference(
 
 fn reason_for(problem: Problem, position: Position, move: Move, options: [Move]) -> Reason {
   if position.held is not none { return :improve }
-  if position.left < problem.reserve() { return :too_slow }
+  if position.left - problem.wrap_up < problem.fallback.forecast.allowance { return :too_slow }
   if move.choice is :better(_) { return :go_straight }
   if options.any(other => other.choice is :better(_)) { :secure_first } else { :nothing_else_fits }
 }
