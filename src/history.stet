@@ -3,6 +3,9 @@ import io
 import json { Json }
 import ./span { WrittenSpan }
 
+// How long to wait while another process has the file locked.
+const lock_patience = 1m
+
 // An abandoned run only shows that the mode would have needed longer than it was given.
 pub type Outcome = succeeded | failed | abandoned
 
@@ -30,9 +33,9 @@ pub fn load(file: Path) -> List<PastRun> {
   runs
 }
 
-// Gives up after `patience` if another process has the file locked.
-pub fn record(file: Path, run: PastRun, patience: Duration) {
-  io.append_lines(file, "{json.encode(run)}\n", wait: patience) catch e {
+pub fn record(file: Path, runs: [PastRun]) {
+  lines = runs.map(run => "{json.encode(run)}\n").join("")
+  io.append_lines(file, lines, wait: lock_patience) catch e {
     Log.line("warning: can't add to the history: {e}")
   }
 }

@@ -39,24 +39,18 @@ pub fn to_the_end(assignment: Assignment) -> u8 {
     report.add(made, assignment.due - ended)
 
     position = problem.after(position, next.move, made.ending.outcome())
-    if made.ending.belongs_in_history() { remember(assignment, made) }
   }
 
   report.left_at_end = position.left
   report.is_interrupted = tasks.is_canceled()
-  tasks.uncanceled(forever, () => conclude(assignment, shift, report.explain(problem)))
+  tasks.uncanceled(forever, () => {
+    conclude(assignment, shift, report.explain(problem))
+
+    // This comes last because it may have to wait for other runs.
+    remember(assignment, report.attempts)
+  })
+
   report.exit_code()
-}
-
-fn remember(assignment: Assignment, made: Attempt) {
-  run = PastRun {
-    mode: made.mode.name,
-    outcome: made.ending.outcome(),
-    took: WrittenSpan { length: made.took },
-    started: made.started,
-  }
-
-  history.record(assignment.history_file(), run, patience: assignment.job.margin.length / 4)
 }
 
 fn conclude(assignment: Assignment, shift: Shift, explanation: Str) {
@@ -65,4 +59,15 @@ fn conclude(assignment: Assignment, shift: Shift, explanation: Str) {
   }
 
   Console.print(explanation)
+}
+
+fn remember(assignment: Assignment, attempts: [Attempt]) {
+  runs = attempts.filter(made => made.ending.belongs_in_history()).map(made => PastRun {
+    mode: made.mode.name,
+    outcome: made.ending.outcome(),
+    took: WrittenSpan { length: made.took },
+    started: made.started,
+  })
+
+  history.record(assignment.history_file(), runs)
 }
