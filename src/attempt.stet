@@ -37,8 +37,7 @@ pub fn make(assignment: Assignment, shift: Shift, mode: Mode, cutoff: Moment) ->
 }
 
 fn run_planner(assignment: Assignment, shift: Shift, mode: Mode, cutoff: Moment) -> Exit {
-  // The planner of a run that was just killed may still have the old file open.
-  shift.discard_candidate() catch e { return :not_started("{e}") }
+  shift.prepare_candidate() catch e { return :not_started("{e}") }
   planner = Invocation {
     words: assignment.job.command + mode.arguments,
     folder: assignment.folder,

@@ -29,6 +29,13 @@ pub fn Shift.candidate(self) -> Path { "{@path}/candidate" }
 
 pub fn Shift.log(self, mode: Name) -> Path { "{@path}/{mode}.log" }
 
+// It has to be a new file, since the planner of a run that was just killed may still have the old
+// one open. Left to the child's start, it would be created for its owner only, whatever the umask.
+pub fn Shift.prepare_candidate(self) {
+  @discard_candidate()
+  _ = @folder.create_new("candidate", replacing: none)
+}
+
 pub fn Shift.discard_candidate(self) { @folder.remove("candidate", durable: false) }
 
 // A second run adds to the file, so that the reasons that the first one gave aren't lost.

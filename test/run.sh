@@ -79,10 +79,12 @@ run_job 3 late 2020-01-01T05:30:00Z
 expect_text err "even the fallback seems too slow"
 expect_text late/shifts/today/answer "rough routes"
 
-echo "A large answer is published whole."
+echo "A large answer is published whole, and other users can read it."
+umask 022
 make_job large 'echo rough routes' 'echo routes; seq 5000000'
 run_job 0 large 1m
 sh large/exact | cmp - large/shifts/today/answer
+[ "$(stat -L -c %a large/shifts/today/answer)" = 644 ] || fail "the answer is private"
 
 echo "A missing checker is reported before any attempt."
 make_job unchecked 'touch ran' 'touch ran'
