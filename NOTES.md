@@ -18,3 +18,25 @@
 4. If even the fallback seems too slow, I'm told at once, and it's tried anyway.
 5. If I don't get the best mode's routes, I'm told what happened to each better mode.
 6. An attempt that was abandoned leaves no process running.
+
+## Other rules
+- A time of day that passed less than six hours ago is a missed deadline, and not tomorrow's. When
+  the clocks change, the earlier reading counts. Cutoffs follow the wall clock.
+- A forecast uses a mode's last 30 runs, by name. The estimate counts as one more success, spread
+  from half to one and a half times its length, and a hang always counts as a quarter of a run.
+- An allowance also covers the estimate until there are five recent successes. Each abandoned run
+  since the last success can double it, up to one and a half times that run's length.
+- A plan maximizes expected quality, and counts a missed deadline as ten times as bad as the best
+  answer is good. In a near tie it takes the best mode with an 85% chance, or else the fallback.
+- A plan weighs the four most promising better modes. Others get their turn in later plans.
+- Each better mode is tried at most once in a run, and only if it has some chance of finishing.
+- The fallback only gives way to another attempt after four allowances, and then keeps just one try.
+- What an abandoned attempt printed is discarded, even if it exits with 0 when it's stopped.
+- An answer whose check ends after the deadline doesn't replace a published one.
+- An answer keeps the quality that it was published with, even if job.json changes. Remove `answer`
+  to plan a shift afresh, as when its input has changed. Old shifts are never removed.
+- A run won't begin if another is working on the shift, if `answer` was written by hand, or if the
+  planner or the check can't be found.
+- A history that's damaged or can't be written only causes a warning. It's added to when a run ends,
+  so a run that's killed adds nothing. Interruptions and this machine's own faults aren't recorded.
+- SIGINT, SIGTERM and SIGHUP stop the attempt, write the report, and end the program by that signal.
