@@ -38,5 +38,6 @@
 - A run won't begin if another is working on the shift, if `answer` was written by hand, or if the
   planner or the check can't be found.
 - A history that's damaged or can't be written only causes a warning. It's added to when a run ends,
-  so a run that's killed adds nothing. Interruptions and this machine's own faults aren't recorded.
+  so a run that's killed adds nothing. It leaves out attempts that were interrupted, couldn't start
+  or couldn't be published.
 - SIGINT, SIGTERM and SIGHUP stop the attempt, write the report, and end the program by that signal.

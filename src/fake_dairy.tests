@@ -13,6 +13,7 @@ with scenarios
 
 pub type Behavior =
   | works
+  | is_quick
   | crashes
   | is_wrong
   | hangs
@@ -56,7 +57,7 @@ fn other_program(name: Str) -> u8 {
   }
 }
 
-// Unless it hangs, a mode takes as long as the job estimates. It prints its routes first, so that
+// A mode usually takes as long as the job estimates. It prints its routes first, so that
 // one that crashes or is abandoned leaves some that would pass the check.
 fn planner() -> u8 {
   name = "{Env.args()[0]}"
@@ -75,6 +76,7 @@ fn play(name: Str, usual_time: Duration, behavior: Behavior) -> u8 {
   })
 
   _ = match behavior {
+    :is_quick => tasks.sleep(100ms)
     :hangs => tasks.sleep(100h)
     :ignores_sigterm => sockets.ignore_signals([:term], () => tasks.sleep(100h))
     else => tasks.sleep(usual_time)

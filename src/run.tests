@@ -23,8 +23,8 @@ test "however the better modes behave, routes are on time and any drop is explai
 
     routes = (answer() else "none").replace("intricate ", "")
     expect routes == "rough routes\n"
-      or (routes == "tuned routes\n" and tuned is :works | :slows_the_check)
-      or (routes == "exact routes\n" and exact is :works | :slows_the_check)
+      or (routes == "tuned routes\n" and tuned is :works | :is_quick | :slows_the_check)
+      or (routes == "exact routes\n" and exact is :works | :is_quick | :slows_the_check)
     expect running.stdout().contains("  exact (100) ") == (routes != "exact routes\n")
     expect running.stdout().contains("  tuned (70) ") == (routes == "rough routes\n")
   })
@@ -32,6 +32,8 @@ test "however the better modes behave, routes are on time and any drop is explai
 
 test "whatever fails during an improvement, the answer stays whole and gets no worse" {
   in_dairy(() => {
+    // A long attempt would spend most of the simulation's faults on looking at the clock.
+    for mode in ["tuned", "exact"] { behave(mode, :is_quick) }
     _ = run_command("run dairy --by 15m")
     result = simulate(() => run_command("run dairy --by 45m"))
     power_loss()
