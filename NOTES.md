@@ -33,8 +33,9 @@
 - The fallback only gives way to another attempt after four allowances, and then keeps just one try.
 - What an abandoned attempt printed is discarded, even if it exits with 0 when it's stopped.
 - An answer whose check ends after the deadline doesn't replace a published one.
-- An answer keeps the quality that it was published with, even if job.json changes. Remove `answer`
-  to plan a shift afresh, as when its input has changed. Old shifts are never removed.
+- An answer keeps the quality that it was published with, even if job.json changes. The fallback
+  never runs once there's an answer, even one that now ranks below it. Remove `answer` to plan a
+  shift afresh, as when its input has changed. Old shifts are never removed.
 - A run won't begin if another is working on the shift, if `answer` was written by hand, or if the
   planner or the check can't be found.
 - A history that's damaged or can't be written only causes a warning. It's added to when a run ends,

@@ -13,6 +13,15 @@ pub data Report {
   is_interrupted: Bool = false,
 }
 
+type Obstacle =
+  | interrupted
+  | already_answered
+  | time_at_start
+  | reserve_at_start
+  | time_at_end
+  | reserve_at_end
+  | out_of_tries
+
 // Adds an attempt that ended with `left` to go.
 pub fn Report.add(edit self, take made: Attempt, left: Duration) {
   if made.ending is :published(grade) {
@@ -55,20 +64,41 @@ fn Report.headline(self, top_quality: Int) -> Text {
 fn Report.fate(self, problem: Problem, contender: Contender) -> Text {
   tries = @attempts.filter(made => made.mode.name == contender.mode.name)
   if not tries.is_empty() { return tries.map(made => made.describe()).join("; then it ") }
-  if @is_interrupted { return "wasn't tried before the run was interrupted" }
 
   need = contender.forecast.quickest() + problem.wrap_up
-  shortage = if @left_at_start < need {
-    "the run began with {time_left(@left_at_start)}"
-  } else if @answer is none {
-    "that didn't fit before the fallback's reserve"
-  } else {
-    "the other attempts ended with {time_left(@left_at_end)}"
+  needs = "wasn't tried: it needs at least {span.describe(need)}"
+  match @obstacle(problem, contender) {
+    :interrupted => "wasn't tried before the run was interrupted"
+    :already_answered => "wasn't tried: the fallback only runs while there's no answer"
+    :time_at_start => "{needs}, and the run began with {time_left(@left_at_start, need)}"
+    :reserve_at_start => "{needs}, and that didn't fit before the fallback's reserve"
+    :time_at_end => "{needs}, and the other attempts ended with {time_left(@left_at_end, need)}"
+    :reserve_at_end => "{needs}, and the other attempts left less before the fallback's reserve"
+    :out_of_tries => "wasn't tried: the fallback ran out of tries first"
   }
-
-  "wasn't tried: it needs at least {span.describe(need)}, and {shortage}"
 }
 
-fn time_left(left: Duration) -> Text {
-  if left > 0s { "{span.describe(left)} left" } else { "no time left" }
+// Why a mode that would have improved the answer wasn't tried.
+fn Report.obstacle(self, problem: Problem, contender: Contender) -> Obstacle {
+  if @is_interrupted { return :interrupted }
+
+  // An earlier run's answer can rank below the fallback if job.json has changed since.
+  if contender.mode.name == problem.fallback.mode.name { return :already_answered }
+
+  quickest = contender.forecast.quickest()
+  has_answer = @answer is not none
+  if problem.longest_limit(@left_at_start, has_answer: true) < quickest { return :time_at_start }
+  if problem.longest_limit(@left_at_start, has_answer) < quickest { return :reserve_at_start }
+  if problem.longest_limit(@left_at_end, has_answer: true) < quickest { return :time_at_end }
+  if problem.longest_limit(@left_at_end, has_answer) < quickest { return :reserve_at_end }
+
+  // The fallback's last try waits until nothing else fits, so the clock has been set back since.
+  :out_of_tries
+}
+
+// Rounding mustn't make too little time read as just enough.
+fn time_left(left: Duration, need: Span) -> Text {
+  if left <= 0s { return "no time left" }
+  shown = span.describe(left)
+  if shown == span.describe(need) { "slightly too little time left" } else { "{shown} left" }
 }

@@ -23,11 +23,10 @@ pub fn to_the_end(assignment: Assignment) -> u8 {
 
   // The forecasts stay as they are for the whole run, so that a reserve that was kept stays enough.
   problem = Problem(job, history.load(assignment.history_file()))
-  var position = Position.start(job, assignment.due - Clock.now(), answer?.quality)
+  var now = Clock.now()
+  var position = Position.start(job, assignment.due - now, answer?.quality)
   var report = Report { answer, left_at_start: position.left, left_at_end: position.left }
   while not tasks.is_canceled() {
-    now = Clock.now()
-    position.left = assignment.due - now
     next = plan.next(problem, position) else break
     wording.announce(assignment, problem, next, now)
 
@@ -39,6 +38,8 @@ pub fn to_the_end(assignment: Assignment) -> u8 {
     report.add(made, assignment.due - ended)
 
     position = problem.after(position, next.move, made.ending.outcome())
+    now = Clock.now()
+    position.left = assignment.due - now
   }
 
   report.left_at_end = position.left

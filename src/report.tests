@@ -1,0 +1,120 @@
+// What the report says, compared with what happened on the simulated machine.
+import server/scenarios { run_command, write_file }
+import ./fake_dairy { Behavior, answer, attempted, behave, give_history, in_dairy }
+import ./samples { dairy, dairy_json, past_runs, spotless }
+
+with scenarios
+
+// What the output says about a mode, after its name and quality.
+fn fate_in(output: Str, mode: Str) -> Text {
+  lines = output.lines()
+  line = lines.first_where(line => line.starts_with("  {mode} (")) else return "not mentioned"
+  line.cut_text(") ").1 else panic("a fate follows the quality")
+}
+
+// With or without the history, tuned needs at least 5m14s, exact 20m14s, and the reserve is 3m14s.
+test "whatever the modes do, the reason given for not trying one is true" (
+  rough: Behavior,
+  tuned: Behavior,
+  exact: Behavior,
+  length: u8,
+  has_history: Bool,
+) {
+  in_dairy(() => {
+    if has_history { give_history(spotless()) }
+    behave("rough", rough)
+    behave("tuned", tuned)
+    behave("exact", exact)
+    at_start = Int(length) * 10s
+    due = Clock.now() + at_start
+    output = run_command("run dairy --by {at_start}").stdout
+    at_end = due - Clock.now()
+    routes = answer() else ""
+
+    for (mode, need) in [("exact", 20m + 14s), ("tuned", 5m + 14s)] {
+      if routes.contains(mode) { break }
+      fate = fate_in(output, mode)
+      expect fate != "not mentioned"
+      expect fate.starts_with("wasn't tried") == not attempted().contains(mode)
+      if attempted().contains(mode) { continue }
+
+      expect fate.contains("it needs at least {span.describe(need)}, and ")
+      if fate.contains("the run began with") {
+        expect at_start < need
+      } else if fate.contains("that didn't fit before the fallback's reserve") {
+        expect routes == "" and at_start - 194s < need
+      } else if fate.contains("the other attempts ended with") {
+        expect attempted() != "" and at_end < need
+      } else {
+        expect fate.contains("the other attempts left less before the fallback's reserve")
+        expect routes == "" and at_end - 194s < need
+      }
+    }
+  })
+}
+
+test "a mode that fitted at first isn't said not to, after a fallback that hangs" {
+  in_dairy(() => {
+    write_file(
+      "dairy/job.json",
+      dairy_json
+        .replace("2m", "1s")
+        .replace("10m", "4s")
+        .replace(
+          `"check":`,
+          `"stop_grace": "200ms", "check_limit": "200ms", "margin": "100ms", "check":`,
+        ),
+    )
+    give_history(past_runs("rough", :succeeded, 1s, 30) + past_runs("tuned", :succeeded, 4s, 30))
+    behave("rough", :hangs)
+    expect fate_in(run_command("run dairy --by 6s").stdout, "tuned")
+      == "wasn't tried: it needs at least 2.3s, and the other attempts ended with no time left."
+  })
+}
+
+test "each shortage of time has its own explanation" {
+  (rough, due, shortage) = each(
+    (Behavior.works, "5m", "the run began with 4m59s left"),
+    (Behavior.works, "7m", "the other attempts ended with 4m59s left"),
+    (Behavior.crashes, "8m", "that didn't fit before the fallback's reserve"),
+    (Behavior.crashes, "9m", "the other attempts ended with 2m59s left"),
+  )
+  in_dairy(() => {
+    give_history(spotless())
+    behave("rough", rough)
+    expect fate_in(run_command("run dairy --by {due}").stdout, "tuned")
+      == "wasn't tried: it needs at least 5m14s, and {shortage}."
+  })
+}
+
+test "a fallback that's been rated above the published answer isn't said to be short of time" {
+  in_dairy(() => {
+    _ = run_command("run dairy --by 4m")
+    write_file("dairy/job.json", dairy_json.replace("40,", "41,"))
+    expect fate_in(run_command("run dairy --by 4m").stdout, "rough")
+      == "wasn't tried: the fallback only runs while there's no answer."
+  })
+}
+
+// The exact mode's fate in a run that found no answer.
+fn exact_fate(left_at_start: Duration, left_at_end: Duration) -> Text {
+  report = Report { answer: none, left_at_start, left_at_end }
+  fate_in(report.explain(Problem(dairy(), [])), "exact")
+    .replace("wasn't tried: ", "")
+    .replace("it needs at least 20m14s, and ", "")
+}
+
+test exact_fate {
+  1213s, 0s       => "the run began with 20m13s left."
+  1214s, 0s       => "that didn't fit before the fallback's reserve."
+  1408s - 1us, 0s => "that didn't fit before the fallback's reserve."
+  1408s, 1213s    => "the other attempts ended with 20m13s left."
+  1408s, 1214s    => "the other attempts left less before the fallback's reserve."
+  1408s, 1408s    => "the fallback ran out of tries first."
+}
+
+test time_left {
+  0s, 2350ms     => "no time left"
+  2290ms, 2350ms => "2.2s left"
+  2310ms, 2350ms => "slightly too little time left"
+}
