@@ -21,6 +21,17 @@ pub fn make(assignment: Assignment, shift: Shift, mode: Mode, cutoff: Moment) ->
     last run_planner returned :exited(0) and last run_check returned :exited(0)
   }
 
+  // The planner gets this cutoff, and stopping or checking it gets no longer than the job allows.
+  claim before Invocation.run_until(_, until, grace) {
+    until == cutoff and grace == assignment.job.stop_grace.length
+  }
+
+  claim before Invocation.run_for(_, limit) { limit == assignment.job.check_limit.length }
+  claim Invocation.run_until.calls.size <= 1 and Invocation.run_for.calls.size <= 1
+  claim before Invocation.run_for(_, _) { last Invocation.run_until returned :exited(0) }
+
+  claim if result.ending is :published(_) { Shift.publish returned _ }
+
   started = Clock.now()
   began = Clock.monotonic()
   exit = run_planner(assignment, shift, mode, cutoff)

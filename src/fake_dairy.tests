@@ -21,9 +21,11 @@ pub type Behavior =
   | slows_the_check
   | hangs_the_check
 
-pub fn in_dairy(scene: fn()) {
+pub fn in_dairy(scene: fn()) { run_in_dairy(main.main, scene) }
+
+pub fn run_in_dairy(program: concurrent fn() -> u8, scene: fn()) {
   scenarios.run(
-    main.main,
+    program,
     autostart: false,
     files: [("dairy/job.json", dairy_json)],
     other_programs: name => other_program(name) catch _ { 74 },

@@ -1,5 +1,5 @@
 // Runs the job's commands, and stops them along with every process that they started.
-import clock
+import clock { Timer }
 import error
 import exec
 import tasks
@@ -27,12 +27,18 @@ pub fn require_program(words: Words, folder: Path) {
 
 // At `cutoff` the command gets SIGTERM, and after `grace` SIGKILL.
 pub fn Invocation.run_until(self, cutoff: Moment, grace: Duration) -> Exit {
+  claim before clock.sleep_until(until, _) { until == cutoff }
+  claim before exec.stop(_, _, patience) { patience == grace }
+
   @run(grace, () => { _ = clock.sleep_until(cutoff, clock_check_interval) })
 }
 
 // After `limit` the command is killed, with no grace.
 pub fn Invocation.run_for(self, limit: Duration) -> Exit {
-  @run(0s, () => { _ = tasks.sleep(limit) })
+  claim before Timer.sleep(length) { length == limit }
+  claim before exec.stop(_, _, patience) { patience == 0s }
+
+  @run(0s, () => { _ = Timer.sleep(limit) })
 }
 
 fn Invocation.run(self, grace: Duration, wait_for_cutoff: concurrent fn()) -> Exit {

@@ -27,6 +27,14 @@ test "one that ignores SIGTERM is killed after the grace" {
   expect timed(Script { steps: [:sleep(1h)], ignores_signals: true }) == (:out_of_time, 65)
 }
 
+test "a check is killed at its limit, with no grace" {
+  sim.set_max_delay(0ms)
+  Exec.register("checker", Script { steps: [:sleep(1h)], ignores_signals: true })
+  began = Clock.now()
+  checker = Invocation { words: ["checker"], folder: "dairy", output: :discard, log: "log" }
+  expect checker.run_for(10s) == :out_of_time and (Clock.now() - began).seconds() == 10
+}
+
 test "a cancel stops the command, and isn't taken for its being slow" {
   ended = tasks.cancel_when(
     () => timed(Script { steps: [:sleep(1h)] }),

@@ -2,18 +2,29 @@
 import tasks
 import ./assignment { Assignment }
 import ./attempt { Attempt }
+import ./forecast { Forecast }
 import ./history { PastRun }
+import ./job { Mode }
 import ./moves { Position, Problem }
 import ./plan
 import ./process
 import ./report { Report }
 import ./shift { Shift }
-import ./span { WrittenSpan }
+import ./span { Span, WrittenSpan }
 import ./wording
 
 // Returns the exit code. It fails only if it can't begin, since later trouble just ends the attempt
 // that meets it.
 pub fn to_the_end(assignment: Assignment) -> u8 {
+  // Until there's an answer, each attempt is cut off in time to stop it and then run the fallback.
+  claim before attempt.make(given, _, mode, cutoff) {
+    given.due == assignment.due
+      and given.job == assignment.job
+      and any history.load(_) returned past {
+        is_safe_cutoff(assignment, Forecast(assignment.job.fallback, past).allowance, mode, cutoff)
+      }
+  }
+
   job = assignment.job
   process.require_program(job.command, assignment.folder)
   process.require_program(job.check, assignment.folder)
@@ -27,6 +38,9 @@ pub fn to_the_end(assignment: Assignment) -> u8 {
   var position = Position.start(job, assignment.due - now, answer?.quality)
   var report = Report { answer, left_at_start: position.left, left_at_end: position.left }
   while not tasks.is_canceled() {
+    invariant position.left == assignment.due - now
+    invariant if position.held is not none { has_answer() }
+
     next = plan.next(problem, position) else break
     wording.announce(assignment, problem, next, now)
 
@@ -52,6 +66,26 @@ pub fn to_the_end(assignment: Assignment) -> u8 {
   })
 
   report.exit_code()
+}
+
+// An answer was found on the disk, or has been put there.
+spec fn has_answer() -> Bool { Shift.published returned some(_) or Shift.publish returned _ }
+
+// It counts back from the deadline, so it holds however long the planning took. It takes the
+// wrap-up from the job, and shares no sums with the plan.
+spec fn is_safe_cutoff(
+  assignment: Assignment,
+  allowance: Span,
+  mode: Mode,
+  cutoff: Moment,
+) -> Bool {
+  job = assignment.job
+  wrap_up = (max(job.stop_grace.length, job.check_limit.length) + job.margin.length).micros()
+  left_once_stopped = assignment.due.micros() - cutoff.micros() - wrap_up
+  is_last_resort = mode == job.fallback and cutoff >= assignment.due
+  left_once_stopped >= allowance.micros() + wrap_up
+    or is_last_resort
+    or (has_answer() and left_once_stopped >= 0)
 }
 
 fn conclude(assignment: Assignment, shift: Shift, explanation: Str) {

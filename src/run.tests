@@ -1,11 +1,16 @@
 // The rules that must always hold, tried on the whole program while things go wrong.
+import sim
 import server/scenarios {
   move_clock, power_loss, read_file, run_command, set_disk_fault, start_command, wait,
 }
-import ./fake_dairy { Behavior, answer, attempted, behave, give_history, in_dairy }
+import ./fake_dairy { Behavior, answer, attempted, behave, give_history, in_dairy, run_in_dairy }
+import ./main
 import ./samples { spotless }
 
 with scenarios
+
+// Rough's allowance is 3m, with or without its history, and wrapping up takes 14s.
+const reserve = 194s
 
 test "however the better modes behave, routes are on time and any drop is explained" (
   exact: Behavior,
@@ -19,7 +24,9 @@ test "however the better modes behave, routes are on time and any drop is explai
     behave("tuned", tuned)
     minutes = 4 + Int(spare_minutes) / 2
     running = start_command("run dairy --by {minutes}m")
-    expect running.wait_for_exit(minutes * 1m) == 0 and running.stderr() == ""
+    _ = running.wait_for_exit(minutes * 1m - reserve)  // `wait` would move the clock in jumps.
+    expect attempted().contains("rough") or answer() is not none
+    expect running.wait_for_exit(reserve) == 0 and running.stderr() == ""
 
     routes = (answer() else "none").replace("intricate ", "")
     expect routes == "rough routes\n"
@@ -28,6 +35,40 @@ test "however the better modes behave, routes are on time and any drop is explai
     expect running.stdout().contains("  exact (100) ") == (routes != "exact routes\n")
     expect running.stdout().contains("  tuned (70) ") == (routes == "rough routes\n")
   })
+}
+
+// Tuned takes 10m, and is cut off a second after that.
+test "an attempt that uses all of its time and its wrap-up still leaves the reserve" {
+  in_dairy(() => {
+    give_history(spotless())
+    behave("tuned", each(:hangs_the_check, :ignores_sigterm))
+    running = start_command("run dairy --by {10m + 1s + 14s + reserve}")
+    expect running.wait_for_exit(10m + 1s + 14s) is none and attempted() == "tuned rough"
+  })
+}
+
+// Standard output that makes the program wait between a plan and its attempt.
+data SlowReader {}
+
+SlowReader is Console {
+  forward line
+
+  fn print(self, line: Str) {
+    if line.contains("going straight") { Sim.delay(30_500) }
+    Console.print(line)
+  }
+}
+
+test "time that's lost before an attempt starts comes out of that attempt, and not the reserve" {
+  run_in_dairy(
+    () => with Console = SlowReader {} { main.main() },
+    () => {
+      behave("tuned", :hangs)
+      running = start_command("run dairy --by 15m")
+      expect running.wait_for_exit(15m - reserve) is none and attempted() == "tuned rough"
+      expect running.stdout().contains("tuned was abandoned after 11m1s")
+    },
+  )
 }
 
 test "whatever fails during an improvement, the answer stays whole and gets no worse" {
@@ -70,6 +111,17 @@ test "a cutoff follows the wall clock when that jumps forward" {
     wait(1m)
     move_clock(10m)
     expect running.wait_for_exit(4m) == 0 and answer() == "rough routes\n"
+  })
+}
+
+test "a jump past the cutoff is noticed at once" {
+  in_dairy(() => {
+    behave("tuned", :hangs)
+    _running = start_command("run dairy --by 09:15")
+    wait(61s)
+    move_clock(641s)
+    wait(300ms)
+    expect attempted() == "tuned rough"
   })
 }
 
