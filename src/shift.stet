@@ -14,6 +14,11 @@ pub data Grade { mode: Name, quality: Quality }
 pub type Shift { path: Path, folder: io.Folder, _lock: io.Lock }
 
 pub fn Shift.open(path: Path) -> Shift {
+  // Whatever answer this run finds will outlast a power cut.
+  claim if succeeds {
+    after io.Folder.lock(_, _) returned _ { io.Folder.sync returned _ }
+  }
+
   io.make_folders(path)
   folder = io.Folder.open_to_edit(path)
   lock = folder.lock(0s) catch io.Error { reason: :busy, .. } {
@@ -61,7 +66,11 @@ pub fn Shift.publish(self, grade: Grade) -> Grade {
 
   claim if succeeds { result.quality >= grade.quality }
 
-  if @published() is some(standing) and standing.quality >= grade.quality { return standing }
+  if @published() is some(standing) and standing.quality >= grade.quality {
+    @folder.sync()  // An earlier attempt may have made the link, and then failed to sync it.
+    return standing
+  }
+
   @replace_answer(grade)
   grade
 }
