@@ -21,6 +21,20 @@ pub fn make(assignment: Assignment, shift: Shift, mode: Mode, cutoff: Moment) ->
     last run_planner returned :exited(0) and last run_check returned :exited(0)
   }
 
+  // What's published is this mode's output, under its own grade, and the job's check has read it.
+  claim before Shift.publish(_, grade) {
+    grade.mode == mode.name
+      and grade.quality == mode.quality
+      and last Invocation.run_until(planner, _, _) returned :exited(0)
+      and planner.words == assignment.job.command + mode.arguments
+      and identical(planner.output, :file(shift.candidate(), :truncate))
+      and last Invocation.run_for(checker, _) returned :exited(0)
+      and checker.words == assignment.job.check
+      and identical(checker.input, :file(shift.candidate(), :read))
+  }
+
+  claim before Invocation.run_until(_, _, _) { Shift.prepare_candidate returned _ }
+
   // The planner gets this cutoff, and stopping or checking it gets no longer than the job allows.
   claim before Invocation.run_until(_, until, grace) {
     until == cutoff and grace == assignment.job.stop_grace.length
@@ -72,6 +86,10 @@ fn run_check(assignment: Assignment, shift: Shift, mode: Mode) -> Exit {
 }
 
 fn check_and_publish(assignment: Assignment, shift: Shift, mode: Mode) -> Ending {
+  claim before Shift.publish(_, _) {
+    Shift.published returned none or (last Clock.now returned now and now <= assignment.due)
+  }
+
   verdict = run_check(assignment, shift, mode)
   if verdict is not :exited(0) { return :unchecked(verdict) }
 
@@ -81,6 +99,9 @@ fn check_and_publish(assignment: Assignment, shift: Shift, mode: Mode) -> Ending
 }
 
 pub fn Ending.outcome(self) -> Outcome {
+  // A success frees the reserve.
+  claim (result is :succeeded) == (self is :published(_))
+
   match self {
     :published(_) => :succeeded
     :unfinished(:out_of_time | :interrupted) => :abandoned

@@ -1,8 +1,10 @@
 // best-answer run|plan FOLDER --by DEADLINE [--shift NAME]
 import cli
+import exec
 import io
 import sockets
 import ./assignment { Assignment }
+import ./attempt
 import ./history
 import ./job { Name }
 import ./moves { Position, Problem }
@@ -24,6 +26,12 @@ data Options {
 
 Action is cli.Cli
 Options is cli.Cli { due as "--by DEADLINE", shift as "--shift NAME" }
+
+// No code can get around the functions whose claims protect the answer and the reserve.
+claim never uses shift.Shift.replace_answer except [shift.Shift.publish]
+claim never uses shift.Shift.publish except [attempt.make]
+claim never uses attempt.make except [run.to_the_end]
+claim never uses exec.start except [attempt.make]
 
 // A signal stops the attempt as its cutoff would, and then ends this program.
 fn run_job(assignment: Assignment) -> u8 {

@@ -42,6 +42,20 @@ pub fn Invocation.run_for(self, limit: Duration) -> Exit {
 }
 
 fn Invocation.run(self, grace: Duration, wait_for_cutoff: concurrent fn()) -> Exit {
+  // The system tracks every descendant, and a child that hasn't been seen to end is stopped.
+  claim before exec.start(_, given) {
+    given.group == :tree(0s) and identical(given.input, @input) and identical(given.output, @output)
+  }
+
+  claim exec.start never returned :started(_)
+    or exec.wait_for_end returned :exited(_) | :killed(_)
+    or exec.stop called
+
+  // An exit code is the command's own, and never that of one that was cut short.
+  claim if result is :exited(code) {
+    last exec.wait_for_end returned :exited(seen) and seen == code and exec.stop never called
+  }
+
   options = exec.Start {
     folder: @folder,
     input: @input,

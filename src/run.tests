@@ -1,5 +1,6 @@
 // The rules that must always hold, tried on the whole program while things go wrong.
 import sim
+import unix { SignalKind }
 import server/scenarios {
   move_clock, power_loss, read_file, run_command, set_disk_fault, start_command, wait,
 }
@@ -135,6 +136,32 @@ test "an answer isn't replaced after the deadline" {
     move_clock(1h)
     expect running.wait_for_exit(1m) == 0 and answer() == "rough routes\n"
     expect running.stdout().contains("too late to replace the published answer")
+  })
+}
+
+test "a check that ends just after the deadline is too late to improve on an answer" {
+  (jump, routes) = each((49s, "intricate tuned routes\n"), (53s, "rough routes\n"))
+  in_dairy(() => {
+    _ = run_command("run dairy --by 4m")
+    behave("tuned", :slows_the_check)
+    running = start_command("run dairy --by 11m")
+    expect running.wait_for_exit(10m + 3s) is none
+    move_clock(jump)  // The check would have ended with 51s to spare.
+    expect running.wait_for_exit(1m) == 0 and answer() == routes
+  })
+}
+
+test "each stop signal ends the attempt, leaves no partial answer and writes the report" {
+  (signal, exit_code) = each((SignalKind.hup, 129), (SignalKind.int, 130), (SignalKind.term, 143))
+  in_dairy(() => {
+    behave("tuned", :ignores_sigterm)
+    running = start_command("run dairy --by 15m")
+    wait(1m)
+    set_disk_fault(:slow(100ms))
+    running.signal(signal)
+    expect running.wait_for_exit(9s) == exit_code and attempted() == "tuned" and answer() is none
+    expect read_file("dairy/shifts/2027-03-01/candidate") is none
+    expect read_file("dairy/shifts/2027-03-01/report.txt")?.contains("was interrupted") == true
   })
 }
 

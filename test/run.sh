@@ -58,6 +58,28 @@ run_job 0 polite 10s
 expect_text polite/shifts/today/answer "rough routes"
 expect_text polite/shifts/today/exact.log bye
 
+echo "A helper that outlives a successful planner is killed before it can add to the answer."
+make_job lingering 'echo rough routes' \
+  'echo exact routes; setsid sh -c "sleep 10; echo junk" & echo $! > helper'
+run_job 0 lingering 1m
+is_gone lingering/helper || fail "the planner's helper is still running"
+[ "$(cat lingering/shifts/today/answer)" = "exact routes" ] || fail "the answer was changed"
+
+echo "A check that hangs is killed with its helpers, and what it was checking isn't published."
+make_job stuck 'echo rough routes' 'echo exact routes'
+echo "grep -q rough && exit; $stubborn" > stuck/check
+sed -i 's|\["grep".*\]|["sh", "check"]|' stuck/job.json
+run_job 0 stuck 1m
+is_gone stuck/helper || fail "the check's helper is still running"
+expect_text stuck/shifts/today/answer "rough routes"
+expect_text out "but the check took too long"
+
+echo "A planner that's killed by a signal isn't published, and its output is removed."
+make_job killed 'echo rough routes; exit 1' 'echo exact routes; kill -KILL $$'
+run_job 1 killed 1m
+expect_text out "exact (100) was killed by signal 9"
+[ "$(echo $(ls killed/shifts/today))" = "exact.log report.txt rough.log" ] || fail "files were left"
+
 for signal in TERM KILL; do
   echo "SIG$signal leaves no process running, and no lock."
   make_job $signal 'echo rough routes' "$stubborn"
@@ -86,9 +108,11 @@ run_job 0 large 1m
 sh large/exact | cmp - large/shifts/today/answer
 [ "$(stat -L -c %a large/shifts/today/answer)" = 644 ] || fail "the answer is private"
 
-echo "A missing checker is reported before any attempt."
-make_job unchecked 'touch ran' 'touch ran'
-sed -i 's|"grep"|"./missing"|' unchecked/job.json
-run_job 2 unchecked 1m
-expect_text err "can't run ./missing"
-[ ! -e unchecked/ran ]
+for program in grep sh; do
+  echo "A missing checker or planner is reported before any attempt: $program."
+  make_job no_$program 'touch ran' 'touch ran'
+  sed -i "s|\"$program\"|\"./missing\"|" no_$program/job.json
+  run_job 2 no_$program 1m
+  expect_text err "can't run ./missing"
+  [ ! -e no_$program/ran ]
+done
