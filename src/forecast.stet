@@ -25,6 +25,11 @@ pub data Forecast {
 data Sample { took: Span, outcome: Outcome, weight: F64 = 1.0 }
 
 pub fn Forecast.new(mode: Mode, past: [PastRun]) -> Forecast {
+  // The allowance is half as long again as each success among the mode's last 30 runs.
+  claim every run in past.filter(run => run.mode == mode.name).last_items(30) {
+    if run.outcome is :succeeded { result.allowance >= run.took.length + run.took.length / 2 }
+  }
+
   runs = past.filter(run => run.mode == mode.name)
   recent = runs.last_items(remembered_runs)
     .map(run => Sample { took: run.took.length, outcome: run.outcome })
@@ -69,9 +74,9 @@ fn prospects_from(samples: [Sample]) -> List<Prospect> {
 // One long hang mustn't make a mode look hopelessly slow. So each abandoned run at most doubles the
 // allowance, and only until the next success.
 fn allowance_from(recent: [Sample], estimate: Span) -> Span {
-  // It would have been enough for each recent success.
+  // It would have been enough for each recent success, with half as much to spare.
   claim every sample in recent {
-    if sample.outcome is :succeeded { sample.took <= result }
+    if sample.outcome is :succeeded { sample.took + sample.took / 2 <= result }
   }
 
   is_trusted = recent.count(sample => sample.outcome is :succeeded) >= successes_to_trust

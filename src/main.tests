@@ -3,7 +3,7 @@ import server/scenarios {
   CommandResult, move_clock, read_file, run_command, start_command, wait, write_file,
 }
 import ./fake_dairy { Behavior, answer, attempted, behave, give_history, in_dairy }
-import ./samples { spotless }
+import ./samples { dairy_json, spotless }
 
 with scenarios
 
@@ -117,6 +117,32 @@ test "a fallback that seems too slow may still be on time" {
   in_dairy(() => {
     result = run_command("run dairy --by 150s")
     expect result.exit_code == 0 and result.stderr.contains("seems too slow")
+  })
+}
+
+test "a deadline that has passed gets a warning, and then the fallback" {
+  in_dairy(() => {
+    result = run_command("run dairy --by 08:55")
+    expect result.stderr.ends_with("rough may need 3m14s, and the deadline was 5m ago\n")
+    expect result.exit_code == 3 and attempted() == "rough" and answer() == "rough routes\n"
+  })
+}
+
+test "each try of a fallback that's short of time has its warning, and is in the report" {
+  in_dairy(() => {
+    behave("rough", :crashes)
+    result = run_command("run dairy --by 4m")
+    expect result.exit_code == 1 and result.stderr.count("seems too slow") == 2
+    expect result.stdout.count("; then it failed with code 9") == 2
+  })
+}
+
+test "a last resort that hangs is stopped after the job's overtime" {
+  in_dairy(() => {
+    write_file("dairy/job.json", dairy_json.replace(`"check":`, `"overtime": "90.5s", "check":`))
+    behave("rough", :hangs)
+    result = run_command("run dairy --by 1m")
+    expect result.exit_code == 1 and result.stdout.ends_with("(40) was abandoned after 4m30s.\n")
   })
 }
 

@@ -25,6 +25,24 @@ pub fn to_the_end(assignment: Assignment) -> u8 {
       }
   }
 
+  // Each attempt is announced first, and one that starts without the reserve comes with a warning.
+  claim before attempt.make(_, _, mode, _) {
+    last wording.announce(_, problem, announced, now) returned _
+      and wording.announce.calls.size == attempt.make.calls.size + 1
+      and last Clock.now returned latest
+      and latest == now
+      and if not has_answer() and assignment.due - now < problem.reserve() {
+        announced.reason is :too_slow and mode == assignment.job.fallback
+      }
+  }
+
+  // It only ends with no answer if it's interrupted, or if the fallback had the last word.
+  claim before Report.explain(report, _) {
+    report.is_interrupted
+      or report.answer is not none
+      or (last attempt.make(_, _, mode, _) returned _ and mode == assignment.job.fallback)
+  }
+
   job = assignment.job
   process.require_program(job.command, assignment.folder)
   process.require_program(job.check, assignment.folder)
@@ -37,10 +55,17 @@ pub fn to_the_end(assignment: Assignment) -> u8 {
   var now = Clock.now()
   var position = Position.start(job, assignment.due - now, answer?.quality)
   var report = Report { answer, left_at_start: position.left, left_at_end: position.left }
-  while not tasks.is_canceled() {
-    invariant position.left == assignment.due - now
+  loop {
+    invariant position.left == assignment.due - now and last Clock.now returned now
+    invariant wording.announce.calls.size == attempt.make.calls.size
     invariant if position.held is not none { has_answer() }
+    invariant (position.held is none) == (report.answer is none)
+    invariant if position.held is none and position.fallback_tries == 0 {
+      last attempt.make(_, _, tried, _) returned _ and tried == job.fallback
+    }
 
+    report.is_interrupted = tasks.is_canceled()
+    if report.is_interrupted { break }
     next = plan.next(problem, position) else break
     wording.announce(assignment, problem, next, now)
 
@@ -57,7 +82,6 @@ pub fn to_the_end(assignment: Assignment) -> u8 {
   }
 
   report.left_at_end = position.left
-  report.is_interrupted = tasks.is_canceled()
   tasks.uncanceled(forever, () => {
     conclude(assignment, shift, report.explain(problem))
 

@@ -25,6 +25,8 @@ pub fn forecasts(problem: Problem, left: Duration) -> Text {
 
 // Prints a plan that was made at `now`.
 pub fn announce(assignment: Assignment, problem: Problem, plan: Plan, now: Moment) {
+  claim (plan.reason is :too_slow) == (io.print_error called)
+
   name = problem.contender(plan.move.choice).mode.name
   if plan.reason is :too_slow {
     io.print_error("warning: {too_slow(problem, assignment.due - now)}")
