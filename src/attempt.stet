@@ -44,7 +44,10 @@ pub fn make(assignment: Assignment, shift: Shift, mode: Mode, cutoff: Moment) ->
   claim Invocation.run_until.calls.size <= 1 and Invocation.run_for.calls.size <= 1
   claim before Invocation.run_for(_, _) { last Invocation.run_until returned :exited(0) }
 
-  claim if result.ending is :published(_) { Shift.publish returned _ }
+  claim result.mode == mode
+  claim if result.ending is :published(grade) {
+    Shift.publish returned _ and grade.quality >= mode.quality
+  }
 
   started = Clock.now()
   began = Clock.monotonic()

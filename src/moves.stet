@@ -114,10 +114,21 @@ pub spec fn Problem.allows(self, left: Duration, held: Quality?, move: Move) -> 
   }
 }
 
+// Whether a better mode would improve on the answer, and has some chance in the time that's left.
+pub spec fn Problem.is_in_reach(self, index: Size, position: Position) -> Bool {
+  index < @better.size
+    and position.held is some(quality)
+    and @better[index].mode.quality > quality
+    and @better[index].forecast.quickest().micros() + @wrap_up.micros() <= position.left.micros()
+}
+
 // The run is over when there are no moves.
 pub fn Problem.moves(self, position: Position) -> List<Move> {
   claim every move in result { @allows(position.left, position.held, move) }
   claim if position.held is none and position.fallback_tries > 0 { result.size > 0 }
+  claim every index in position.untried {
+    if @is_in_reach(index, position) { result.size > 0 }
+  }
 
   if position.held is not none { return @better_moves(position) }
   if position.fallback_tries == 0 { return [] }
@@ -139,6 +150,9 @@ pub fn Problem.moves(self, position: Position) -> List<Move> {
 
 fn Problem.better_moves(self, position: Position) -> List<Move> {
   claim every move in result { @allows(position.left, position.held, move) }
+  claim every index in position.untried {
+    if @is_in_reach(index, position) { result.size > 0 }
+  }
 
   var found = List<Move>()
   for index in position.untried {

@@ -26,6 +26,11 @@ pub fn next(problem: Problem, position: Position) -> Plan? {
   // It never gives up empty-handed while the fallback has a try left.
   claim if position.held is none and position.fallback_tries > 0 { result is not none }
 
+  // Nor does it settle for an answer while a mode that would improve on it still fits.
+  claim if result is none and position.held is not none {
+    every index in position.untried { not problem.is_in_reach(index, position) }
+  }
+
   // If even the fallback seems too slow, the plan says so, and doesn't stop it before the deadline.
   claim if position.held is none and result is some(plan) {
     needed = problem.fallback.forecast.allowance.micros() + problem.wrap_up.micros()

@@ -1,5 +1,6 @@
 // How a run went, and why its answer isn't better.
 import ./attempt { Attempt }
+import ./job { Mode }
 import ./moves { Contender, Problem }
 import ./shift { Grade }
 import ./span { Span }
@@ -30,6 +31,19 @@ pub fn Report.add(edit self, take made: Attempt, left: Duration) {
   }
 
   @attempts.push(made)
+}
+
+pub spec fn Report.has_tried(self, mode: Mode) -> Bool {
+  any made in @attempts { made.mode.name == mode.name }
+}
+
+pub spec fn Report.leaves_nothing_in_reach(self, problem: Problem) -> Bool {
+  every contender in problem.better {
+    if @answer is some(grade) and contender.mode.quality > grade.quality {
+      @has_tried(contender.mode)
+        or @left_at_end.micros() < contender.forecast.quickest().micros() + problem.wrap_up.micros()
+    }
+  }
 }
 
 pub fn Report.exit_code(self) -> u8 {
@@ -80,6 +94,8 @@ fn Report.fate(self, problem: Problem, contender: Contender) -> Text {
 
 // Why a mode that would have improved the answer wasn't tried.
 fn Report.obstacle(self, problem: Problem, contender: Contender) -> Obstacle {
+  claim @bears_out(result, problem, contender)
+
   if @is_interrupted { return :interrupted }
 
   // An earlier run's answer can rank below the fallback if job.json has changed since.
@@ -94,6 +110,23 @@ fn Report.obstacle(self, problem: Problem, contender: Contender) -> Obstacle {
 
   // The fallback's last try waits until nothing else fits, so the clock has been set back since.
   :out_of_tries
+}
+
+// What has to be so for each reason to be true.
+spec fn Report.bears_out(self, obstacle: Obstacle, problem: Problem, contender: Contender) -> Bool {
+  need = contender.forecast.quickest().micros() + problem.wrap_up.micros()
+  reserve = problem.fallback.forecast.allowance.micros() + problem.wrap_up.micros()
+  at_start = @left_at_start.micros()
+  at_end = @left_at_end.micros()
+  match obstacle {
+    :interrupted => @is_interrupted
+    :already_answered => contender.mode.name == problem.fallback.mode.name
+    :time_at_start => at_start < need
+    :reserve_at_start => @answer is none and at_start - reserve < need
+    :time_at_end => at_end < need <= at_start
+    :reserve_at_end => @answer is none and at_end - reserve < need <= at_start
+    :out_of_tries => at_end >= need
+  }
 }
 
 // Rounding mustn't make too little time read as just enough.

@@ -43,6 +43,14 @@ pub fn to_the_end(assignment: Assignment) -> u8 {
       or (last attempt.make(_, _, mode, _) returned _ and mode == assignment.job.fallback)
   }
 
+  // It only ends with an answer once each better mode has been tried, or has run out of time.
+  claim before Report.explain(report, problem) {
+    report.is_interrupted
+      or (last Clock.now returned now
+        and report.left_at_end == assignment.due - now
+        and report.leaves_nothing_in_reach(problem))
+  }
+
   job = assignment.job
   process.require_program(job.command, assignment.folder)
   process.require_program(job.check, assignment.folder)
@@ -60,6 +68,14 @@ pub fn to_the_end(assignment: Assignment) -> u8 {
     invariant wording.announce.calls.size == attempt.make.calls.size
     invariant if position.held is not none { has_answer() }
     invariant (position.held is none) == (report.answer is none)
+    invariant if position.held is some(held) and report.answer is some(grade) {
+      grade.quality >= held
+    }
+
+    invariant every index in 0..problem.better.size {
+      position.untried.has(index) or report.has_tried(problem.better[index].mode)
+    }
+
     invariant if position.held is none and position.fallback_tries == 0 {
       last attempt.make(_, _, tried, _) returned _ and tried == job.fallback
     }

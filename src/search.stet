@@ -22,15 +22,29 @@ type Search { problem: read Problem, top_quality: F64, known: Map<Position, Odds
 
 // Returns the position with only the untried modes that stand to gain the most.
 pub fn shortlist(problem: Problem, position: Position) -> Position {
+  claim result == Position { ..position, untried: result.untried }
+  claim if position.untried.any(index => problem.is_in_reach(index, position)) {
+    result.untried.size > 0 and problem.is_in_reach(result.untried[0], position)
+  }
+
   // Unless the fallback is down to its last try, it can go first and so free the reserve.
-  limit = problem.longest_limit(position.left, has_answer: position.fallback_tries != 1)
+  limit = problem.longest_limit(
+    position.left,
+    has_answer: position.held is not none or position.fallback_tries != 1,
+  )
   ranked = position.untried.sorted_by(index => {
     contender = problem.better[index]
     gain = F64(contender.mode.quality - (position.held else 0))
     -gain * contender.forecast.chance_within(limit)
   })
 
-  Position { ..position, untried: ranked.first_items(shortlist_size) }
+  // Those that can't help go last, whatever the arithmetic on their chances gave.
+  hopeful_first = ranked.sorted_by(index => {
+    contender = problem.better[index]
+    not position.is_improved_by(contender.mode) or contender.forecast.quickest() > limit
+  })
+
+  Position { ..position, untried: hopeful_first.first_items(shortlist_size) }
 }
 
 pub fn rate(problem: Problem, position: Position, options: [Move]) -> List<Rating> {

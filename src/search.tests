@@ -29,6 +29,18 @@ test "a fallback that fails is tried three times" {
   expect odds_for(past, 4m, none, Move { choice: :fallback, limit: 19m }) == "15.62 0.610"
 }
 
+test "on the fallback's last try, modes that only fit without the reserve don't crowd one out" {
+  tight = List.filled_by(4, n => Mode {
+    name: "tight{n}",
+    quality: 900,
+    estimate: WrittenSpan { length: 28m },
+  })
+
+  job = Job { ..dairy(), better: tight + dairy().better }
+  position = Position { ..Position.start(job, 15m, none), fallback_tries: 1 }
+  expect shortlist(Problem(job, []), position).untried == [4, 0, 1, 2]
+}
+
 test "modes that can't fit don't crowd out one that can" {
   slow = List.filled_by(9, n => Mode {
     name: "slow{n}",
