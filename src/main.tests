@@ -1,9 +1,11 @@
 // These tests run the real main on a simulated machine, whose clock starts just after 09:00.
+import json
 import server/scenarios {
   CommandResult, move_clock, read_file, run_command, start_command, wait, write_file,
 }
 import ./fake_dairy { Behavior, answer, attempted, behave, give_history, in_dairy }
-import ./samples { dairy_json, spotless }
+import ./history { Outcome, PastRun }
+import ./samples { dairy_json, past_runs, spotless }
 
 with scenarios
 
@@ -166,6 +168,40 @@ test "yesterday's answer doesn't count for today" {
     move_clock(24h)
     expect run_command("run dairy --by 4m").stdout.contains("Published: rough")
     expect read_file("dairy/shifts/2027-03-02/checked.rough.40") == "rough routes\n"
+  })
+}
+
+test "a shift is named for the deadline's date, and not the day that the run starts" {
+  in_dairy(() => {
+    move_clock(14h + 55m)
+    _ = run_command("run dairy --by 00:01")
+    expect read_file("dairy/shifts/2027-03-02/checked.rough.40") == "rough routes\n"
+  })
+}
+
+test "the history gets each attempt's outcome, and the planner's time without the check's" {
+  (behavior, outcome, seconds) = each(
+    (Behavior.slows_the_check, Outcome.succeeded, 600),
+    (Behavior.crashes, Outcome.failed, 600),
+    (Behavior.hangs_the_check, Outcome.failed, 600),
+    (Behavior.hangs, Outcome.abandoned, 692),
+  )
+  in_dairy(() => {
+    behave("tuned", behavior)
+    _ = run_command("run dairy --by 15m")
+    lines = read_file("dairy/history.jsonl") else ""
+    first = json.decode<PastRun>(lines.cut('\n').0)
+    expect first.mode == "tuned" and first.outcome == outcome
+    expect (first.took.length - seconds * 1s).abs() < 500ms
+  })
+}
+
+test "one slow success at the end of a long history enlarges the next run's reserve" {
+  in_dairy(() => {
+    give_history(spotless() + spotless() + past_runs("rough", :succeeded, 4m))
+    behave("tuned", :hangs)
+    running = start_command("run dairy --by 20m")
+    expect running.wait_for_exit(20m - 6m - 14s) is none and attempted() == "tuned rough"
   })
 }
 

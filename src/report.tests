@@ -1,6 +1,8 @@
 // What the report says, compared with what happened on the simulated machine.
 import server/scenarios { run_command, write_file }
+import ./attempt { Ending }
 import ./fake_dairy { Behavior, answer, attempted, behave, give_history, in_dairy }
+import ./job { Quality }
 import ./samples { dairy, dairy_json, past_runs, spotless }
 
 with scenarios
@@ -111,6 +113,40 @@ test exact_fate {
   1408s, 1213s    => "the other attempts ended with 20m13s left."
   1408s, 1214s    => "the other attempts left less before the fallback's reserve."
   1408s, 1408s    => "the fallback ran out of tries first."
+}
+
+test "every mode above the answer gets a line, best first, and no other does" {
+  (quality, modes) = each(
+    (39, "exact tuned rough"),
+    (40, "exact tuned"),
+    (69, "exact tuned"),
+    (70, "exact"),
+    (99, "exact"),
+    (100, ""),
+  )
+  report = Report {
+    answer: Grade { mode: "earlier", quality: Quality(quality) },
+    left_at_start: 0s,
+    left_at_end: 0s,
+  }
+
+  explanation = report.explain(Problem(dairy(), []))
+  expect explanation.lines()[1..].map(line => line.trim().cut(' ').0).join(" ") == modes
+}
+
+// The exit code after publishing an answer with `left` to go.
+fn exit_code_after(had_answer: Bool, left: Duration) -> u8 {
+  earlier: Grade? = if had_answer { Grade { mode: "rough", quality: 40 } } else { none }
+  var report = Report { answer: earlier, left_at_start: 1h, left_at_end: left }
+  ending: Ending = :published(Grade { mode: "tuned", quality: 70 })
+  report.add(Attempt { mode: dairy().better[0], started: Moment.epoch(), took: 10m, ending }, left)
+  report.exit_code()
+}
+
+test exit_code_after {
+  false, 0s   => 0
+  false, -1us => 3
+  true, -1us  => 0
 }
 
 test time_left {
