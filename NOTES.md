@@ -16,7 +16,7 @@
 2. Worse routes never replace better ones for the same shift, even after a crash or in a second run.
 3. Only whole routes that passed the check are published.
 4. If even the fallback seems too slow, I'm told at once, and it's tried anyway.
-5. If I don't get the best mode's routes, I'm told what happened to each better mode.
+5. If I don't get the best mode's routes, I'm told truly what happened to each better mode.
 6. An attempt that was abandoned leaves no process running.
 
 ## Other rules
@@ -33,6 +33,9 @@
 - The fallback only gives way to another attempt after four allowances, and then keeps just one try.
 - What an abandoned attempt printed is discarded, even if it exits with 0 when it's stopped.
 - An answer whose check ends after the deadline doesn't replace a published one.
+- An answer that's reported as published outlasts a power cut. One that "couldn't be published"
+  because of a disk error may be in place all the same, but then it may not outlast one.
+- The time that an untried mode "needs at least" is its quickest forecast success, plus the wrap-up.
 - An answer keeps the quality that it was published with, even if job.json changes. The fallback
   never runs once there's an answer, even one that now ranks below it. Remove `answer` to plan a
   shift afresh, as when its input has changed. Old shifts are never removed.
@@ -42,3 +45,4 @@
   so a run that's killed adds nothing. It leaves out attempts that were interrupted, couldn't start
   or couldn't be published.
 - SIGINT, SIGTERM and SIGHUP stop the attempt, write the report, and end the program by that signal.
+  Closing the pipe that it prints to, as `| head` does, stops it in the same way.
