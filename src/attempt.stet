@@ -90,7 +90,9 @@ fn run_check(assignment: Assignment, shift: Shift, mode: Mode) -> Exit {
 
 fn check_and_publish(assignment: Assignment, shift: Shift, mode: Mode) -> Ending {
   claim before Shift.publish(_, _) {
-    Shift.published returned none or (last Clock.now returned now and now <= assignment.due)
+    Shift.published returned none or after run_check(_, _, _) returned _ {
+      any Clock.now returned now { now <= assignment.due }
+    }
   }
 
   verdict = run_check(assignment, shift, mode)

@@ -29,6 +29,7 @@ pub fn require_program(words: Words, folder: Path) {
 pub fn Invocation.run_until(self, cutoff: Moment, grace: Duration) -> Exit {
   claim before clock.sleep_until(until, _) { until == cutoff }
   claim before exec.stop(_, _, patience) { patience == grace }
+  claim last Invocation.run(invoked, _, _) returned result and identical(invoked, self)
 
   @run(grace, () => { _ = clock.sleep_until(cutoff, clock_check_interval) })
 }
@@ -37,6 +38,7 @@ pub fn Invocation.run_until(self, cutoff: Moment, grace: Duration) -> Exit {
 pub fn Invocation.run_for(self, limit: Duration) -> Exit {
   claim before Timer.sleep(length) { length == limit }
   claim before exec.stop(_, _, patience) { patience == 0s }
+  claim last Invocation.run(invoked, _, _) returned result and identical(invoked, self)
 
   @run(0s, () => { _ = Timer.sleep(limit) })
 }

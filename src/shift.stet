@@ -16,7 +16,9 @@ pub type Shift { path: Path, folder: io.Folder, _lock: io.Lock }
 pub fn Shift.open(path: Path) -> Shift {
   // Whatever answer this run finds will outlast a power cut.
   claim if succeeds {
-    after io.Folder.lock(_, _) returned _ { io.Folder.sync returned _ }
+    after io.Folder.lock(locked, _) returned _ {
+      any io.Folder.sync(synced, name) returned _ { identical(synced, locked) and name == "" }
+    }
   }
 
   io.make_folders(path)
