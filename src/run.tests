@@ -178,3 +178,13 @@ test "a disk that fails as one answer is published doesn't cost the fallback its
     expect running.stdout().contains("tuned (70) finished in 10m, but couldn't be published")
   })
 }
+
+test "a reader that closes the output doesn't cost the trucks their routes" {
+  in_dairy(() => {
+    behave("tuned", :hangs)
+    running = start_command("run dairy --by 15m")
+    wait(1m)
+    running.close_output()
+    expect running.wait_for_exit(14m) == 0 and answer() == "rough routes\n"
+  })
+}
