@@ -45,4 +45,5 @@
   so a run that's killed adds nothing. It leaves out attempts that were interrupted, couldn't start
   or couldn't be published.
 - SIGINT, SIGTERM and SIGHUP stop the attempt, write the report, and end the program by that signal.
-  Closing the pipe that it prints to, as `| head` does, stops it in the same way.
+- A run never waits for whoever reads its output, apart from two seconds at the end. Lines that can't
+  be written are dropped, and that changes neither the answer nor the exit code.

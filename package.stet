@@ -5,5 +5,6 @@ limits src/main.stet
   may read $1, /etc/localtime, /usr/share/zoneinfo
   may edit $1/history.jsonl, $1/shifts
   may run anything
-  only src/process may use programs
+  only src/process may use programs except Exec.standard_stream
+  only src/output may use Exec.standard_stream
   only src/attempt may use src/shift.Shift.publish

@@ -3,11 +3,13 @@ import cli
 import exec
 import io
 import sockets
+import unix { Stderr }
 import ./assignment { Assignment }
 import ./attempt
 import ./history
 import ./job { Name }
 import ./moves { Position, Problem }
+import ./output { ErrorQueue, OutputQueue, QueuedErrors, QueuedOutput }
 import ./plan
 import ./run
 import ./shift
@@ -61,10 +63,20 @@ fn perform(action: Action) -> u8 {
   match action {
     :run(folder, options) => run_job(Assignment.load(folder.path(), options.due, options.shift))
     :plan(folder, options) => show_plan(Assignment.load(folder.path(), options.due, options.shift))
+  } catch e {
+    io.report(2, "best-answer: {e}")
+  }
+}
+
+fn perform_with_queued_output(action: Action) -> u8 {
+  with OutputQueue = output.new_queue(), ErrorQueue = output.new_queue() {
+    output.write_during(() => {
+      with Console = QueuedOutput {}, Log, Stderr = QueuedErrors {} { perform(action) }
+    })
   }
 }
 
 fn main() -> u8 {
   action = cli.read<Action>("best-answer") catch e { return cli.report(e) }
-  perform(action) catch e { io.report(2, "best-answer: {e}") }
+  if action is :run(_, _) { perform_with_queued_output(action) } else { perform(action) }
 }

@@ -5,7 +5,6 @@ import server/scenarios {
   move_clock, power_loss, read_file, run_command, set_disk_fault, start_command, wait,
 }
 import ./fake_dairy { Behavior, answer, attempted, behave, give_history, in_dairy, run_in_dairy }
-import ./main
 import ./samples { spotless }
 
 with scenarios
@@ -48,7 +47,7 @@ test "an attempt that uses all of its time and its wrap-up still leaves the rese
   })
 }
 
-// Standard output that makes the program wait between a plan and its attempt.
+// Makes a run wait between a plan and its attempt. It only works without main's queues.
 data SlowReader {}
 
 SlowReader is Console {
@@ -62,7 +61,9 @@ SlowReader is Console {
 
 test "time that's lost before an attempt starts comes out of that attempt, and not the reserve" {
   run_in_dairy(
-    () => with Console = SlowReader {} { main.main() },
+    () => with Console = SlowReader {} {
+      to_the_end(Assignment.load("dairy", "15m", none)) catch _ { 2 }
+    },
     () => {
       behave("tuned", :hangs)
       running = start_command("run dairy --by 15m")

@@ -101,6 +101,10 @@ run_job 3 late 2020-01-01T05:30:00Z
 expect_text err "even the fallback seems too slow"
 expect_text late/shifts/today/answer "rough routes"
 
+echo "In a log of both streams, the warning comes before its plan."
+"$PROGRAM" run late --by 2020-01-01T05:30:00Z --shift logged > out 2>&1 || [ $? = 3 ]
+sed -n 2p out | grep -q "^warning: even the fallback" || fail "out of order"
+
 echo "A large answer is published whole, and other users can read it."
 umask 022
 make_job large 'echo rough routes' 'echo routes; seq 5000000'
