@@ -232,3 +232,13 @@ test "SIGTERM stops the attempt and keeps the answer, and isn't held against the
       """
   })
 }
+
+test "raising the qualities in job.json doesn't let a lesser mode replace the best one's answer" {
+  in_dairy(() => {
+    _ = run_command("run dairy --by 1h")
+    expect answer() == "exact routes\n"
+
+    write_file("dairy/job.json", dairy_json.replace("100,", "150,").replace("70,", "110,"))
+    expect run_command("run dairy --by 15m").exit_code == 0 and answer() == "exact routes\n"
+  })
+}
