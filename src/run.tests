@@ -1,11 +1,13 @@
 // The rules that must always hold, tried on the whole program while things go wrong.
+import json
 import sim
 import unix { SignalKind }
 import server/scenarios {
-  move_clock, power_loss, read_file, run_command, set_disk_fault, start_command, wait,
+  move_clock, power_loss, read_file, run_command, set_disk_fault, start_command, wait, write_file,
 }
 import ./fake_dairy { Behavior, answer, attempted, behave, give_history, in_dairy, run_in_dairy }
-import ./samples { spotless }
+import ./job { Job }
+import ./samples { dairy, spotless }
 
 with scenarios
 
@@ -84,6 +86,50 @@ test "whatever fails during an improvement, the answer stays whole and gets no w
     expect survivor == "exact routes\n"
       or (survivor == "tuned routes\n" and not result.stdout.contains("Published: exact"))
     expect run_command("run dairy --by 4m").exit_code == 0 and answer() == survivor
+  })
+}
+
+// The qualities in one version of job.json. Either better mode may be the best, or they may tie.
+data Ratings { rough: u8, tuned_gain: u8, exact_gain: u8 }
+
+fn Ratings.of(self, mode: Str) -> Int {
+  rough = 1 + Int(@rough)
+  match mode {
+    "rough" => rough
+    "tuned" => rough + 1 + @tuned_gain
+    "exact" => rough + 1 + @exact_gain
+    else => panic("no such mode")
+  }
+}
+
+fn Ratings.write_job(self) {
+  job = dairy()
+  fallback = Mode { ..job.fallback, quality: @of("rough") }
+  better = job.better.map(mode => Mode { ..mode, quality: @of(mode.name) })
+  write_file("dairy/job.json", json.encode(Job { ..job, fallback, better }))
+}
+
+data Rerun { ratings: Ratings, tuned_works: Bool, exact_works: Bool }
+type FewReruns = List<Rerun> where it.size <= 3
+
+test "however the qualities change, a run ends with the best routes by its own job.json" (
+  reruns: FewReruns,
+) {
+  in_dairy(() => {
+    var held = "rough"
+    for rerun in reruns {
+      rerun.ratings.write_job()
+      var best = rerun.ratings.of(held)
+      for (mode, works) in [("tuned", rerun.tuned_works), ("exact", rerun.exact_works)] {
+        behave(mode, if works { :is_quick } else { :crashes })
+        if works { best = max(best, rerun.ratings.of(mode)) }
+      }
+
+      output = run_command("run dairy --by 3h").stdout
+      held = (answer() else "").cut(' ').0
+      expect rerun.ratings.of(held) == best
+      expect output.contains("Published: {held}, quality {best} of ")
+    }
   })
 }
 
