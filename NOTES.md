@@ -36,9 +36,10 @@
 - An answer that's reported as published outlasts a power cut. One that "couldn't be published"
   because of a disk error may be in place all the same, but then it may not outlast one.
 - The time that an untried mode "needs at least" is its quickest forecast success, plus the wrap-up.
-- An answer keeps the quality that it was published with, even if job.json changes. The fallback
-  never runs once there's an answer, even one that now ranks below it. Remove `answer` to plan a
-  shift afresh, as when its input has changed. Old shifts are never removed.
+- An answer is worth what job.json now gives its mode. If that name has left the job, it keeps the
+  quality that it was published with, and the fallback doesn't run even if it's rated higher.
+- Remove `answer` to plan a shift afresh, as when its input, its check or a mode's arguments have
+  changed. Old shifts are never removed.
 - A run won't begin if another is working on the shift, if `answer` was written by hand, or if the
   planner or the check can't be found.
 - A history that's damaged or can't be written only causes a warning. It's added to when a run ends,

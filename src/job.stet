@@ -39,6 +39,8 @@ pub data Job {
 
 pub Job is Json
 
+pub fn Job.modes(self) -> List<Mode> { @better + [@fallback] }
+
 fn has_distinct_names(fallback: Mode, better: [Mode]) -> Bool {
   names = Set.of(better.map(mode => mode.name))
   names.size == better.size and not names.has(fallback.name)

@@ -46,7 +46,7 @@ fn run_job(assignment: Assignment) -> u8 {
 
 fn show_plan(assignment: Assignment) -> u8 {
   problem = Problem(assignment.job, history.load(assignment.history_file()))
-  held = shift.published_in(assignment.shift_folder())?.quality
+  held = shift.published_in(assignment.shift_folder(), assignment.job.modes())?.quality
   now = Clock.now()
   left = assignment.due - now
   Console.print("{assignment.title()}\n{wording.forecasts(problem, left)}")

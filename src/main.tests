@@ -240,5 +240,6 @@ test "raising the qualities in job.json doesn't let a lesser mode replace the be
 
     write_file("dairy/job.json", dairy_json.replace("100,", "150,").replace("70,", "110,"))
     expect run_command("run dairy --by 15m").exit_code == 0 and answer() == "exact routes\n"
+    expect run_command("plan dairy --by 15m").stdout.contains("Nothing can improve")
   })
 }

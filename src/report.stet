@@ -98,7 +98,7 @@ fn Report.obstacle(self, problem: Problem, contender: Contender) -> Obstacle {
 
   if @is_interrupted { return :interrupted }
 
-  // An earlier run's answer can rank below the fallback if job.json has changed since.
+  // An earlier run's answer can rank below the fallback if its mode has since left the job.
   if contender.mode.name == problem.fallback.mode.name { return :already_answered }
 
   quickest = contender.forecast.quickest()

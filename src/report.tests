@@ -89,11 +89,14 @@ test "each shortage of time has its own explanation" {
   })
 }
 
-test "a fallback that's been rated above the published answer isn't said to be short of time" {
+test "a new fallback that's rated above the published answer isn't said to be short of time" {
   in_dairy(() => {
     _ = run_command("run dairy --by 4m")
-    write_file("dairy/job.json", dairy_json.replace("40,", "41,"))
-    expect fate_in(run_command("run dairy --by 4m").stdout, "rough")
+    write_file(
+      "dairy/job.json",
+      dairy_json.replace(`"rough", "quality": 40`, `"new", "quality": 41`),
+    )
+    expect fate_in(run_command("run dairy --by 4m").stdout, "new")
       == "wasn't tried: the fallback only runs while there's no answer."
   })
 }

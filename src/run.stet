@@ -54,7 +54,7 @@ pub fn to_the_end(assignment: Assignment) -> u8 {
   job = assignment.job
   process.require_program(job.command, assignment.folder)
   process.require_program(job.check, assignment.folder)
-  shift = Shift.open(assignment.shift_folder())
+  shift = Shift.open(assignment.shift_folder(), job.modes())
   answer = shift.published()
   Console.print(assignment.title())
 

@@ -20,7 +20,7 @@ pub fn dairy() -> Job {
   json.try_decode<Job>(dairy_json) else panic("the sample is valid")
 }
 
-pub fn dairy_modes() -> List<Mode> { dairy().better + [dairy().fallback] }
+pub fn dairy_modes() -> List<Mode> { dairy().modes() }
 
 pub fn past_runs(mode: Str, outcome: Outcome, took: Span, count: Size = 1) -> List<PastRun> {
   List.filled(count, PastRun { mode, outcome, took: WrittenSpan { length: took } })

@@ -5,15 +5,15 @@
 import error
 import file_details
 import io
-import ./job { Name, Quality }
+import ./job { Mode, Name, Quality }
 
 // Where an answer came from.
 pub data Grade { mode: Name, quality: Quality }
 
 // It keeps other runs out of the folder. The system releases the lock however this process ends.
-pub type Shift { path: Path, folder: io.Folder, _lock: io.Lock }
+pub type Shift { path: Path, modes: List<Mode>, folder: io.Folder, _lock: io.Lock }
 
-pub fn Shift.open(path: Path) -> Shift {
+pub fn Shift.open(path: Path, take modes: List<Mode>) -> Shift {
   // Whatever answer this run finds will outlast a power cut.
   claim if succeeds {
     after io.Folder.lock(locked, _) returned _ {
@@ -28,7 +28,7 @@ pub fn Shift.open(path: Path) -> Shift {
   }
 
   folder.sync()  // An earlier run may have been killed before its link was durable.
-  Shift { path, folder, _lock: lock }
+  Shift { path, modes, folder, _lock: lock }
 }
 
 // The file that an attempt writes, and that the check reads.
@@ -48,16 +48,20 @@ pub fn Shift.discard_candidate(self) { @folder.remove("candidate", durable: fals
 // A second run adds to the file, so that the reasons that the first one gave aren't lost.
 pub fn Shift.add_report(self, lines: Str) { @folder.append_lines("report.txt", lines) }
 
-pub fn Shift.published(self) -> Grade? { published_in(@path) }
+pub fn Shift.published(self) -> Grade? { published_in(@path, @modes) }
 
 // Returns none if there's no answer, or if someone has removed the file that it links to.
-pub fn published_in(path: Path) -> Grade? {
+//
+// job.json may have changed since, and qualities from two versions of it can't be compared. So the
+// answer is worth what `modes` says, and the quality in its name only counts if its mode has gone.
+pub fn published_in(path: Path, modes: [Mode]) -> Grade? {
   answer: Path = "{path}/answer"
   if io.stat(answer) is none { return none }
   target = file_details.link_target(answer) catch io.Error { reason: :invalid, .. } { [] }
   grade = Grade.from_file_name(target)
     else fail error.other("{answer.display()} has an unknown quality, so it won't be replaced")
-  grade
+  mode = modes.first_where(other => other.name == grade.mode) else return grade
+  Grade { ..grade, quality: mode.quality }
 }
 
 // Publishes the candidate unless the answer is already as good, and returns the answer's grade.

@@ -2,16 +2,17 @@ import system { FakeDisk }
 
 with Fs, Disk, FileInfo, FileControl = FakeDisk.new()
 
-// Each offer is a run of its own, whose answer is its quality in digits.
+// Each offer is a run of its own, whose answer is its quality in digits. These tests list no modes,
+// so an answer keeps the quality that it was published with.
 fn offer(quality: Quality) -> Quality {
-  shift = Shift.open("monday")
+  shift = Shift.open("monday", [])
   io.save(shift.candidate(), "{quality}", durable: false)
   shift.publish(Grade { mode: "mode", quality }).quality
 }
 
 // Also checks that the answer is the one that its grade says it is.
 fn standing() -> Quality? {
-  grade = try published_in("monday")
+  grade = try published_in("monday", [])
   expect io.read_text("monday/answer") == "{grade.quality}"
   grade.quality
 }
@@ -36,7 +37,7 @@ test "a power cut leaves the old answer or the new one, and a worse one can't fo
 }
 
 test "a second run is kept out until the first has ended" {
-  first = Shift.open("monday")
+  first = Shift.open("monday", [])
   expect offer(40) fails e and "{e}".contains("another run")
   _ = take first
   expect offer(40) == 40
@@ -60,14 +61,14 @@ test "an answer that a run has found outlasts a power cut, wherever the last run
   Fs.snapshot_at = each(0..12)
   _ = offer(100)
   with Fs, Disk, FileInfo, FileControl = Fs.at_snapshot() {
-    found = Shift.open("monday").published()?.quality
+    found = Shift.open("monday", []).published()?.quality
     Disk.restart(each(0..8))
     expect found is not none and standing() == found
   }
 }
 
 test "an answer that's reported as published outlasts a power cut, even after a disk error" {
-  shift = Shift.open("monday")
+  shift = Shift.open("monday", [])
   io.save(shift.candidate(), "100", durable: false)
   Fs.failing_changes = [each(0..8)]
   _ = shift.publish(Grade { mode: "better", quality: 100 }) catch _ {}
@@ -85,7 +86,7 @@ test "a grade reads back from its file's name" (grade: Grade) {
 
 test "the longest name and the highest quality can be published" {
   grade = Grade { mode: "m".repeat(200), quality: Int.max_value() }
-  shift = Shift.open("monday")
+  shift = Shift.open("monday", [])
   shift.prepare_candidate()
   expect shift.publish(grade) == grade and shift.published() == grade
 }
