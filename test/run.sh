@@ -112,6 +112,17 @@ run_job 0 large 1m
 sh large/exact | cmp - large/shifts/today/answer
 [ "$(stat -L -c %a large/shifts/today/answer)" = 644 ] || fail "the answer is private"
 
+for name in job.json history.jsonl shifts; do
+  echo "What's in the job's folder may be a link to somewhere else: $name."
+  make_job linked_$name 'echo rough routes' 'echo exact routes'
+  mkdir linked_$name/shifts
+  mv linked_$name/$name moved_$name
+  ln -s ../moved_$name linked_$name/$name
+  run_job 0 linked_$name 1m
+  expect_text linked_$name/shifts/today/answer "exact routes"
+  [ ! -s err ] || fail "there was a warning"
+done
+
 for program in grep sh; do
   echo "A missing checker or planner is reported before any attempt: $program."
   make_job no_$program 'touch ran' 'touch ran'
