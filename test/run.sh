@@ -123,6 +123,18 @@ for name in job.json history.jsonl shifts; do
   [ ! -s err ] || fail "there was a warning"
 done
 
+for make in mkfifo mkdir "ln -s /dev/null"; do
+  echo "A history that isn't a file only causes warnings: $make."
+  rm -rf odd
+  make_job odd 'echo rough routes' 'echo exact routes'
+  rm odd/history.jsonl
+  $make odd/history.jsonl
+  timeout -s KILL 20 "$PROGRAM" run odd --by 1m --shift today > out 2> err || fail "the run failed"
+  expect_text odd/shifts/today/answer "exact routes"
+  expect_text err "warning: can't read the history"
+  expect_text err "warning: can't add to the history"
+done
+
 for program in grep sh; do
   echo "A missing checker or planner is reported before any attempt: $program."
   make_job no_$program 'touch ran' 'touch ran'
