@@ -16,7 +16,7 @@ pub PastRun is Json { is_saved = true }
 // The trucks need routes whatever has happened to the history, so damage is only a warning.
 pub fn load(file: Path) -> List<PastRun> {
   var runs = List<PastRun>(), damaged_lines = 0
-  io.reader(file).each_line(line => {
+  open(file).each_line(line => {
     if line.utf8() is some(text) and json.try_decode<PastRun>(text) is some(run) {
       runs.push(run)
     } else if not line.trim().is_empty() {
@@ -31,6 +31,13 @@ pub fn load(file: Path) -> List<PastRun> {
   }
 
   runs
+}
+
+// Reading a pipe or a device might never end.
+fn open(file: Path) -> io.Reader {
+  opened = io.open(file)
+  if opened.stat().kind is not :file { fail opened.error(:not_file) }
+  opened.into_reader()
 }
 
 pub fn record(file: Path, runs: [PastRun]) {
