@@ -235,3 +235,15 @@ test "a reader that closes the output doesn't cost the trucks their routes" {
     expect running.wait_for_exit(14m) == 0 and answer() == "rough routes\n"
   })
 }
+
+test "after a signal, a slow disk has the job's margin to take the report" {
+  in_dairy(() => {
+    behave("tuned", :ignores_sigterm)
+    running = start_command("run dairy --by 15m")
+    wait(1m)
+    set_disk_fault(:slow(1s))
+    running.signal(:term)
+    expect running.wait_for_exit(10s) == 143
+    expect running.stdout().ends_with("wasn't tried before the run was interrupted.\n")
+  })
+}
