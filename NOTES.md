@@ -9,6 +9,11 @@
 - **What if the fallback itself keeps failing?** It gets three tries, and the third is kept until no
   other mode fits. The spec's reserve has no exception, so a mode that would only fit without the
   reserve isn't tried even then. The run ends with no answer, and says so.
+- **Should a failed try be repeated later?** Today there's no pause between tries. If the planner's
+  input or licence is missing for a moment, a run can use them all up at once, and end with no answer
+  hours before the deadline. The alternative is to spread the tries over the time that's left.
+- **Should an attempt run without its log?** Today it doesn't start if its log can't be opened. Logs
+  are private to the user who made them, so that could stop a second user from rerunning a shift.
 - **What is quality?** A number that the job gives each mode. The check only accepts or rejects.
 
 ## Rules that must always hold
@@ -46,5 +51,5 @@
   so a run that's killed adds nothing. It leaves out attempts that were interrupted, couldn't start
   or couldn't be published.
 - SIGINT, SIGTERM and SIGHUP stop the attempt, write the report, and end the program by that signal.
-- A run never waits for whoever reads its output, apart from two seconds at the end. Lines that can't
-  be written are dropped, and that changes neither the answer nor the exit code.
+- A run only waits for whoever reads its output at the very end, for two seconds. Lines that can't
+  be written are dropped, and the run goes on. The report is in `report.txt` all the same.
