@@ -15,6 +15,7 @@ pub type Behavior =
   | works
   | is_quick
   | crashes
+  | lacks_input
   | is_wrong
   | hangs
   | ignores_sigterm
@@ -34,6 +35,10 @@ pub fn run_in_dairy(program: concurrent fn() -> u8, scene: fn()) {
 }
 
 pub fn behave(mode: Str, behavior: Behavior) { write_file("dairy/{mode}.behavior", behavior.name) }
+
+pub fn behave_all(behavior: Behavior) {
+  for mode in dairy_modes() { behave(mode.name, behavior) }
+}
 
 pub fn give_history(runs: [PastRun]) {
   write_file("dairy/history.jsonl", runs.map(run => "{json.encode(run)}\n").join(""))
@@ -70,6 +75,8 @@ fn planner() -> u8 {
 }
 
 fn play(name: Str, usual_time: Duration, behavior: Behavior) -> u8 {
+  if behavior is :lacks_input { return 66 }
+
   Console.print(match behavior {
     :is_wrong => "nonsense"
     :slows_the_check => "intricate {name} routes"

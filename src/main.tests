@@ -3,7 +3,7 @@ import json
 import server/scenarios {
   CommandResult, move_clock, read_file, run_command, start_command, wait, write_file,
 }
-import ./fake_dairy { Behavior, answer, attempted, behave, give_history, in_dairy }
+import ./fake_dairy { Behavior, answer, attempted, behave, behave_all, give_history, in_dairy }
 import ./history { Outcome, PastRun }
 import ./samples { dairy_json, past_runs, spotless }
 
@@ -241,5 +241,15 @@ test "raising the qualities in job.json doesn't let a lesser mode replace the be
     write_file("dairy/job.json", dairy_json.replace("100,", "150,").replace("70,", "110,"))
     expect run_command("run dairy --by 15m").exit_code == 0 and answer() == "exact routes\n"
     expect run_command("plan dairy --by 15m").stdout.contains("Nothing can improve")
+  })
+}
+
+test "input that arrives a second late still gets the trucks their routes" {
+  in_dairy(() => {
+    behave_all(:lacks_input)
+    running = start_command("run dairy --by 2h")
+    _ = running.wait_for_exit(1s)
+    behave_all(:works)
+    expect running.wait_for_exit(2h) == 0 and answer() == "exact routes\n"
   })
 }
