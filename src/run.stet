@@ -43,6 +43,15 @@ pub fn to_the_end(assignment: Assignment) -> u8 {
       or (last attempt.make(_, _, mode, _) returned _ and mode == assignment.job.fallback)
   }
 
+  // Nor does it give up while there's time for another round.
+  claim before Report.explain(report, _) {
+    report.is_interrupted
+      or report.answer is not none
+      or (last Clock.now returned now and any history.load(_) returned past {
+        spare_micros(assignment, Forecast(assignment.job.fallback, past).allowance, now) <= 0
+      })
+  }
+
   // It only ends with an answer once each better mode has been tried, or has run out of time.
   claim before Report.explain(report, problem) {
     report.is_interrupted
@@ -126,6 +135,13 @@ spec fn is_safe_cutoff(
   left_once_stopped >= allowance.micros() + wrap_up
     or is_last_resort
     or (has_answer() and left_once_stopped >= 0)
+}
+
+// The time from `moment` until one wrap-up before the fallback's reserve.
+spec fn spare_micros(assignment: Assignment, allowance: Span, moment: Moment) -> Int {
+  job = assignment.job
+  wrap_up = (max(job.stop_grace.length, job.check_limit.length) + job.margin.length).micros()
+  assignment.due.micros() - moment.micros() - wrap_up - (allowance.micros() + wrap_up)
 }
 
 fn conclude(assignment: Assignment, shift: Shift, explanation: Str) {

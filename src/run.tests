@@ -5,7 +5,9 @@ import unix { SignalKind }
 import server/scenarios {
   move_clock, power_loss, read_file, run_command, set_disk_fault, start_command, wait, write_file,
 }
-import ./fake_dairy { Behavior, answer, attempted, behave, give_history, in_dairy, run_in_dairy }
+import ./fake_dairy {
+  Behavior, answer, attempted, behave, behave_all, give_history, in_dairy, run_in_dairy,
+}
 import ./job { Job }
 import ./samples { dairy, spotless }
 
@@ -36,6 +38,25 @@ test "however the better modes behave, routes are on time and any drop is explai
       or (routes == "exact routes\n" and exact is :works | :is_quick | :slows_the_check)
     expect running.stdout().contains("  exact (100) ") == (routes != "exact routes\n")
     expect running.stdout().contains("  tuned (70) ") == (routes == "rough routes\n")
+  })
+}
+
+// The outage may last until just before the moment that's one wrap-up before the reserve.
+test "however long an outage lasts, routes are on time if it ends before the reserve" (
+  outage_length: u8,
+  spare_length: u8,
+  has_history: Bool,
+) {
+  in_dairy(() => {
+    if has_history { give_history(spotless()) }
+    behave_all(:lacks_input)
+    outage = Int(outage_length) * 3s
+    after_outage = 1s + Int(spare_length) * 3s + 14s + reserve
+    running = start_command("run dairy --by {outage + after_outage}")
+    expect running.wait_for_exit(outage) is none
+    behave_all(:works)
+    expect running.wait_for_exit(after_outage) == 0 and answer() is not none
+    expect not running.stderr().contains("too slow")
   })
 }
 
