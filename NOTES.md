@@ -9,9 +9,6 @@
 - **What if the fallback itself keeps failing?** It gets three tries, and the third is kept until no
   other mode fits. The spec's reserve has no exception, so a mode that would only fit without the
   reserve isn't tried even then. The run ends with no answer, and says so.
-- **Should a failed try be repeated later?** Today there's no pause between tries. If the planner's
-  input or licence is missing for a moment, a run can use them all up at once, and end with no answer
-  hours before the deadline. The alternative is to spread the tries over the time that's left.
 - **Should an attempt run without its log?** Today it doesn't start if its log can't be opened. Logs
   are private to the user who made them, so that could stop a second user from rerunning a shift.
 - **What is quality?** A number that the job gives each mode. The check only accepts or rejects.
@@ -23,6 +20,8 @@
 4. If even the fallback seems too slow, I'm told at once, and it's tried anyway.
 5. If I don't get the best mode's routes, I'm told truly what happened to each better mode.
 6. An attempt that was abandoned leaves no process running.
+7. Unless I interrupt it, a run never gives up without routes while there's time for another round,
+   and waiting never eats into the fallback's reserve.
 
 ## Other rules
 - A time of day that passed less than six hours ago is a missed deadline, and not tomorrow's. When
@@ -34,8 +33,11 @@
 - A plan maximizes expected quality, and counts a missed deadline as ten times as bad as the best
   answer is good. In a near tie it takes the best mode with an 85% chance, or else the fallback.
 - A plan weighs the four most promising better modes. Others get their turn in later plans.
-- Each better mode is tried at most once in a run, and only if it has some chance of finishing.
+- Each better mode is tried at most once in a round, and only if it has some chance of finishing.
 - The fallback only gives way to another attempt after four allowances, and then keeps just one try.
+- A wait's cutoff follows the wall clock, but its length doesn't, so setting the clock back can't
+  stretch it.
+- The report gives a mode that had more than three tries by their number and how the last ended.
 - What an abandoned attempt printed is discarded, even if it exits with 0 when it's stopped.
 - An answer whose check ends after the deadline doesn't replace a published one.
 - An answer that's reported as published outlasts a power cut. One that "couldn't be published"
@@ -49,7 +51,8 @@
   planner or the check can't be found.
 - A history that's damaged or can't be written only causes a warning. It's added to when a run ends,
   so a run that's killed adds nothing. It leaves out attempts that were interrupted, couldn't start
-  or couldn't be published.
-- SIGINT, SIGTERM and SIGHUP stop the attempt, write the report, and end the program by that signal.
+  or couldn't be published, and failures after the first round.
+- SIGINT, SIGTERM and SIGHUP stop the attempt or the wait, write the report, and end the program by
+  that signal.
 - A run only waits for whoever reads its output at the very end, for two seconds. Lines that can't
   be written are dropped, and the run goes on. The report is in `report.txt` all the same.

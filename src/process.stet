@@ -6,7 +6,7 @@ import tasks
 import ./job { Words }
 
 // How often to look at the wall clock, in case it was set or the machine was suspended.
-const clock_check_interval = 250ms
+pub const clock_check_interval = 250ms
 
 pub type Exit = exited(Int) | killed(Int) | not_started(Text) | out_of_time | interrupted
 

@@ -5,10 +5,14 @@ import ./moves { Contender, Problem }
 import ./shift { Grade }
 import ./span { Span }
 
+// A mode with more tries than this only has its last one described.
+const tries_to_list = 3
+
 pub data Report {
   answer: Grade?,
   late_by: Span? = none,
-  attempts: List<Attempt> = [],
+  earlier_rounds: List<List<Attempt>> = [],
+  attempts: List<Attempt> = [],  // Those of the latest round.
   left_at_start: Duration,
   left_at_end: Duration,
   is_interrupted: Bool = false,
@@ -32,6 +36,10 @@ pub fn Report.add(edit self, take made: Attempt, left: Duration) {
 
   @attempts.push(made)
 }
+
+pub fn Report.start_round(edit self) { @earlier_rounds.push(replace(edit @attempts, [])) }
+
+pub fn Report.rounds(self) -> List<List<Attempt>> { @earlier_rounds + [@attempts] }
 
 pub spec fn Report.has_tried(self, mode: Mode) -> Bool {
   any made in @attempts { made.mode.name == mode.name }
@@ -76,7 +84,11 @@ fn Report.headline(self, top_quality: Int) -> Text {
 }
 
 fn Report.fate(self, problem: Problem, contender: Contender) -> Text {
-  tries = @attempts.filter(made => made.mode.name == contender.mode.name)
+  tries = @rounds().flat_map(round => round.filter(made => made.mode.name == contender.mode.name))
+  if tries.size > tries_to_list {
+    return "had {tries.size} tries, and the last {tries[tries.size - 1].describe()}"
+  }
+
   if not tries.is_empty() { return tries.map(made => made.describe()).join("; then it ") }
 
   need = contender.forecast.quickest() + problem.wrap_up

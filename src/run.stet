@@ -1,4 +1,6 @@
-// Makes attempts until there's nothing better to try, with a new plan after each.
+// Makes attempts until there's nothing better to try, with a new plan after each. If that leaves no
+// answer, it waits and then starts another round of them.
+import clock
 import tasks
 import ./assignment { Assignment }
 import ./attempt { Attempt }
@@ -12,6 +14,10 @@ import ./report { Report }
 import ./shift { Shift }
 import ./span { Span, WrittenSpan }
 import ./wording
+
+// Each wait between rounds is twice as long as the last, within these bounds.
+const first_wait = 1s
+const longest_wait = 1m
 
 // Returns the exit code. It fails only if it can't begin, since later trouble just ends the attempt
 // that meets it.
@@ -52,7 +58,16 @@ pub fn to_the_end(assignment: Assignment) -> u8 {
       })
   }
 
-  // It only ends with an answer once each better mode has been tried, or has run out of time.
+  // Each wait comes with a warning, and is cut off as early as an attempt would be.
+  claim before wait_for_next_round(_, cutoff) {
+    wording.announce_wait.calls.size == wait_for_next_round.calls.size + 1
+      and any history.load(_) returned past {
+        spare_micros(assignment, Forecast(assignment.job.fallback, past).allowance, cutoff) >= 0
+      }
+  }
+
+  // It only ends with an answer once each better mode has been tried in the last round, or has run
+  // out of time.
   claim before Report.explain(report, problem) {
     report.is_interrupted
       or (last Clock.now returned now
@@ -72,9 +87,11 @@ pub fn to_the_end(assignment: Assignment) -> u8 {
   var now = Clock.now()
   var position = Position.start(job, assignment.due - now, answer?.quality)
   var report = Report { answer, left_at_start: position.left, left_at_end: position.left }
+  var next_wait: Span = first_wait
   loop {
     invariant position.left == assignment.due - now and last Clock.now returned now
     invariant wording.announce.calls.size == attempt.make.calls.size
+    invariant wording.announce_wait.calls.size == wait_for_next_round.calls.size
     invariant if position.held is not none { has_answer() }
     invariant (position.held is none) == (report.answer is none)
     invariant if position.held is some(held) and report.answer is some(grade) {
@@ -91,17 +108,26 @@ pub fn to_the_end(assignment: Assignment) -> u8 {
 
     report.is_interrupted = tasks.is_canceled()
     if report.is_interrupted { break }
-    next = plan.next(problem, position) else break
-    wording.announce(assignment, problem, next, now)
+    if plan.next(problem, position) is some(next) {
+      wording.announce(assignment, problem, next, now)
 
-    // The cutoff counts from before the planning, so that slow planning can't eat into the reserve.
-    mode = problem.contender(next.move.choice).mode
-    made = attempt.make(assignment, shift, mode, now + next.move.limit)
-    ended = Clock.now()
-    Console.print("{assignment.time_of_day(ended)} {mode.name} {made.describe()}")
-    report.add(made, assignment.due - ended)
+      // The cutoff counts from before the planning, so slow planning can't eat into the reserve.
+      mode = problem.contender(next.move.choice).mode
+      made = attempt.make(assignment, shift, mode, now + next.move.limit)
+      ended = Clock.now()
+      Console.print("{assignment.time_of_day(ended)} {mode.name} {made.describe()}")
+      report.add(made, assignment.due - ended)
+      position = problem.after(position, next.move, made.ending.outcome())
+    } else {
+      spare = problem.longest_limit(position.left, has_answer: false)
+      if position.held is not none or spare <= 0s { break }
+      wording.announce_wait(assignment, min(next_wait, spare), now)
+      wait_for_next_round(next_wait, now + spare)
+      next_wait = min(next_wait * 2, longest_wait)
+      report.start_round()
+      position = Position.start(job, position.left, none)
+    }
 
-    position = problem.after(position, next.move, made.ending.outcome())
     now = Clock.now()
     position.left = assignment.due - now
   }
@@ -111,7 +137,7 @@ pub fn to_the_end(assignment: Assignment) -> u8 {
     conclude(assignment, shift, report.explain(problem))
 
     // This comes last because it may have to wait for other runs.
-    remember(assignment, report.attempts)
+    remember(assignment, report.rounds())
   })
 
   report.exit_code()
@@ -144,6 +170,16 @@ spec fn spare_micros(assignment: Assignment, allowance: Span, moment: Moment) ->
   assignment.due.micros() - moment.micros() - wrap_up - (allowance.micros() + wrap_up)
 }
 
+// `length` doesn't follow the wall clock, so that setting that back can't stretch the wait.
+fn wait_for_next_round(length: Span, cutoff: Moment) {
+  claim before clock.sleep_until(until, _) { until == cutoff }
+
+  tasks.cancel_when(
+    () => { _ = tasks.sleep(length) },
+    () => { _ = clock.sleep_until(cutoff, process.clock_check_interval) },
+  )
+}
+
 fn conclude(assignment: Assignment, shift: Shift, explanation: Str) {
   shift.add_report("{assignment.title()}\n{explanation}\n") catch e {
     Log.line("warning: can't save the report: {e}")
@@ -152,8 +188,10 @@ fn conclude(assignment: Assignment, shift: Shift, explanation: Str) {
   Console.print(explanation)
 }
 
-fn remember(assignment: Assignment, attempts: [Attempt]) {
-  runs = attempts.filter(made => made.ending.belongs_in_history()).map(made => PastRun {
+fn remember(assignment: Assignment, rounds: [List<Attempt>]) {
+  // One outage mustn't push out the successes that the allowance rests on.
+  later = rounds[1..].flat_map(round => round.filter(made => made.ending.outcome() is not :failed))
+  runs = (rounds[0] + later).filter(made => made.ending.belongs_in_history()).map(made => PastRun {
     mode: made.mode.name,
     outcome: made.ending.outcome(),
     took: WrittenSpan { length: made.took },

@@ -4,7 +4,7 @@ import unicode
 import ./assignment { Assignment }
 import ./moves { Problem }
 import ./plan { Plan }
-import ./span
+import ./span { Span }
 
 pub fn forecasts(problem: Problem, left: Duration) -> Text {
   longest = problem.longest_limit(left, has_answer: true)
@@ -37,6 +37,14 @@ pub fn announce(assignment: Assignment, problem: Problem, plan: Plan, now: Momen
   odds =
     "expected quality {plan.odds.quality.to_fixed(1)}, risk of a miss {percent(plan.odds.miss)}"
   Console.print("         to be abandoned at {cutoff}; {odds}")
+}
+
+// Warns of a wait that begins at `now`.
+pub fn announce_wait(assignment: Assignment, length: Span, now: Moment) {
+  claim io.print_error called
+
+  when = "in {span.describe(length)}, at {assignment.time_of_day(now + length)}"
+  io.print_error("warning: there's no answer yet, so it will try again {when}")
 }
 
 fn too_slow(problem: Problem, left: Duration) -> Text {

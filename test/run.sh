@@ -76,7 +76,7 @@ expect_text out "but the check took too long"
 
 echo "A planner that's killed by a signal isn't published, and its output is removed."
 make_job killed 'echo rough routes; exit 1' 'echo exact routes; kill -KILL $$'
-run_job 1 killed 1m
+run_job 1 killed 10s
 expect_text out "exact (100) was killed by signal 9"
 [ "$(echo $(ls killed/shifts/today))" = "exact.log report.txt rough.log" ] || fail "files were left"
 
