@@ -40,6 +40,9 @@ pub fn behave_all(behavior: Behavior) {
   for mode in dairy_modes() { behave(mode.name, behavior) }
 }
 
+// From now on, the check rejects the routes of just these modes, whenever they were planned.
+pub fn reject(modes: [Text]) { write_file("dairy/rejected", modes.join(" ")) }
+
 pub fn give_history(runs: [PastRun]) {
   write_file("dairy/history.jsonl", runs.map(run => "{json.encode(run)}\n").join(""))
 }
@@ -98,6 +101,8 @@ fn checker() -> u8 {
   routes = io.read_stdin()
   if routes.contains("intricate") { _ = tasks.sleep(9s) }
   if routes.contains("riddle") { _ = tasks.sleep(100h) }
+  rejected = io.read_text("./rejected") catch io.Error { reason: :missing, .. } { "" }
+  if rejected.words().any(mode => routes.contains(mode)) { return 1 }
   if routes.ends_with(" routes\n") { 0 } else { 1 }
 }
 

@@ -3,7 +3,9 @@ import json
 import server/scenarios {
   CommandResult, move_clock, read_file, run_command, start_command, wait, write_file,
 }
-import ./fake_dairy { Behavior, answer, attempted, behave, behave_all, give_history, in_dairy }
+import ./fake_dairy {
+  Behavior, answer, attempted, behave, behave_all, give_history, in_dairy, reject,
+}
 import ./history { Outcome, PastRun }
 import ./samples { dairy_json, past_runs, spotless }
 
@@ -251,5 +253,13 @@ test "input that arrives a second late still gets the trucks their routes" {
     _ = running.wait_for_exit(1s)
     behave_all(:works)
     expect running.wait_for_exit(2h) == 0 and answer() == "exact routes\n"
+  })
+}
+
+test "an earlier run's answer that today's check rejects isn't vouched for" {
+  in_dairy(() => {
+    _ = run_command("run dairy --by 1h")
+    reject(["exact"])
+    expect run_command("run dairy --by 1h").exit_code == 1 and answer() == "exact routes\n"
   })
 }
