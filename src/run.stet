@@ -9,7 +9,7 @@ import ./history { PastRun }
 import ./job { Mode }
 import ./moves { Position, Problem }
 import ./plan
-import ./process
+import ./process { Invocation }
 import ./report { Report }
 import ./shift { Shift }
 import ./span { Span, WrittenSpan }
@@ -73,6 +73,17 @@ pub fn to_the_end(assignment: Assignment) -> u8 {
       or (last Clock.now returned now
         and report.left_at_end == assignment.due - now
         and report.leaves_nothing_in_reach(problem))
+  }
+
+  // Exit code 0 means that this run published the answer, which it only does after the check, or
+  // that the job's check has just passed the answer that's there.
+  claim if succeeds and result == 0 {
+    Shift.publish returned _
+      or (last Invocation.run_for(checker, _) returned :exited(0)
+        and checker.words == assignment.job.check
+        and any Shift.open(_, _) returned opened {
+          identical(checker.input, :file(opened.answer(), :read))
+        })
   }
 
   job = assignment.job

@@ -6,7 +6,7 @@ import server/scenarios {
   move_clock, power_loss, read_file, run_command, set_disk_fault, start_command, wait, write_file,
 }
 import ./fake_dairy {
-  Behavior, answer, attempted, behave, behave_all, give_history, in_dairy, run_in_dairy,
+  Behavior, answer, attempted, behave, behave_all, give_history, in_dairy, reject, run_in_dairy,
 }
 import ./job { Job }
 import ./samples { dairy, spotless }
@@ -150,6 +150,30 @@ test "however the qualities change, a run ends with the best routes by its own j
       held = (answer() else "").cut(' ').0
       expect rerun.ratings.of(held) == best
       expect output.contains("Published: {held}, quality {best} of ")
+    }
+  })
+}
+
+// A run for a shift, with the modes whose routes its check rejects.
+data Recheck { minutes: u8, rejects_rough: Bool, rejects_tuned: Bool, rejects_exact: Bool }
+type FewRechecks = List<Recheck> where it.size <= 3
+
+test "however the check changes its mind, exit code 0 means that it passes the answer today" (
+  reruns: FewRechecks,
+) {
+  in_dairy(() => {
+    behave_all(:is_quick)
+    _ = run_command("run dairy --by 4m")
+    for rerun in reruns {
+      var rejected = List<Text>()
+      if rerun.rejects_rough { rejected.push("rough") }
+      if rerun.rejects_tuned { rejected.push("tuned") }
+      if rerun.rejects_exact { rejected.push("exact") }
+      reject(rejected)
+
+      exit_code = run_command("run dairy --by {rerun.minutes}m").exit_code
+      routes = answer() else panic("an answer stays in place")
+      expect exit_code == if rejected.any(mode => routes.contains(mode)) { 1 } else { 0 }
     }
   })
 }

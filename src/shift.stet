@@ -34,6 +34,9 @@ pub fn Shift.open(path: Path, take modes: List<Mode>) -> Shift {
 // The file that an attempt writes, and that the check reads.
 pub fn Shift.candidate(self) -> Path { "{@path}/candidate" }
 
+// The link that the dairy's own programs read.
+pub fn Shift.answer(self) -> Path { "{@path}/answer" }
+
 pub fn Shift.log(self, mode: Name) -> Path { "{@path}/{mode}.log" }
 
 // It has to be a new file, since the planner of a run that was just killed may still have the old
