@@ -22,6 +22,7 @@
 6. An attempt that was abandoned leaves no process running.
 7. Unless I interrupt it, a run never gives up without routes while there's time for another round,
    and waiting never eats into the fallback's reserve.
+8. Exit code 0 means that the published routes passed the check during that run.
 
 ## Other rules
 - A time of day that passed less than six hours ago is a missed deadline, and not tomorrow's. When
@@ -47,6 +48,9 @@
   quality that it was published with, and the fallback doesn't run even if it's rated higher.
 - Remove `answer` to plan a shift afresh, as when its input, its check or a mode's arguments have
   changed. Old shifts are never removed.
+- The check of an earlier run's answer comes after the last attempt, even past the deadline. It
+  writes to the log of the answer's mode, and adds nothing to the history. A signal stops it, and the
+  report says so. A run that was interrupted before then skips it, and doesn't mention it.
 - A run won't begin if another is working on the shift, if `answer` was written by hand, or if the
   planner or the check can't be found.
 - A history that's damaged or can't be written only causes a warning. It's added to when a run ends,

@@ -1,7 +1,7 @@
 // One attempt: run a mode, check its answer, and publish that.
 import ./assignment { Assignment }
 import ./history { Outcome }
-import ./job { Mode }
+import ./job { Mode, Name }
 import ./process { Exit, Invocation }
 import ./shift { Grade, Shift }
 import ./span { Span }
@@ -64,6 +64,14 @@ pub fn make(assignment: Assignment, shift: Shift, mode: Mode, cutoff: Moment) ->
   Attempt { mode, started, took, ending }
 }
 
+// Runs today's check on an answer that an earlier run published from `mode`.
+pub fn recheck(assignment: Assignment, shift: Shift, mode: Name) -> Exit {
+  claim before Invocation.run_for(_, limit) { limit == assignment.job.check_limit.length }
+  claim Invocation.run_for.calls.size == 1
+
+  run_check(assignment, shift, mode, shift.answer())
+}
+
 fn run_planner(assignment: Assignment, shift: Shift, mode: Mode, cutoff: Moment) -> Exit {
   shift.prepare_candidate() catch e { return :not_started("{e}") }
   planner = Invocation {
@@ -76,13 +84,13 @@ fn run_planner(assignment: Assignment, shift: Shift, mode: Mode, cutoff: Moment)
   planner.run_until(cutoff, assignment.job.stop_grace.length)
 }
 
-fn run_check(assignment: Assignment, shift: Shift, mode: Mode) -> Exit {
+fn run_check(assignment: Assignment, shift: Shift, mode: Name, routes: Path) -> Exit {
   checker = Invocation {
     words: assignment.job.check,
     folder: assignment.folder,
-    input: :file(shift.candidate(), :read),
-    output: :file(shift.log(mode.name), :append),
-    log: shift.log(mode.name),
+    input: :file(routes, :read),
+    output: :file(shift.log(mode), :append),
+    log: shift.log(mode),
   }
 
   checker.run_for(assignment.job.check_limit.length)
@@ -90,12 +98,12 @@ fn run_check(assignment: Assignment, shift: Shift, mode: Mode) -> Exit {
 
 fn check_and_publish(assignment: Assignment, shift: Shift, mode: Mode) -> Ending {
   claim before Shift.publish(_, _) {
-    Shift.published returned none or after run_check(_, _, _) returned _ {
+    Shift.published returned none or after run_check(_, _, _, _) returned _ {
       any Clock.now returned now { now <= assignment.due }
     }
   }
 
-  verdict = run_check(assignment, shift, mode)
+  verdict = run_check(assignment, shift, mode.name, shift.candidate())
   if verdict is not :exited(0) { return :unchecked(verdict) }
 
   // The trucks may already have left with the published answer.
@@ -130,11 +138,15 @@ pub fn Attempt.describe(self) -> Text {
     :unfinished(:out_of_time) => "was abandoned after {took}"
     :unfinished(:not_started(cause)) => "couldn't start: {cause}"
     :unfinished(exit) => "{describe_exit(exit)} after {took}"
-    :unchecked(:exited(code)) => "finished in {took}, but the check rejected it with code {code}"
-    :unchecked(exit) => "finished in {took}, but the check {describe_exit(exit)}"
+    :unchecked(exit) => "finished in {took}, but the check {describe_verdict(exit)}"
     :too_late => "finished in {took}, but too late to replace the published answer"
     :disk_failed(cause) => "finished in {took}, but couldn't be published: {cause}"
   }
+}
+
+// How a check ended, if it didn't pass.
+pub fn describe_verdict(exit: Exit) -> Text {
+  if exit is :exited(code) { "rejected it with code {code}" } else { describe_exit(exit) }
 }
 
 fn describe_exit(exit: Exit) -> Text {

@@ -58,6 +58,8 @@ pub fn attempted() -> Text {
   Exec.calls.filter(words => words[0] == "planner").map(words => words[1]).join(" ")
 }
 
+pub fn checks_run() -> Int { Exec.calls.count(words => words[0] == "checker") }
+
 fn other_program(name: Str) -> u8 {
   match name {
     "planner" => planner()

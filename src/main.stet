@@ -33,7 +33,8 @@ Options is cli.Cli { due as "--by DEADLINE", shift as "--shift NAME" }
 claim never uses shift.Shift.replace_answer except [shift.Shift.publish]
 claim never uses shift.Shift.publish except [attempt.make]
 claim never uses attempt.make except [run.to_the_end]
-claim never uses exec.start except [attempt.make]
+claim never uses attempt.recheck except [run.to_the_end]
+claim never uses exec.start except [attempt.make, attempt.recheck]
 
 // A signal stops the attempt as its cutoff would, and then ends this program.
 fn run_job(assignment: Assignment) -> u8 {

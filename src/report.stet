@@ -2,6 +2,7 @@
 import ./attempt { Attempt }
 import ./job { Mode }
 import ./moves { Contender, Problem }
+import ./process { Exit }
 import ./shift { Grade }
 import ./span { Span }
 
@@ -16,6 +17,7 @@ pub data Report {
   left_at_start: Duration,
   left_at_end: Duration,
   is_interrupted: Bool = false,
+  recheck: Exit? = none,  // How today's check ended on an earlier run's answer.
 }
 
 type Obstacle =
@@ -54,8 +56,19 @@ pub spec fn Report.leaves_nothing_in_reach(self, problem: Problem) -> Bool {
   }
 }
 
+// Only the latest round can have published anything.
+pub fn Report.has_published(self) -> Bool { @attempts.any(made => made.ending is :published(_)) }
+
 pub fn Report.exit_code(self) -> u8 {
-  if @answer is none { 1 } else if @late_by is none { 0 } else { 3 }
+  is_checked = @has_published() or @recheck is some(:exited(0))
+  if not is_checked { 1 } else if @late_by is none { 0 } else { 3 }
+}
+
+// What to say of an earlier run's answer that today's check didn't pass.
+pub fn Report.doubt(self) -> Text? {
+  verdict = try @recheck
+  if verdict is :exited(0) { return none }
+  "today's check {attempt.describe_verdict(verdict)}. Removing `answer` plans the shift afresh"
 }
 
 // A line about the answer, and then one for each mode that could have given a better one.
@@ -74,8 +87,10 @@ fn Report.headline(self, top_quality: Int) -> Text {
   grade = @answer else return "No answer was published."
   remark: Text = if @late_by is some(delay) {
     ", {span.describe(delay)} after the deadline"
-  } else if @attempts.any(made => made.ending is :published(_)) {
+  } else if @has_published() {
     ""
+  } else if @doubt() is some(doubt) {
+    ", from an earlier run, but {doubt}"
   } else {
     ", from an earlier run"
   }

@@ -1,6 +1,7 @@
 // Makes attempts until there's nothing better to try, with a new plan after each. If that leaves no
 // answer, it waits and then starts another round of them.
 import clock
+import io
 import tasks
 import ./assignment { Assignment }
 import ./attempt { Attempt }
@@ -104,6 +105,7 @@ pub fn to_the_end(assignment: Assignment) -> u8 {
     invariant wording.announce.calls.size == attempt.make.calls.size
     invariant wording.announce_wait.calls.size == wait_for_next_round.calls.size
     invariant if position.held is not none { has_answer() }
+    invariant report.recheck is none and if report.has_published() { Shift.publish returned _ }
     invariant (position.held is none) == (report.answer is none)
     invariant if position.held is some(held) and report.answer is some(grade) {
       grade.quality >= held
@@ -144,6 +146,13 @@ pub fn to_the_end(assignment: Assignment) -> u8 {
   }
 
   report.left_at_end = position.left
+  if report.answer is some(grade) and not report.has_published() and not report.is_interrupted {
+    report.recheck = attempt.recheck(assignment, shift, grade.mode)
+    if report.doubt() is some(doubt) {
+      io.print_error("warning: the answer is from an earlier run, and {doubt}")
+    }
+  }
+
   tasks.uncanceled(forever, () => {
     conclude(assignment, shift, report.explain(problem))
 

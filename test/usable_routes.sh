@@ -65,3 +65,24 @@ run_job 0 answered 2h
 expect_answer answered "routes rough"
 expect_lines out " exact failed" 1
 expect_lines err again 0
+
+echo "Routes that miss a new farm stay in place, but aren't vouched for until the check passes them."
+make_job farms 'cat farms.csv' '["cmp", "-s", "-", "farms.csv"]'
+echo Ash > farms/farms.csv
+run_job 0 farms 2h
+expect_answer farms Ash
+expect_lines out "^Published: exact, quality 100 of 100.$" 1
+cp farms/history.jsonl history_before
+
+echo Birch >> farms/farms.csv
+run_job 1 farms 2h
+for file in out err farms/shifts/s/report.txt; do
+  expect_lines $file "check rejected it with code 1. Removing .answer. plans the shift afresh" 1
+done
+expect_answer farms Ash
+cmp history_before farms/history.jsonl
+
+echo Ash > farms/farms.csv
+run_job 0 farms 2h
+expect_lines out "^Published: exact, quality 100 of 100, from an earlier run.$" 1
+expect_lines err . 0
