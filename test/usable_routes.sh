@@ -86,3 +86,18 @@ echo Ash > farms/farms.csv
 run_job 0 farms 2h
 expect_lines out "^Published: exact, quality 100 of 100, from an earlier run.$" 1
 expect_lines err . 0
+
+echo "Folders in place of the logs only cause warnings."
+make_job unlogged 'echo working >&2 && echo routes $1'
+mkdir -p unlogged/shifts/s/rough.log/keep unlogged/shifts/s/exact.log/keep
+run_job 0 unlogged 2h
+expect_answer unlogged "routes exact"
+grep -q "exact.log" err || fail "no warning names the log"
+
+for modes in 022:644 002:664 077:600; do
+  echo "New logs get the umask's permissions: $modes."
+  make_job $modes 'echo working >&2 && echo routes $1'
+  (umask ${modes%:*} && run_job 0 $modes 2h)
+  [ "$(stat -c %a $modes/shifts/s/exact.log)" = ${modes#*:} ] || fail "the log's mode is wrong"
+  expect_lines $modes/shifts/s/exact.log working 1
+done
