@@ -3,7 +3,8 @@ import json
 import sim
 import unix { SignalKind }
 import server/scenarios {
-  move_clock, power_loss, read_file, run_command, set_disk_fault, start_command, wait, write_file,
+  main_host, move_clock, power_loss, read_file, run_command, set_disk_fault, start_command, wait,
+  write_file,
 }
 import ./fake_dairy {
   Behavior, answer, attempted, behave, behave_all, give_history, in_dairy, reject, run_in_dairy,
@@ -268,6 +269,19 @@ test "a disk that fails as one answer is published doesn't cost the fallback its
     set_disk_fault(:ok)
     expect running.wait_for_exit(4m) == 0 and answer() == "rough routes\n"
     expect running.stdout().contains("tuned (70) finished in 10m, but couldn't be published")
+  })
+}
+
+test "a colleague's private logs only cause warnings" {
+  in_dairy(() => {
+    logs = ["rough", "tuned", "exact"].map(mode => "dairy/shifts/2027-03-01/{mode}.log")
+    for log in logs { write_file(log, "private") }
+    main_host().edit_disk(disk => { disk.denied = logs })
+    for _ in 0..2 {
+      result = run_command("run dairy --by 1h")
+      expect result.exit_code == 0 and answer() == "exact routes\n"
+      expect result.stderr.contains("exact.log")
+    }
   })
 }
 
