@@ -9,8 +9,10 @@
 - **What if the fallback itself keeps failing?** It gets three tries, and the third is kept until no
   other mode fits. The spec's reserve has no exception, so a mode that would only fit without the
   reserve isn't tried even then. The run ends with no answer, and says so.
-- **Should an attempt run without its log?** Today it doesn't start if its log can't be opened. Logs
-  are private to the user who made them, so that could stop a second user from rerunning a shift.
+- **Should a log have a size limit?** It has none, and commands write to it directly. So one that
+  fills up *during* an attempt can still fail that attempt, though the next runs without it. If it
+  has filled the whole disk, the routes have no room either. That falls short of rule 9. Ruling it out
+  means capping the logs, and copying all of a command's errors through this program.
 - **What is quality?** A number that the job gives each mode. The check only accepts or rejects.
 
 ## Rules that must always hold
@@ -23,6 +25,7 @@
 7. Unless I interrupt it, a run never gives up without routes while there's time for another round,
    and waiting never eats into the fallback's reserve.
 8. Exit code 0 means that the published routes passed the check during that run.
+9. Trouble with a log never costs me routes.
 
 ## Other rules
 - A time of day that passed less than six hours ago is a missed deadline, and not tomorrow's. When
@@ -53,6 +56,8 @@
   report says so. A run that was interrupted before then skips it, and doesn't mention it.
 - A run won't begin if another is working on the shift, if `answer` was written by hand, or if the
   planner or the check can't be found.
+- A log is tried afresh for each command, with a warning each time that it's left out. One that opens
+  is still left out if it isn't a regular file, or can't take another byte.
 - A history that's damaged or can't be written only causes a warning. It's added to when a run ends,
   so a run that's killed adds nothing. It leaves out attempts that were interrupted, couldn't start
   or couldn't be published, and failures after the first round.

@@ -1,4 +1,5 @@
 // One attempt: run a mode, check its answer, and publish that.
+import exec
 import ./assignment { Assignment }
 import ./history { Outcome }
 import ./job { Mode, Name }
@@ -78,7 +79,7 @@ fn run_planner(assignment: Assignment, shift: Shift, mode: Mode, cutoff: Moment)
     words: assignment.job.command + mode.arguments,
     folder: assignment.folder,
     output: :file(shift.candidate(), :truncate),
-    log: shift.log(mode.name),
+    error: log_stream(shift, mode.name),
   }
 
   planner.run_until(cutoff, assignment.job.stop_grace.length)
@@ -89,11 +90,21 @@ fn run_check(assignment: Assignment, shift: Shift, mode: Name, routes: Path) -> 
     words: assignment.job.check,
     folder: assignment.folder,
     input: :file(routes, :read),
-    output: :file(shift.log(mode), :append),
-    log: shift.log(mode),
+    output: log_stream(shift, mode),
+    error: :same_as_output,
   }
 
   checker.run_for(assignment.job.check_limit.length)
+}
+
+// Routes matter more than a log. Each command asks afresh, since the last may have filled it.
+fn log_stream(shift: Shift, mode: Name) -> exec.Stdio {
+  shift.prepare_log(mode) catch e {
+    Log.line("warning: running without a log: {e}")
+    return :discard
+  }
+
+  :file(shift.log(mode), :append)
 }
 
 fn check_and_publish(assignment: Assignment, shift: Shift, mode: Mode) -> Ending {

@@ -15,7 +15,7 @@ pub data Invocation {
   folder: Path,
   input: exec.Stdio = :discard,
   output: exec.Stdio,
-  log: Path,  // Standard error is added to this file.
+  error: exec.Stdio,
 }
 
 // Fails unless the command names a program that can be run from `folder`.
@@ -62,7 +62,7 @@ fn Invocation.run(self, grace: Duration, wait_for_cutoff: concurrent fn()) -> Ex
     folder: @folder,
     input: @input,
     output: @output,
-    error: :file(@log, :append),
+    error: @error,
     // A process that was left behind could change the answer after its check, or slow the fallback.
     group: :tree(0s),
   }

@@ -8,7 +8,7 @@ fn timed(script: Script) -> (Exit, Int) {
   sim.set_max_delay(0ms)
   Exec.register("planner", script)
   began = Clock.now()
-  planner = Invocation { words: ["planner"], folder: "dairy", output: :discard, log: "log" }
+  planner = Invocation { words: ["planner"], folder: "dairy", output: :discard, error: :discard }
   exit = planner.run_until(began + 60s, 5s)
   (exit, (Clock.now() - began).seconds())
 }
@@ -31,7 +31,7 @@ test "a check is killed at its limit, with no grace" {
   sim.set_max_delay(0ms)
   Exec.register("checker", Script { steps: [:sleep(1h)], ignores_signals: true })
   began = Clock.now()
-  checker = Invocation { words: ["checker"], folder: "dairy", output: :discard, log: "log" }
+  checker = Invocation { words: ["checker"], folder: "dairy", output: :discard, error: :discard }
   expect checker.run_for(10s) == :out_of_time and (Clock.now() - began).seconds() == 10
 }
 

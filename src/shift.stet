@@ -39,6 +39,18 @@ pub fn Shift.answer(self) -> Path { "{@path}/answer" }
 
 pub fn Shift.log(self, mode: Name) -> Path { "{@path}/{mode}.log" }
 
+// Fails unless a command could add to the mode's log. Like the candidate, it's created here so that
+// it gets the umask's permissions.
+pub fn Shift.prepare_log(self, mode: Name) {
+  file = io.open_to_write(@log(mode), durable: false)
+  if file.stat().kind is not :file { fail file.error(:not_file) }
+
+  // A log that opens may still be unable to grow, as at a quota, and a command can die of that.
+  size = file.size()
+  file.add("\n")
+  file.resize(size)
+}
+
 // It has to be a new file, since the planner of a run that was just killed may still have the old
 // one open. Left to the child's start, it would be created for its owner only, whatever the umask.
 pub fn Shift.prepare_candidate(self) {

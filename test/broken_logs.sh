@@ -50,3 +50,11 @@ expect_routes between exact
 echo "A log that fills up during an attempt is left out of the next one."
 make_job filling 'seq 100000 >&2 && echo routes $1'
 expect_routes filling rough
+
+echo "A sound log keeps what it had, and gains just what the commands wrote."
+make_job sound 'echo working >&2 && echo routes $1'
+echo before > sound/shifts/s/exact.log
+for _ in 1 2; do
+  "$PROGRAM" run sound --by 2h --shift s > out 2> err && [ ! -s err ] || fail "there was trouble"
+done
+printf '%s\n' before working checking checking checking checking | cmp - sound/shifts/s/exact.log
