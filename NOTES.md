@@ -1,19 +1,10 @@
 # Notes
 
 ## Open questions
-- **Which results compete?** Today's rough routes have to win over yesterday's best, so results only
-  compete within a *shift*. By default that's the local date of the deadline. A dairy with two
-  shifts on one date has to name them with `--shift`.
-- **Are late routes better than none?** We assume so. A fallback that's the last hope may run past
-  the deadline, for the job's `overtime`, and its answer is published and reported as late.
-- **What if the fallback itself keeps failing?** It gets three tries, and the third is kept until no
-  other mode fits. The spec's reserve has no exception, so a mode that would only fit without the
-  reserve isn't tried even then. The run ends with no answer, and says so.
 - **Should a log have a size limit?** It has none, and commands write to it directly. So one that
   fills up *during* an attempt can still fail that attempt, though the next runs without it. If it
   has filled the whole disk, the routes have no room either. That falls short of rule 9. Ruling it out
   means capping the logs, and copying all of a command's errors through this program.
-- **What is quality?** A number that the job gives each mode. The check only accepts or rejects.
 
 ## Rules that must always hold
 1. Until there are checked routes, every attempt leaves time to stop it and then run the fallback.
@@ -28,6 +19,10 @@
 9. Trouble with a log never costs me routes.
 
 ## Other rules
+- Late routes are better than none, so a fallback that's the last resort may run past the deadline.
+- The reserve has no exception. A mode that only fits without it isn't tried, even when the fallback
+  keeps failing.
+- The fallback gets three tries in a round, and the third is kept until no other mode fits.
 - A time of day that passed less than six hours ago is a missed deadline, and not tomorrow's. When
   the clocks change, the earlier reading counts. Cutoffs follow the wall clock.
 - A forecast uses a mode's last 30 runs, by name. The estimate counts as one more success, spread
@@ -47,8 +42,7 @@
 - An answer that's reported as published outlasts a power cut. One that "couldn't be published"
   because of a disk error may be in place all the same, but then it may not outlast one.
 - The time that an untried mode "needs at least" is its quickest forecast success, plus the wrap-up.
-- An answer is worth what job.json now gives its mode. If that name has left the job, it keeps the
-  quality that it was published with, and the fallback doesn't run even if it's rated higher.
+- The fallback doesn't run while there's an answer, even if it's now rated higher than that.
 - Remove `answer` to plan a shift afresh, as when its input, its check or a mode's arguments have
   changed. Old shifts are never removed.
 - The check of an earlier run's answer comes after the last attempt, even past the deadline. It
