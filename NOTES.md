@@ -1,14 +1,19 @@
 # Notes
 
 ## Open questions
-- **Should a log have a size limit?** It has none, and commands write to it directly. So one that
-  fills up *during* an attempt can still fail that attempt, though the next runs without it. If it
-  has filled the whole disk, the routes have no room either. That falls short of rule 9. Ruling it out
-  means capping the logs, and copying all of a command's errors through this program.
+- **Should a change that's undone during an attempt make its routes stale?** Before the last call it
+  stops the attempt, if a look sees it. After that the attempt goes on, and its routes count as
+  current if the bytes are back, as the definition says. Yet the planner may have read the other ones.
+- **What are routes worth if their attempt began while an input was unreadable?** Nobody knows what
+  it held then, so they're stale for good. Being unreadable isn't a change, but if an attempt began
+  meanwhile, the input's return counts as one, even with its old bytes, so that the run plans again.
 
 ## Rules that must always hold
 1. Until there are checked routes, every attempt leaves time to stop it and then run the fallback.
-2. Worse routes never replace better ones for the same shift, even after a crash or in a second run.
+   Stale routes count as none. However often the inputs change, the fallback keeps its reserve, and
+   one that works within its allowance gives me routes by the deadline.
+2. Current routes are only ever replaced by better current ones, even after a crash or in a second
+   run. Without inputs, all routes are current.
 3. Only whole routes that passed the check are published.
 4. If even the fallback seems too slow, I'm told at once, and it's tried anyway.
 5. If I don't get the best mode's routes, I'm told truly what happened to each better mode.
@@ -16,7 +21,9 @@
 7. Unless I interrupt it, a run never gives up without routes while there's time for another round,
    and waiting never eats into the fallback's reserve.
 8. Exit code 0 means that the published routes passed the check during that run.
-9. Trouble with a log never costs me routes.
+9. Trouble with a log that's there when a command starts never costs me routes.
+10. Stale routes are never passed off as current, even after a crash. Exit codes 0 and 3 mean that
+    they were current at the run's last look.
 
 ## Other rules
 - Late routes are better than none, so a fallback that's the last resort may run past the deadline.
@@ -38,24 +45,37 @@
   stretch it.
 - The report gives a mode that had more than three tries by their number and how the last ended.
 - What an abandoned attempt printed is discarded, even if it exits with 0 when it's stopped.
-- An answer whose check ends after the deadline doesn't replace a published one.
+- An answer whose check ends after the deadline doesn't replace one that's current, or that its round
+  counts as current.
 - An answer that's reported as published outlasts a power cut. One that "couldn't be published"
   because of a disk error may be in place all the same, but then it may not outlast one.
 - The time that an untried mode "needs at least" is its quickest forecast success, plus the wrap-up.
-- The fallback doesn't run while there's an answer, even if it's now rated higher than that.
-- Remove `answer` to plan a shift afresh, as when its input, its check or a mode's arguments have
-  changed. Old shifts are never removed.
-- The check of an earlier run's answer comes after the last attempt, even past the deadline. It
-  writes to the log of the answer's mode, and adds nothing to the history. A signal stops it, and the
-  report says so. A run that was interrupted before then skips it, and doesn't mention it.
+- The fallback doesn't run while there's a current answer, even if it's now rated higher than that.
+- Remove `answer` to plan a shift afresh, as when its check, a mode's arguments or a file that isn't
+  in `inputs` have changed. Old shifts are never removed.
+- The check of a stale answer or an earlier run's comes after the last attempt and any watching, even
+  past the deadline. It writes to the log of the answer's mode, and adds nothing to the history. A
+  signal stops it, and the report says so. A run that was interrupted before then skips it, and
+  doesn't mention it. A change before the last call stops it too, and starts a round.
 - A run won't begin if another is working on the shift, if `answer` was written by hand, or if the
   planner or the check can't be found.
 - A log is tried afresh for each command, with a warning each time that it's left out. One that opens
   is still left out if it isn't a regular file, or can't take another byte.
 - A history that's damaged or can't be written only causes a warning. It's added to when a run ends,
   so a run that's killed adds nothing. It leaves out attempts that were interrupted, couldn't start
-  or couldn't be published, and failures after the first round.
+  or couldn't be published, and failures after the run's first round, whatever started the others.
 - SIGINT, SIGTERM and SIGHUP stop the attempt or the wait, write the report, and end the program by
   that signal.
 - A run only waits for whoever reads its output at the very end, for two seconds. Lines that can't
   be written are dropped, and the run goes on. The report is in `report.txt` all the same.
+- A link to nothing is a missing input, and an empty file isn't. Inputs are told apart by how they're
+  spelled in `job.json`, and taking one off the list doesn't make an answer stale.
+- Changes with no quiet second between them count as one, and each of their inputs is named once.
+- An attempt that fails, with a change noticed as it ends, stays out of the history as a stopped one
+  does.
+- After a change, the waits between rounds start again from 1s.
+- If a change is undone, the answer is current again, and keeps its place against lesser routes. That
+  holds after the last call too, where the round would otherwise have replaced it.
+- An answer whose record of its inputs is missing, damaged or private is stale.
+- Publishing removes the shift's checked files that were planned for other contents of the inputs.
+- `plan` takes `--watch` as `run` does, but doesn't stay.
