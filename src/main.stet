@@ -11,6 +11,7 @@ import ./job { Name }
 import ./moves { Position, Problem }
 import ./output { ErrorQueue, OutputQueue, QueuedErrors, QueuedOutput }
 import ./plan
+import ./rounds
 import ./run
 import ./shift
 import ./wording
@@ -32,7 +33,8 @@ Options is cli.Cli { due as "--by DEADLINE", shift as "--shift NAME" }
 // No code can get around the functions whose claims protect the answer and the reserve.
 claim never uses shift.Shift.replace_answer except [shift.Shift.publish]
 claim never uses shift.Shift.publish except [attempt.make]
-claim never uses attempt.make except [run.to_the_end]
+claim never uses attempt.make except [rounds.play]
+claim never uses rounds.play except [run.to_the_end]
 claim never uses attempt.recheck except [run.to_the_end]
 claim never uses exec.start except [attempt.make, attempt.recheck]
 

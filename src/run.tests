@@ -9,7 +9,7 @@ import server/scenarios {
 import ./fake_dairy {
   Behavior, answer, attempted, behave, behave_all, give_history, in_dairy, reject, run_in_dairy,
 }
-import ./job { Job }
+import ./job { Job, Mode }
 import ./samples { dairy, spotless }
 
 with scenarios

@@ -1,0 +1,165 @@
+// Makes attempts until there's nothing better to try, with a new plan after each. If that leaves no
+// answer, it waits and then starts another round of them.
+import clock
+import tasks
+import ./assignment { Assignment }
+import ./attempt
+import ./job { Job, Mode }
+import ./moves { Position, Problem }
+import ./plan
+import ./process
+import ./report { Report }
+import ./shift { Grade, Shift }
+import ./span { Span }
+import ./wording
+
+// Each wait between rounds is twice as long as the last, within these bounds.
+const first_wait = 1s
+const longest_wait = 1m
+
+// `answer` is the one to improve on.
+pub fn play(assignment: Assignment, shift: Shift, problem: Problem, answer: Grade?) -> Report {
+  proved require is_drawn_from(problem, assignment.job)
+
+  // Until there's an answer, each attempt is cut off in time to stop it and then run the fallback.
+  claim before attempt.make(given, _, mode, cutoff) {
+    allowance = problem.fallback.forecast.allowance
+    given.due == assignment.due
+      and given.job == assignment.job
+      and is_safe_cutoff(assignment, allowance, mode, cutoff, has_answer(answer))
+  }
+
+  // Each attempt is announced first, and one that starts without the reserve comes with a warning.
+  claim before attempt.make(_, _, mode, _) {
+    last wording.announce(_, _, announced, now) returned _
+      and wording.announce.calls.size == attempt.make.calls.size + 1
+      and last Clock.now returned latest
+      and latest == now
+      and if not has_answer(answer) and assignment.due - now < problem.reserve() {
+        announced.reason is :too_slow and mode == assignment.job.fallback
+      }
+  }
+
+  // It only ends with no answer if it's interrupted, or if the fallback had the last word.
+  claim result.is_interrupted
+    or result.answer is not none
+    or (last attempt.make(_, _, mode, _) returned _ and mode == assignment.job.fallback)
+
+  // Nor does it give up while there's time for another round.
+  claim result.is_interrupted
+    or result.answer is not none
+    or (last Clock.now returned now
+      and spare_micros(assignment, problem.fallback.forecast.allowance, now) <= 0)
+
+  // Each wait comes with a warning, and is cut off as early as an attempt would be.
+  claim before wait_for_next_round(_, cutoff) {
+    wording.announce_wait.calls.size == wait_for_next_round.calls.size + 1
+      and spare_micros(assignment, problem.fallback.forecast.allowance, cutoff) >= 0
+  }
+
+  // It only ends with an answer once each better mode has been tried in the last round, or has run
+  // out of time.
+  claim result.is_interrupted
+    or (last Clock.now returned now
+      and result.left_at_end == assignment.due - now
+      and result.leaves_nothing_in_reach(problem))
+
+  claim result.recheck is none and (not result.has_published() or Shift.publish returned _)
+
+  job = assignment.job
+  var now = Clock.now()
+  var position = Position.start(job, assignment.due - now, answer?.quality)
+  var report = Report { answer, left_at_start: position.left, left_at_end: position.left }
+  var next_wait: Span = first_wait
+  loop {
+    invariant position.left == assignment.due - now and last Clock.now returned now
+    invariant wording.announce.calls.size == attempt.make.calls.size
+    invariant wording.announce_wait.calls.size == wait_for_next_round.calls.size
+    invariant if position.held is not none { has_answer(answer) }
+    invariant report.recheck is none and if report.has_published() { Shift.publish returned _ }
+    invariant (position.held is none) == (report.answer is none)
+    invariant if position.held is some(held) and report.answer is some(grade) {
+      grade.quality >= held
+    }
+
+    invariant every index in 0..problem.better.size {
+      position.untried.has(index) or report.has_tried(problem.better[index].mode)
+    }
+
+    invariant if position.held is none and position.fallback_tries == 0 {
+      last attempt.make(_, _, tried, _) returned _ and tried == job.fallback
+    }
+
+    report.is_interrupted = tasks.is_canceled()
+    if report.is_interrupted { break }
+    if plan.next(problem, position) is some(next) {
+      wording.announce(assignment, problem, next, now)
+
+      // The cutoff counts from before the planning, so slow planning can't eat into the reserve.
+      mode = problem.contender(next.move.choice).mode
+      made = attempt.make(assignment, shift, mode, now + next.move.limit)
+      ended = Clock.now()
+      Console.print("{assignment.time_of_day(ended)} {mode.name} {made.describe()}")
+      report.add(made, assignment.due - ended)
+      position = problem.after(position, next.move, made.ending.outcome())
+    } else {
+      spare = problem.longest_limit(position.left, has_answer: false)
+      if position.held is not none or spare <= 0s { break }
+      wording.announce_wait(assignment, min(next_wait, spare), now)
+      wait_for_next_round(next_wait, now + spare)
+      next_wait = min(next_wait * 2, longest_wait)
+      report.start_round()
+      position = Position.start(job, position.left, none)
+    }
+
+    now = Clock.now()
+    position.left = assignment.due - now
+  }
+
+  report.left_at_end = position.left
+  report
+}
+
+spec fn is_drawn_from(problem: Problem, job: Job) -> Bool {
+  problem.fallback.mode == job.fallback
+    and problem.better.map(contender => contender.mode) == job.better
+    and problem.wrap_up == max(job.stop_grace.length, job.check_limit.length) + job.margin.length
+}
+
+// There was an answer to begin with, or one has been published.
+spec fn has_answer(first: Grade?) -> Bool { first is not none or Shift.publish returned _ }
+
+// It counts back from the deadline, so it holds however long the planning took. It takes the
+// wrap-up from the job, and shares no sums with the plan.
+spec fn is_safe_cutoff(
+  assignment: Assignment,
+  allowance: Span,
+  mode: Mode,
+  cutoff: Moment,
+  is_answered: Bool,
+) -> Bool {
+  job = assignment.job
+  wrap_up = (max(job.stop_grace.length, job.check_limit.length) + job.margin.length).micros()
+  left_once_stopped = assignment.due.micros() - cutoff.micros() - wrap_up
+  is_last_resort = mode == job.fallback and cutoff >= assignment.due
+  left_once_stopped >= allowance.micros() + wrap_up
+    or is_last_resort
+    or (is_answered and left_once_stopped >= 0)
+}
+
+// The time from `moment` until one wrap-up before the fallback's reserve.
+spec fn spare_micros(assignment: Assignment, allowance: Span, moment: Moment) -> Int {
+  job = assignment.job
+  wrap_up = (max(job.stop_grace.length, job.check_limit.length) + job.margin.length).micros()
+  assignment.due.micros() - moment.micros() - wrap_up - (allowance.micros() + wrap_up)
+}
+
+// `length` doesn't follow the wall clock, so that setting that back can't stretch the wait.
+fn wait_for_next_round(length: Span, cutoff: Moment) {
+  claim before clock.sleep_until(until, _) { until == cutoff }
+
+  tasks.cancel_when(
+    () => { _ = tasks.sleep(length) },
+    () => { _ = clock.sleep_until(cutoff, process.clock_check_interval) },
+  )
+}
