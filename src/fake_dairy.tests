@@ -6,8 +6,9 @@ import sockets
 import tasks
 import server/scenarios { run_command, write_file }
 import ./history { PastRun }
+import ./job { Job }
 import ./main
-import ./samples { dairy_json, dairy_modes }
+import ./samples { dairy, dairy_json, dairy_modes }
 
 with scenarios
 
@@ -42,6 +43,10 @@ pub fn behave_all(behavior: Behavior) {
 
 // From now on, the check rejects the routes of just these modes, whenever they were planned.
 pub fn reject(modes: [Text]) { write_file("dairy/rejected", modes.join(" ")) }
+
+pub fn list_inputs(inputs: [Text]) {
+  write_file("dairy/job.json", json.encode(Job { ..dairy(), inputs }))
+}
 
 pub fn give_history(runs: [PastRun]) {
   write_file("dairy/history.jsonl", runs.map(run => "{json.encode(run)}\n").join(""))

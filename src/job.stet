@@ -27,6 +27,7 @@ pub data Job {
   check: Words,    // It reads an answer, and exits with 0 if that's valid.
   fallback: Mode,
   better: List<Mode>,
+  inputs: List<Text> = [],  // Paths, as the planner sees them.
   stop_grace: WrittenSpan = WrittenSpan { length: 5s },
   check_limit: WrittenSpan = WrittenSpan { length: 10s },
   margin: WrittenSpan = WrittenSpan { length: 4s },

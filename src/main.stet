@@ -7,6 +7,7 @@ import unix { Stderr }
 import ./assignment { Assignment }
 import ./attempt
 import ./history
+import ./inputs
 import ./job { Name }
 import ./moves { Position, Problem }
 import ./output { ErrorQueue, OutputQueue, QueuedErrors, QueuedOutput }
@@ -48,6 +49,7 @@ fn run_job(assignment: Assignment) -> u8 {
 }
 
 fn show_plan(assignment: Assignment) -> u8 {
+  _ = inputs.first_look(assignment.folder, assignment.job.inputs)
   problem = Problem(assignment.job, history.load(assignment.history_file()))
   held = shift.published_in(assignment.shift_folder(), assignment.job.modes())?.quality
   now = Clock.now()

@@ -5,6 +5,7 @@ import ./assignment { Assignment }
 import ./attempt { Attempt }
 import ./forecast { Forecast }
 import ./history { PastRun }
+import ./inputs
 import ./moves { Problem }
 import ./process { Invocation }
 import ./report { Report }
@@ -43,6 +44,7 @@ pub fn to_the_end(assignment: Assignment) -> u8 {
   job = assignment.job
   process.require_program(job.command, assignment.folder)
   process.require_program(job.check, assignment.folder)
+  _ = inputs.first_look(assignment.folder, job.inputs)
   shift = Shift.open(assignment.shift_folder(), job.modes())
   answer = shift.published()
   Console.print(assignment.title())
