@@ -2,6 +2,7 @@
 import exec
 import ./assignment { Assignment }
 import ./history { Outcome }
+import ./inputs { Basis }
 import ./job { Mode, Name }
 import ./process { Exit, Invocation }
 import ./shift { Grade, Shift }
@@ -50,12 +51,13 @@ pub fn make(assignment: Assignment, shift: Shift, mode: Mode, cutoff: Moment) ->
     Shift.publish returned _ and grade.quality >= mode.quality
   }
 
+  basis = inputs.look(assignment.folder, assignment.job.inputs).basis()
   started = Clock.now()
   began = Clock.monotonic()
   exit = run_planner(assignment, shift, mode, cutoff)
   took = Clock.monotonic() - began
   ending: Ending = if exit is :exited(0) {
-    check_and_publish(assignment, shift, mode) catch e { :disk_failed("{e}") }
+    check_and_publish(assignment, shift, mode, basis) catch e { :disk_failed("{e}") }
   } else {
     :unfinished(exit)
   }
@@ -107,7 +109,7 @@ fn log_stream(shift: Shift, mode: Name) -> exec.Stdio {
   :file(shift.log(mode), :append)
 }
 
-fn check_and_publish(assignment: Assignment, shift: Shift, mode: Mode) -> Ending {
+fn check_and_publish(assignment: Assignment, shift: Shift, mode: Mode, basis: Basis) -> Ending {
   claim before Shift.publish(_, _) {
     Shift.published returned none or after run_check(_, _, _, _) returned _ {
       any Clock.now returned now { now <= assignment.due }
@@ -119,7 +121,8 @@ fn check_and_publish(assignment: Assignment, shift: Shift, mode: Mode) -> Ending
 
   // The trucks may already have left with the published answer.
   if Clock.now() > assignment.due and shift.published() is not none { return :too_late }
-  :published(shift.publish(Grade { mode: mode.name, quality: mode.quality }))
+  look = inputs.look(assignment.folder, assignment.job.inputs)
+  :published(shift.publish(Grade { mode: mode.name, quality: mode.quality, basis }, look))
 }
 
 pub fn Ending.outcome(self) -> Outcome {

@@ -3,6 +3,7 @@ import codec
 import error
 import file_details
 import io
+import json { Json }
 import sha256 { Sha256 }
 import system
 import tasks
@@ -19,6 +20,47 @@ pub data Input { name: Text, reading: Reading }
 
 // Each of a job's inputs, as it was at one time.
 pub data Look { inputs: List<Input> = [] }
+
+// What each input held when an attempt began. It leaves out those that couldn't be read.
+pub data Basis { fingerprints: Map<Text, Fingerprint> = Map() }
+
+pub Basis is Json { is_saved = true }
+
+pub fn Look.basis(self) -> Basis {
+  var basis = Basis {}
+  for input in @inputs {
+    if input.reading is :holds(content) { basis.fingerprints[input.name] = content }
+  }
+
+  basis
+}
+
+// Whether routes that were planned on `basis` are current.
+pub spec fn Look.confirms(self, basis: Basis) -> Bool {
+  every input in @inputs {
+    input.reading is :holds(now)
+      and basis.fingerprints.get(input.name) is some(then)
+      and now == then
+  }
+}
+
+// The inputs that aren't known to hold what `basis` says.
+pub fn Look.mismatches(self, basis: Basis) -> List<Text> {
+  claim result.is_empty() == @confirms(basis)
+
+  var names = List<Text>()
+  for input in @inputs {
+    if input.reading is :holds(content) and basis.fingerprints.get(input.name) == content {
+      continue
+    }
+
+    names.push(input.name)
+  }
+
+  names
+}
+
+pub fn Look.matches(self, basis: Basis) -> Bool { @mismatches(basis).is_empty() }
 
 // If the task is canceled, the inputs that are left may come out as unreadable.
 pub fn look(folder: Path, names: [Text]) -> Look {

@@ -1,14 +1,22 @@
 // A shift's folder, and the answer that's published there.
 //
 // `answer` is a link to a file named `checked.MODE.QUALITY`. So one rename publishes an answer and
-// its quality together, and no crash can leave the two disagreeing.
+// its quality together, and no crash can leave the two disagreeing. If the job has inputs, the name
+// also ends in `.TAG`, and `inputs.TAG` records what they held, so the same goes for that.
+import codec
 import error
 import file_details
 import io
+import json
+import sha256
+import ./inputs { Basis, Look }
 import ./job { Mode, Name, Quality }
 
+// The hex digits in a tag. With the longest name and quality, a file's name just fits in 255 bytes.
+const tag_size = 26
+
 // Where an answer came from.
-pub data Grade { mode: Name, quality: Quality }
+pub data Grade { mode: Name, quality: Quality, basis: Basis = Basis {} }
 
 // It keeps other runs out of the folder. The system releases the lock however this process ends.
 pub type Shift { path: Path, modes: List<Mode>, folder: io.Folder, _lock: io.Lock }
@@ -73,43 +81,98 @@ pub fn published_in(path: Path, modes: [Mode]) -> Grade? {
   answer: Path = "{path}/answer"
   if io.stat(answer) is none { return none }
   target = file_details.link_target(answer) catch io.Error { reason: :invalid, .. } { [] }
-  grade = Grade.from_file_name(target)
+  (named, tag) = parse_file_name(target)
     else fail error.other("{answer.display()} has an unknown quality, so it won't be replaced")
+  grade = if tag is some(known) { Grade { ..named, basis: read_basis(path, known) } } else { named }
   mode = modes.first_where(other => other.name == grade.mode) else return grade
   Grade { ..grade, quality: mode.quality }
 }
 
-// Publishes the candidate unless the answer is already as good, and returns the answer's grade.
-pub fn Shift.publish(self, grade: Grade) -> Grade {
-  claim before Shift.replace_answer(_, new) {
-    last Shift.published returned was and outranks(new, was)
+// A lost record leaves the answer stale. A disk error fails, since it may pass, and current routes
+// would have been replaced meanwhile.
+fn read_basis(path: Path, tag: Str) -> Basis {
+  record = io.read_text("{path}/inputs.{tag}") catch io.Error {
+    reason: :missing | :denied | :not_utf8,
+    ..,
+  } {
+    return Basis {}
   }
 
-  claim if succeeds { result.quality >= grade.quality }
+  json.try_decode<Basis>(record) else Basis {}
+}
 
-  if @published() is some(standing) and standing.quality >= grade.quality {
+// Publishes the candidate if it may replace the answer, and returns the answer's grade.
+pub fn Shift.publish(self, grade: Grade, look: Look) -> Grade {
+  claim before Shift.replace_answer(_, new) {
+    last Shift.published returned was and may_replace(new, was, look)
+  }
+
+  claim if succeeds and look.confirms(grade.basis) { result.quality >= grade.quality }
+
+  if @published() is some(standing) and standing.holds_against(grade, look) {
     @folder.sync()  // An earlier attempt may have made the link, and then failed to sync it.
     return standing
   }
 
   @replace_answer(grade)
+  @remove_outdated(grade) catch e { Log.line("warning: {e}") }
   grade
 }
 
-spec fn outranks(new: Grade, was: Grade?) -> Bool {
-  if was is some(standing) { new.quality > standing.quality } else { true }
+pub fn Grade.holds_against(self, rival: Grade, look: Look) -> Bool {
+  look.matches(@basis) and (@quality >= rival.quality or not look.matches(rival.basis))
+}
+
+// Current routes are only ever replaced by better current ones.
+spec fn may_replace(new: Grade, was: Grade?, look: Look) -> Bool {
+  if was is some(standing) and look.confirms(standing.basis) {
+    look.confirms(new.basis) and new.quality > standing.quality
+  } else {
+    true
+  }
 }
 
 fn Shift.replace_answer(self, grade: Grade) {
+  if grade.tag() is some(tag) { @folder.save("inputs.{tag}", json.encode(grade.basis)) }
   @folder.rename("candidate", grade.file_name())
   @folder.remove("answer.new", durable: false)
   file_details.make_symlink_below(@folder, "answer.new", grade.file_name())
   @folder.rename("answer.new", "answer")
 }
 
-fn Grade.file_name(self) -> Text { "checked.{@mode}.{@quality}" }
+// Without this, each change to the inputs would leave its routes on the disk.
+fn Shift.remove_outdated(self, answer: Grade) {
+  current = answer.tag() else return
+  for name in @folder.list_names() {
+    if tag_in(name) is some(tag) and tag != current { @folder.remove(name, durable: false) }
+  }
+}
 
-fn Grade.from_file_name(name: [u8]) -> Grade? {
-  ["checked", mode, quality] = (try name.utf8()).split('.').list() else return none
-  Grade { mode: try Name.of(mode), quality: try Quality.of(try quality.to_int()) }
+fn Grade.tag(self) -> Text? {
+  if @basis.fingerprints.is_empty() { return none }
+  codec.hex(sha256.sha256(json.encode(@basis))).first_bytes(tag_size)
+}
+
+fn Grade.file_name(self) -> Text {
+  name = "checked.{@mode}.{@quality}"
+  if @tag() is some(tag) { "{name}.{tag}" } else { name }
+}
+
+// The tag of a checked file or a record.
+fn tag_in(name: Str) -> Str? {
+  match name.split('.').list() {
+    ["checked", _, _, tag] | ["inputs", tag] if is_tag(tag) => tag
+    else => none
+  }
+}
+
+fn is_tag(text: Str) -> Bool { text.size == tag_size and codec.from_hex(text) is not none }
+
+// Returns the grade without its basis, and the tag of the record that has that.
+fn parse_file_name(bytes: [u8]) -> (Grade, Str?)? {
+  name = try bytes.utf8()
+  tag = tag_in(name)
+  untagged = if tag is none { name } else { name.cut_last('.').0 }
+  ["checked", mode, quality] = untagged.split('.').list() else return none
+  (Grade { mode: try Name.of(mode), quality: try Quality.of(try quality.to_int()) }, tag)
 }

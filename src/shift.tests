@@ -1,4 +1,5 @@
 import system { FakeDisk }
+import ./inputs { Input }
 
 with Fs, Disk, FileInfo, FileControl = FakeDisk.new()
 
@@ -7,7 +8,7 @@ with Fs, Disk, FileInfo, FileControl = FakeDisk.new()
 fn offer(quality: Quality) -> Quality {
   shift = Shift.open("monday", [])
   io.save(shift.candidate(), "{quality}", durable: false)
-  shift.publish(Grade { mode: "mode", quality }).quality
+  shift.publish(Grade { mode: "mode", quality }, Look {}).quality
 }
 
 // Also checks that the answer is the one that its grade says it is.
@@ -71,31 +72,107 @@ test "an answer that's reported as published outlasts a power cut, even after a 
   shift = Shift.open("monday", [])
   io.save(shift.candidate(), "100", durable: false)
   Fs.failing_changes = [each(0..8)]
-  _ = shift.publish(Grade { mode: "better", quality: 100 }) catch _ {}
+  _ = shift.publish(Grade { mode: "better", quality: 100 }, Look {}) catch _ {}
   Fs.failing_changes = []
 
   io.save(shift.candidate(), "40", durable: false)
-  reported = shift.publish(Grade { mode: "fallback", quality: 40 }).quality
+  reported = shift.publish(Grade { mode: "fallback", quality: 40 }, Look {}).quality
   Disk.restart(each(0..8))
   expect standing() == reported
 }
 
 test "a grade reads back from its file's name" (grade: Grade) {
-  expect Grade.from_file_name(grade.file_name()) == grade
+  name = grade.file_name()
+  (named, tag) = parse_file_name(name) else panic("it reads back")
+  expect named == Grade { ..grade, basis: Basis {} } and tag == grade.tag()
 }
 
 test "the longest name and the highest quality can be published" {
-  grade = Grade { mode: "m".repeat(200), quality: Int.max_value() }
+  basis = each(Basis {}, farms_are("Ash").basis())
+  grade = Grade { mode: "m".repeat(200), quality: Int.max_value(), basis }
   shift = Shift.open("monday", [])
   shift.prepare_candidate()
-  expect shift.publish(grade) == grade and shift.published() == grade
+  expect shift.publish(grade, Look {}) == grade and shift.published() == grade
 }
 
 test "a link that the program didn't make is left alone" {
-  target = each("routes", "checked.mode.0", "checked.mode.high", "checked.a.b.40")
+  target = each("routes", "checked.mode.0", "checked.mode.high", "checked.a.b.40", "checked.a.40.b")
   io.make_folders("monday")
   io.save("monday/{target}", "by hand")
   file_details.make_symlink_below(io.Folder.open_to_edit("monday"), "answer", target)
   expect offer(100) fails e and "{e}".contains("unknown quality")
   expect io.read_text("monday/answer") == "by hand"
+}
+
+fn farms_are(farms: Str) -> Look {
+  Look { inputs: [Input { name: "farms", reading: :holds(farms) }] }
+}
+
+// Offers routes that were planned for some farms, at a time when there may be others.
+fn offer_for(planned_for: Str, quality: Quality, farms_now: Str) {
+  shift = Shift.open("monday", [])
+  io.save(shift.candidate(), "{planned_for} {quality}", durable: false)
+  grade = Grade { mode: "mode", quality, basis: farms_are(planned_for).basis() }
+  _ = shift.publish(grade, farms_are(farms_now))
+}
+
+// Also checks that the answer was planned for the farms that its record gives.
+fn routes() -> Text {
+  grade = published_in("monday", []) else panic("there's an answer")
+  text = io.read_text("monday/answer")
+  expect text == "{grade.basis.fingerprints.get("farms") else "unknown"} {grade.quality}"
+  text
+}
+
+// The answer after a second offer, when the first was "Ash 70".
+fn after_second_offer(planned_for: Str, quality: Quality, farms_now: Str) -> Text {
+  offer_for("Ash", 70, "Ash")
+  offer_for(planned_for, quality, farms_now)
+  routes()
+}
+
+test after_second_offer {
+  "Ash", 40, "Ash"  => "Ash 70"
+  "Ash", 100, "Ash" => "Ash 100"
+  "Elm", 100, "Ash" => "Ash 70"
+  "Elm", 40, "Elm"  => "Elm 40"
+  "Elm", 70, "Elm"  => "Elm 70"
+  "Elm", 40, "Oak"  => "Elm 40"
+}
+
+test "no power cut or disk error parts an answer from the record of its inputs" {
+  offer_for("Ash", 70, "Ash")
+  step = each(0..30)
+  if each(true, false) { Disk.power_loss_after = step } else { Fs.failing_changes = [step] }
+  is_done = {
+    offer_for("Elm", 70, "Elm")
+    true
+  } catch _ {
+    false
+  }
+
+  Fs.failing_changes = []
+  Disk.restart(each(0..8))
+  expect routes() == "Elm 70" or (routes() == "Ash 70" and not is_done)
+}
+
+test "an answer whose record is lost matches no inputs" {
+  offer_for("Ash", 70, "Ash")
+  tag = published_in("monday", [])?.tag() else panic("it has a record")
+  record = "monday/inputs.{tag}"
+  match each("removed", "damaged", "private") {
+    "removed" => io.remove("monday/inputs.{tag}")
+    "damaged" => Fs.files[record] = [255]
+    else => Fs.denied = [record]
+  }
+
+  expect published_in("monday", []) == Grade { mode: "mode", quality: 70 }
+}
+
+test "routes for earlier inputs don't pile up" {
+  io.make_folders("monday")
+  io.save("monday/inputs.log", "a mode's errors")
+  for farms in ["Ash", "Elm", "Oak"] { offer_for(farms, 70, farms) }
+  expect io.list_names("monday").map(name => name.cut('.').0).join(" ")
+    == "answer checked inputs inputs"
 }
