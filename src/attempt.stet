@@ -2,23 +2,33 @@
 import exec
 import ./assignment { Assignment }
 import ./history { Outcome }
-import ./inputs { Basis }
+import ./inputs { Look }
 import ./job { Mode, Name }
 import ./process { Exit, Invocation }
 import ./shift { Grade, Shift }
 import ./span { Span }
+import ./watch { Watch }
 
 pub type Ending =
   | published(Grade)
   | unfinished(Exit)  // The planner didn't succeed.
   | unchecked(Exit)   // The check didn't succeed.
   | too_late
+  | outranked(Grade)  // The answer is current, and these routes are stale or no better.
   | disk_failed(Text)
 
 // `took` is the planner's time alone.
 pub data Attempt { mode: Mode, started: Moment, took: Span, ending: Ending }
 
-pub fn make(assignment: Assignment, shift: Shift, mode: Mode, cutoff: Moment) -> Attempt {
+// `watch` has just looked at the inputs. `has_answer` is whether the round counts on an answer.
+pub fn make(
+  assignment: Assignment,
+  shift: Shift,
+  mode: Mode,
+  cutoff: Moment,
+  has_answer: Bool,
+  edit watch: Watch,
+) -> Attempt {
   claim before Shift.publish(_, _) {
     last run_planner returned :exited(0) and last run_check returned :exited(0)
   }
@@ -35,6 +45,16 @@ pub fn make(assignment: Assignment, shift: Shift, mode: Mode, cutoff: Moment) ->
       and identical(checker.input, :file(shift.candidate(), :read))
   }
 
+  // After the deadline, only a stale answer that the round counts as none is replaced.
+  claim before Shift.publish(_, _, look) {
+    Shift.published returned none
+      or (not has_answer
+        and any Shift.published returned some(was) { not look.confirms(was.basis) })
+      or after run_check(_, _, _, _) returned _ {
+        any Clock.now returned now { now <= assignment.due }
+      }
+  }
+
   claim before Invocation.run_until(_, _, _) { Shift.prepare_candidate returned _ }
 
   // The planner gets this cutoff, and stopping or checking it gets no longer than the job allows.
@@ -47,19 +67,30 @@ pub fn make(assignment: Assignment, shift: Shift, mode: Mode, cutoff: Moment) ->
   claim before Invocation.run_for(_, _) { last Invocation.run_until returned :exited(0) }
 
   claim result.mode == mode
+  claim if result.ending is :outranked(_) { Shift.publish returned _ }
   claim if result.ending is :published(grade) {
     Shift.publish returned _ and grade.quality >= mode.quality
   }
 
-  basis = inputs.look(assignment.folder, assignment.job.inputs).basis()
+  basis = watch.latest.basis()
   started = Clock.now()
   began = Clock.monotonic()
   exit = run_planner(assignment, shift, mode, cutoff)
   took = Clock.monotonic() - began
-  ending: Ending = if exit is :exited(0) {
-    check_and_publish(assignment, shift, mode, basis) catch e { :disk_failed("{e}") }
+  verdict: Exit? = if exit is :exited(0) {
+    run_check(assignment, shift, mode.name, shift.candidate())
   } else {
-    :unfinished(exit)
+    none
+  }
+
+  watch.look()
+  ending: Ending = match verdict {
+    none => :unfinished(exit)
+    some(:exited(0)) => {
+      grade = Grade { mode: mode.name, quality: mode.quality, basis }
+      offer(assignment, shift, grade, watch.latest, has_answer) catch e { :disk_failed("{e}") }
+    }
+    some(other) => :unchecked(other)
   }
 
   // A partial answer may have filled the disk.
@@ -67,7 +98,7 @@ pub fn make(assignment: Assignment, shift: Shift, mode: Mode, cutoff: Moment) ->
   Attempt { mode, started, took, ending }
 }
 
-// Runs today's check on an answer that an earlier run published from `mode`.
+// Runs today's check on the published answer, which came from `mode`.
 pub fn recheck(assignment: Assignment, shift: Shift, mode: Name) -> Exit {
   claim before Invocation.run_for(_, limit) { limit == assignment.job.check_limit.length }
   claim Invocation.run_for.calls.size == 1
@@ -109,20 +140,25 @@ fn log_stream(shift: Shift, mode: Name) -> exec.Stdio {
   :file(shift.log(mode), :append)
 }
 
-fn check_and_publish(assignment: Assignment, shift: Shift, mode: Mode, basis: Basis) -> Ending {
-  claim before Shift.publish(_, _) {
-    Shift.published returned none or after run_check(_, _, _, _) returned _ {
-      any Clock.now returned now { now <= assignment.due }
-    }
+fn offer(
+  assignment: Assignment,
+  shift: Shift,
+  grade: Grade,
+  look: Look,
+  has_answer: Bool,
+) -> Ending {
+  // The trucks may already have left with the published answer.
+  if Clock.now() > assignment.due and shift.published() is some(standing) {
+    if has_answer or look.matches(standing.basis) { return :too_late }
   }
 
-  verdict = run_check(assignment, shift, mode.name, shift.candidate())
-  if verdict is not :exited(0) { return :unchecked(verdict) }
-
-  // The trucks may already have left with the published answer.
-  if Clock.now() > assignment.due and shift.published() is not none { return :too_late }
-  look = inputs.look(assignment.folder, assignment.job.inputs)
-  :published(shift.publish(Grade { mode: mode.name, quality: mode.quality, basis }, look))
+  // Without inputs, an answer that's as good can only be this run's own, whose sync failed.
+  placing = shift.publish(grade, look)
+  if placing.is_new or look.inputs.is_empty() {
+    :published(placing.answer)
+  } else {
+    :outranked(placing.answer)
+  }
 }
 
 pub fn Ending.outcome(self) -> Outcome {
@@ -132,7 +168,7 @@ pub fn Ending.outcome(self) -> Outcome {
   match self {
     :published(_) => :succeeded
     :unfinished(:out_of_time | :interrupted) => :abandoned
-    :unfinished(_) | :unchecked(_) | :too_late | :disk_failed(_) => :failed
+    :unfinished(_) | :unchecked(_) | :too_late | :outranked(_) | :disk_failed(_) => :failed
   }
 }
 
@@ -141,7 +177,7 @@ pub fn Ending.belongs_in_history(self) -> Bool {
   match self {
     :published(_) => true
     :unfinished(exit) | :unchecked(exit) => not (exit is :interrupted | :not_started(_))
-    :too_late | :disk_failed(_) => false
+    :too_late | :outranked(_) | :disk_failed(_) => false
   }
 }
 
@@ -154,12 +190,14 @@ pub fn Attempt.describe(self) -> Text {
     :unfinished(exit) => "{describe_exit(exit)} after {took}"
     :unchecked(exit) => "finished in {took}, but the check {describe_verdict(exit)}"
     :too_late => "finished in {took}, but too late to replace the published answer"
+    :outranked(_) => "finished in {took}, but its routes weren't both current and better"
     :disk_failed(cause) => "finished in {took}, but couldn't be published: {cause}"
   }
 }
 
-// How a check ended, if it didn't pass.
+// How a check ended.
 pub fn describe_verdict(exit: Exit) -> Text {
+  if exit is :exited(0) { return "passed it" }
   if exit is :exited(code) { "rejected it with code {code}" } else { describe_exit(exit) }
 }
 

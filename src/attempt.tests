@@ -14,5 +14,6 @@ test in_history {
   :unchecked(:interrupted)                         => none
   :unchecked(:not_started("no log"))               => none
   :too_late                                        => none
+  :outranked(Grade { mode: "rough", quality: 40 }) => none
   :disk_failed("full")                             => none
 }

@@ -4,7 +4,7 @@ import io
 import json
 import sockets
 import tasks
-import server/scenarios { run_command, write_file }
+import server/scenarios { main_host, run_command, write_file }
 import ./history { PastRun }
 import ./job { Job }
 import ./main
@@ -48,6 +48,25 @@ pub fn list_inputs(inputs: [Text]) {
   write_file("dairy/job.json", json.encode(Job { ..dairy(), inputs }))
 }
 
+// Lists farms.csv as the job's input, and writes it.
+pub fn in_dairy_with_farms(farms: Str, scene: fn()) {
+  in_dairy(() => {
+    list_inputs(["farms.csv", "closures.csv"])
+    set_farms(farms)
+    scene()
+  })
+}
+
+// The planner's routes then name the farms that it read as it started.
+pub fn set_farms(farms: Str) {
+  main_host().edit_disk(disk => { disk.denied = [] })
+  write_file("dairy/farms.csv", farms)
+}
+
+pub fn hide_farms() {
+  main_host().edit_disk(disk => { disk.denied = ["dairy/farms.csv"] })
+}
+
 pub fn give_history(runs: [PastRun]) {
   write_file("dairy/history.jsonl", runs.map(run => "{json.encode(run)}\n").join(""))
 }
@@ -81,7 +100,12 @@ fn planner() -> u8 {
   behavior = io.read_text("./{name}.behavior") catch io.Error { reason: :missing, .. } { "works" }
   modes = dairy_modes()
   mode = modes.first_where(other => other.name == name) else panic("no such mode")
-  play(name, mode.estimate.length, Behavior.from_name(behavior) else panic("no such behavior"))
+  farms = io.read_text("./farms.csv") catch io.Error { reason: :missing | :denied, .. } { "" }
+  play(
+    "{name} {farms}".trim(),
+    mode.estimate.length,
+    Behavior.from_name(behavior) else panic("no such behavior"),
+  )
 }
 
 fn play(name: Str, usual_time: Duration, behavior: Behavior) -> u8 {

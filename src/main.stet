@@ -49,12 +49,15 @@ fn run_job(assignment: Assignment) -> u8 {
 }
 
 fn show_plan(assignment: Assignment) -> u8 {
-  _ = inputs.first_look(assignment.folder, assignment.job.inputs)
+  look = inputs.first_look(assignment.folder, assignment.job.inputs)
   problem = Problem(assignment.job, history.load(assignment.history_file()))
-  held = shift.published_in(assignment.shift_folder(), assignment.job.modes())?.quality
+  answer = shift.published_in(assignment.shift_folder(), assignment.job.modes())
+  held = shift.if_current(answer, look)?.quality
   now = Clock.now()
   left = assignment.due - now
-  Console.print("{assignment.title()}\n{wording.forecasts(problem, left)}")
+  Console.print(assignment.title())
+  wording.announce_staleness(answer, look)
+  Console.print(wording.forecasts(problem, left))
   if plan.next(problem, Position.start(assignment.job, left, held)) is some(first) {
     wording.announce(assignment, problem, first, now)
   } else {

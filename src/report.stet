@@ -1,23 +1,29 @@
 // How a run went, and why its answer isn't better.
 import ./attempt { Attempt }
+import ./inputs { Look }
 import ./job { Mode }
 import ./moves { Contender, Problem }
 import ./process { Exit }
 import ./shift { Grade }
 import ./span { Span }
+import ./wording
 
 // A mode with more tries than this only has its last one described.
 const tries_to_list = 3
 
 pub data Report {
-  answer: Grade?,
+  answer: Grade?,  // The one that the rounds count on. A stale one that they began with is none.
   late_by: Span? = none,
   earlier_rounds: List<List<Attempt>> = [],
   attempts: List<Attempt> = [],  // Those of the latest round.
   left_at_start: Duration,
   left_at_end: Duration,
   is_interrupted: Bool = false,
-  recheck: Exit? = none,  // How today's check ended on an earlier run's answer.
+  published: Grade? = none,  // The last answer that this run published.
+  standing: Grade? = none,   // The one that's in place at the end.
+  is_from_earlier_run: Bool = false,
+  stale_inputs: List<Text> = [],
+  recheck: Exit? = none,  // How today's check ended, on a stale answer or an earlier run's.
 }
 
 type Obstacle =
@@ -34,7 +40,12 @@ pub fn Report.add(edit self, take made: Attempt, left: Duration) {
   if made.ending is :published(grade) {
     if @answer is none and left < 0s { @late_by = -left }
     @answer = grade
+    @published = grade
+    @standing = grade
   }
+
+  // A change that's undone can make an answer current again.
+  if made.ending is :outranked(grade) and @answer is none { @answer = grade }
 
   @attempts.push(made)
 }
@@ -56,19 +67,37 @@ pub spec fn Report.leaves_nothing_in_reach(self, problem: Problem) -> Bool {
   }
 }
 
-// Only the latest round can have published anything.
-pub fn Report.has_published(self) -> Bool { @attempts.any(made => made.ending is :published(_)) }
-
-pub fn Report.exit_code(self) -> u8 {
-  is_checked = @has_published() or @recheck is some(:exited(0))
-  if not is_checked { 1 } else if @late_by is none { 0 } else { 3 }
+pub fn Report.judge_inputs(edit self, look: Look) {
+  @stale_inputs = if @standing is some(grade) { look.mismatches(grade.basis) } else { [] }
 }
 
-// What to say of an earlier run's answer that today's check didn't pass.
-pub fn Report.doubt(self) -> Text? {
+fn Report.is_stale(self) -> Bool { not @stale_inputs.is_empty() }
+
+fn Report.has_published(self) -> Bool { @published is not none and @standing == @published }
+
+pub fn Report.needs_recheck(self) -> Bool { @is_stale() or not @has_published() }
+
+pub fn Report.exit_code(self) -> u8 {
+  is_checked = if @recheck is some(verdict) { verdict is :exited(0) } else { not @needs_recheck() }
+  if not is_checked { 1 } else if @is_stale() { 4 } else if @late_by is none { 0 } else { 3 }
+}
+
+// What to say of an answer that's stale, or that today's check didn't pass.
+fn Report.doubt(self) -> Text? {
+  if @is_stale() {
+    stale = "it's {wording.staleness(@stale_inputs)}"
+    verdict = @recheck else return stale
+    return "{stale}. Today's check {attempt.describe_verdict(verdict)}"
+  }
+
   verdict = try @recheck
   if verdict is :exited(0) { return none }
   "today's check {attempt.describe_verdict(verdict)}. Removing `answer` plans the shift afresh"
+}
+
+pub fn Report.warning(self) -> Text? {
+  origin: Str = if @is_from_earlier_run { "from an earlier run, and" } else { "in place, but" }
+  "the answer is {origin} {try @doubt()}"
 }
 
 // A line about the answer, and then one for each mode that could have given a better one.
@@ -77,6 +106,10 @@ pub fn Report.explain(self, problem: Problem) -> Text {
   var lines: List<Text> = [@headline(contenders[0].mode.quality)]
   for contender in contenders {
     if @answer is some(grade) and grade.quality >= contender.mode.quality { break }
+    if @standing is some(grade) and grade.quality >= contender.mode.quality and not @is_stale() {
+      break
+    }
+
     lines.push("  {contender.mode.name} ({contender.mode.quality}) {@fate(problem, contender)}.")
   }
 
@@ -84,18 +117,12 @@ pub fn Report.explain(self, problem: Problem) -> Text {
 }
 
 fn Report.headline(self, top_quality: Int) -> Text {
-  grade = @answer else return "No answer was published."
-  remark: Text = if @late_by is some(delay) {
-    ", {span.describe(delay)} after the deadline"
-  } else if @has_published() {
-    ""
-  } else if @doubt() is some(doubt) {
-    ", from an earlier run, but {doubt}"
-  } else {
-    ", from an earlier run"
-  }
-
-  "Published: {grade.mode}, quality {grade.quality} of {top_quality}{remark}."
+  grade = @standing else return "No answer was published."
+  var line: Text = "Published: {grade.mode}, quality {grade.quality} of {top_quality}"
+  if @late_by is some(delay) { line.add(", {span.describe(delay)} after the deadline") }
+  if @is_from_earlier_run { line.add(", from an earlier run") }
+  if @doubt() is some(doubt) { line.add(", but {doubt}") }
+  "{line}."
 }
 
 fn Report.fate(self, problem: Problem, contender: Contender) -> Text {

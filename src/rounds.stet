@@ -11,14 +11,21 @@ import ./process
 import ./report { Report }
 import ./shift { Grade, Shift }
 import ./span { Span }
+import ./watch { Watch }
 import ./wording
 
 // Each wait between rounds is twice as long as the last, within these bounds.
 const first_wait = 1s
 const longest_wait = 1m
 
-// `answer` is the one to improve on.
-pub fn play(assignment: Assignment, shift: Shift, problem: Problem, answer: Grade?) -> Report {
+// `answer` is the one to improve on, if there's one that's current.
+pub fn play(
+  assignment: Assignment,
+  shift: Shift,
+  problem: Problem,
+  answer: Grade?,
+  edit watch: Watch,
+) -> Report {
   proved require is_drawn_from(problem, assignment.job)
 
   // Until there's an answer, each attempt is cut off in time to stop it and then run the fallback.
@@ -64,7 +71,7 @@ pub fn play(assignment: Assignment, shift: Shift, problem: Problem, answer: Grad
       and result.left_at_end == assignment.due - now
       and result.leaves_nothing_in_reach(problem))
 
-  claim result.recheck is none and (not result.has_published() or Shift.publish returned _)
+  claim result.recheck is none and (result.published is none or Shift.publish returned _)
 
   job = assignment.job
   var now = Clock.now()
@@ -76,7 +83,8 @@ pub fn play(assignment: Assignment, shift: Shift, problem: Problem, answer: Grad
     invariant wording.announce.calls.size == attempt.make.calls.size
     invariant wording.announce_wait.calls.size == wait_for_next_round.calls.size
     invariant if position.held is not none { has_answer(answer) }
-    invariant report.recheck is none and if report.has_published() { Shift.publish returned _ }
+    invariant report.recheck is none
+      and if report.published is not none { Shift.publish returned _ }
     invariant (position.held is none) == (report.answer is none)
     invariant if position.held is some(held) and report.answer is some(grade) {
       grade.quality >= held
@@ -97,11 +105,19 @@ pub fn play(assignment: Assignment, shift: Shift, problem: Problem, answer: Grad
 
       // The cutoff counts from before the planning, so slow planning can't eat into the reserve.
       mode = problem.contender(next.move.choice).mode
-      made = attempt.make(assignment, shift, mode, now + next.move.limit)
+      made = attempt.make(
+        assignment,
+        shift,
+        mode,
+        now + next.move.limit,
+        position.held is not none,
+        edit watch,
+      )
       ended = Clock.now()
       Console.print("{assignment.time_of_day(ended)} {mode.name} {made.describe()}")
       report.add(made, assignment.due - ended)
       position = problem.after(position, next.move, made.ending.outcome())
+      if position.held is none { position.held = report.answer?.quality }
     } else {
       spare = problem.longest_limit(position.left, has_answer: false)
       if position.held is not none or spare <= 0s { break }
@@ -112,6 +128,7 @@ pub fn play(assignment: Assignment, shift: Shift, problem: Problem, answer: Grad
       position = Position.start(job, position.left, none)
     }
 
+    watch.look()
     now = Clock.now()
     position.left = assignment.due - now
   }

@@ -5,13 +5,15 @@ import ./assignment { Assignment }
 import ./attempt { Attempt }
 import ./forecast { Forecast }
 import ./history { PastRun }
-import ./inputs
+import ./inputs { Basis }
 import ./moves { Problem }
 import ./process { Invocation }
 import ./report { Report }
 import ./rounds
-import ./shift { Shift }
+import ./shift { Grade, Shift, if_current }
 import ./span { WrittenSpan }
+import ./watch { Watch }
+import ./wording
 
 // Returns the exit code. It fails only if it can't begin, since later trouble just ends the attempt
 // that meets it.
@@ -44,20 +46,18 @@ pub fn to_the_end(assignment: Assignment) -> u8 {
   job = assignment.job
   process.require_program(job.command, assignment.folder)
   process.require_program(job.check, assignment.folder)
-  _ = inputs.first_look(assignment.folder, job.inputs)
+  look = inputs.first_look(assignment.folder, job.inputs)
   shift = Shift.open(assignment.shift_folder(), job.modes())
-  answer = shift.published()
+  found = shift.published()
   Console.print(assignment.title())
+  wording.announce_staleness(found, look)
 
   // The forecasts stay as they are for the whole run, so that a reserve that was kept stays enough.
   problem = Problem(job, history.load(assignment.history_file()))
-  var report = rounds.play(assignment, shift, problem, answer)
-  if report.answer is some(grade) and not report.has_published() and not report.is_interrupted {
-    report.recheck = attempt.recheck(assignment, shift, grade.mode)
-    if report.doubt() is some(doubt) {
-      io.print_error("warning: the answer is from an earlier run, and {doubt}")
-    }
-  }
+  var watch = Watch(assignment, look)
+  var report = rounds.play(assignment, shift, problem, if_current(found, look), edit watch)
+  take_stock(assignment, shift, found, edit watch, edit report)
+  if report.warning() is some(warning) { io.print_error("warning: {warning}") }
 
   tasks.uncanceled(forever, () => {
     conclude(assignment, shift, report.explain(problem))
@@ -67,6 +67,39 @@ pub fn to_the_end(assignment: Assignment) -> u8 {
   })
 
   report.exit_code()
+}
+
+// Finds out what's in place, whether it's current, and if need be whether it passes today's check.
+fn take_stock(
+  assignment: Assignment,
+  shift: Shift,
+  found: Grade?,
+  edit watch: Watch,
+  edit report: Report,
+) {
+  report.standing = find_answer(assignment, shift, report.published else found)
+  report.is_from_earlier_run = report.published is none and report.standing == found
+  report.judge_inputs(watch.latest)
+  if report.standing is some(grade) and report.needs_recheck() and not tasks.is_canceled() {
+    report.recheck = attempt.recheck(assignment, shift, grade.mode)
+    watch.look()
+    report.judge_inputs(watch.latest)
+  }
+}
+
+// Publishing may fail and still take effect, so only the disk can say which inputs the answer is
+// for.
+fn find_answer(assignment: Assignment, shift: Shift, expected: Grade?) -> Grade? {
+  if assignment.job.inputs.is_empty() { return expected }
+
+  tasks.uncanceled(forever, () => {
+    answer = shift.published()
+    if answer != expected { shift.sync() }
+    answer
+  }) catch e {
+    Log.line("warning: can't tell which inputs the answer is for: {e}")
+    expected.map(grade => Grade { ..grade, basis: Basis {} })
+  }
 }
 
 fn conclude(assignment: Assignment, shift: Shift, explanation: Str) {

@@ -18,6 +18,9 @@ const tag_size = 26
 // Where an answer came from.
 pub data Grade { mode: Name, quality: Quality, basis: Basis = Basis {} }
 
+// The answer after an offer of routes, and whether it's those.
+pub data Placing { answer: Grade, is_new: Bool }
+
 // It keeps other runs out of the folder. The system releases the lock however this process ends.
 pub type Shift { path: Path, modes: List<Mode>, folder: io.Folder, _lock: io.Lock }
 
@@ -88,6 +91,13 @@ pub fn published_in(path: Path, modes: [Mode]) -> Grade? {
   Grade { ..grade, quality: mode.quality }
 }
 
+// A stale answer counts as none.
+pub fn if_current(answer: Grade?, look: Look) -> Grade? {
+  claim result == if answer is some(grade) and look.confirms(grade.basis) { answer } else { none }
+
+  if look.matches((try answer).basis) { answer } else { none }
+}
+
 // A lost record leaves the answer stale. A disk error fails, since it may pass, and current routes
 // would have been replaced meanwhile.
 fn read_basis(path: Path, tag: Str) -> Basis {
@@ -101,25 +111,30 @@ fn read_basis(path: Path, tag: Str) -> Basis {
   json.try_decode<Basis>(record) else Basis {}
 }
 
-// Publishes the candidate if it may replace the answer, and returns the answer's grade.
-pub fn Shift.publish(self, grade: Grade, look: Look) -> Grade {
+// Publishes the candidate if it may replace the answer.
+pub fn Shift.publish(self, grade: Grade, look: Look) -> Placing {
   claim before Shift.replace_answer(_, new) {
     last Shift.published returned was and may_replace(new, was, look)
   }
 
-  claim if succeeds and look.confirms(grade.basis) { result.quality >= grade.quality }
+  claim if succeeds and (result.is_new or look.confirms(grade.basis)) {
+    result.answer.quality >= grade.quality
+  }
 
   if @published() is some(standing) and standing.holds_against(grade, look) {
-    @folder.sync()  // An earlier attempt may have made the link, and then failed to sync it.
-    return standing
+    @sync()
+    return Placing { answer: standing, is_new: false }
   }
 
   @replace_answer(grade)
   @remove_outdated(grade) catch e { Log.line("warning: {e}") }
-  grade
+  Placing { answer: grade, is_new: true }
 }
 
-pub fn Grade.holds_against(self, rival: Grade, look: Look) -> Bool {
+// An earlier attempt may have made the link, and then failed to sync it.
+pub fn Shift.sync(self) { @folder.sync() }
+
+fn Grade.holds_against(self, rival: Grade, look: Look) -> Bool {
   look.matches(@basis) and (@quality >= rival.quality or not look.matches(rival.basis))
 }
 

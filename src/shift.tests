@@ -8,7 +8,7 @@ with Fs, Disk, FileInfo, FileControl = FakeDisk.new()
 fn offer(quality: Quality) -> Quality {
   shift = Shift.open("monday", [])
   io.save(shift.candidate(), "{quality}", durable: false)
-  shift.publish(Grade { mode: "mode", quality }, Look {}).quality
+  shift.publish(Grade { mode: "mode", quality }, Look {}).answer.quality
 }
 
 // Also checks that the answer is the one that its grade says it is.
@@ -76,7 +76,7 @@ test "an answer that's reported as published outlasts a power cut, even after a 
   Fs.failing_changes = []
 
   io.save(shift.candidate(), "40", durable: false)
-  reported = shift.publish(Grade { mode: "fallback", quality: 40 }, Look {}).quality
+  reported = shift.publish(Grade { mode: "fallback", quality: 40 }, Look {}).answer.quality
   Disk.restart(each(0..8))
   expect standing() == reported
 }
@@ -92,7 +92,7 @@ test "the longest name and the highest quality can be published" {
   grade = Grade { mode: "m".repeat(200), quality: Int.max_value(), basis }
   shift = Shift.open("monday", [])
   shift.prepare_candidate()
-  expect shift.publish(grade, Look {}) == grade and shift.published() == grade
+  expect shift.publish(grade, Look {}).answer == grade and shift.published() == grade
 }
 
 test "a link that the program didn't make is left alone" {

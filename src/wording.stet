@@ -2,8 +2,10 @@
 import io
 import unicode
 import ./assignment { Assignment }
+import ./inputs { Look }
 import ./moves { Problem }
 import ./plan { Plan }
+import ./shift { Grade }
 import ./span { Span }
 
 pub fn forecasts(problem: Problem, left: Duration) -> Text {
@@ -46,6 +48,15 @@ pub fn announce_wait(assignment: Assignment, length: Span, now: Moment) {
   when = "in {span.describe(length)}, at {assignment.time_of_day(now + length)}"
   io.print_error("warning: there's no answer yet, so it will try again {when}")
 }
+
+// Says so if the answer is stale.
+pub fn announce_staleness(answer: Grade?, look: Look) {
+  grade = answer else return
+  names = look.mismatches(grade.basis)
+  if not names.is_empty() { Console.print("The published answer is {staleness(names)}.") }
+}
+
+pub fn staleness(inputs: [Text]) -> Text { "stale: it isn't known to match {inputs.join(", ")}" }
 
 fn too_slow(problem: Problem, left: Duration) -> Text {
   shortage = if left < 0s {
