@@ -13,6 +13,7 @@ pub type Ending =
   | published(Grade)
   | unfinished(Exit)  // The planner didn't succeed.
   | unchecked(Exit)   // The check didn't succeed.
+  | overtaken         // The inputs changed before the last call.
   | too_late
   | outranked(Grade)  // The answer is current, and these routes are stale or no better.
   | disk_failed(Text)
@@ -72,19 +73,21 @@ pub fn make(
     Shift.publish returned _ and grade.quality >= mode.quality
   }
 
-  basis = watch.latest.basis()
+  basis = watch.begin_attempt()
   started = Clock.now()
   began = Clock.monotonic()
-  exit = run_planner(assignment, shift, mode, cutoff)
+  exit = watch.during(() => run_planner(assignment, shift, mode, cutoff))
   took = Clock.monotonic() - began
-  verdict: Exit? = if exit is :exited(0) {
-    run_check(assignment, shift, mode.name, shift.candidate())
+  verdict: Exit? = if exit is :exited(0) and not watch.has_changed() {
+    watch.during(() => run_check(assignment, shift, mode.name, shift.candidate()))
   } else {
     none
   }
 
-  watch.look()
+  // A failure gets this look too, since a change may have caused it.
+  if not watch.has_changed() { watch.look() }
   ending: Ending = match verdict {
+    _ if watch.has_changed() => :overtaken
     none => :unfinished(exit)
     some(:exited(0)) => {
       grade = Grade { mode: mode.name, quality: mode.quality, basis }
@@ -167,7 +170,7 @@ pub fn Ending.outcome(self) -> Outcome {
 
   match self {
     :published(_) => :succeeded
-    :unfinished(:out_of_time | :interrupted) => :abandoned
+    :unfinished(:out_of_time | :interrupted) | :overtaken => :abandoned
     :unfinished(_) | :unchecked(_) | :too_late | :outranked(_) | :disk_failed(_) => :failed
   }
 }
@@ -177,7 +180,7 @@ pub fn Ending.belongs_in_history(self) -> Bool {
   match self {
     :published(_) => true
     :unfinished(exit) | :unchecked(exit) => not (exit is :interrupted | :not_started(_))
-    :too_late | :outranked(_) | :disk_failed(_) => false
+    :overtaken | :too_late | :outranked(_) | :disk_failed(_) => false
   }
 }
 
@@ -189,6 +192,7 @@ pub fn Attempt.describe(self) -> Text {
     :unfinished(:not_started(cause)) => "couldn't start: {cause}"
     :unfinished(exit) => "{describe_exit(exit)} after {took}"
     :unchecked(exit) => "finished in {took}, but the check {describe_verdict(exit)}"
+    :overtaken => "was discarded after {took}, because the inputs changed"
     :too_late => "finished in {took}, but too late to replace the published answer"
     :outranked(_) => "finished in {took}, but its routes weren't both current and better"
     :disk_failed(cause) => "finished in {took}, but couldn't be published: {cause}"

@@ -13,6 +13,7 @@ test in_history {
   :unchecked(:out_of_time)                         => :failed
   :unchecked(:interrupted)                         => none
   :unchecked(:not_started("no log"))               => none
+  :overtaken                                       => none
   :too_late                                        => none
   :outranked(Grade { mode: "rough", quality: 40 }) => none
   :disk_failed("full")                             => none

@@ -4,7 +4,7 @@ import io
 import json
 import sockets
 import tasks
-import server/scenarios { main_host, run_command, write_file }
+import server/scenarios { main_host, read_file, run_command, write_file }
 import ./history { PastRun }
 import ./job { Job }
 import ./main
@@ -80,6 +80,13 @@ pub fn answer() -> Text? {
 // The modes that have been started, in order.
 pub fn attempted() -> Text {
   Exec.calls.filter(words => words[0] == "planner").map(words => words[1]).join(" ")
+}
+
+// The history's modes and outcomes, in order.
+pub fn recorded() -> Text {
+  lines = read_file("dairy/history.jsonl") else ""
+  runs = lines.lines().map(line => json.decode<PastRun>(line))
+  runs.map(run => "{run.mode} {run.outcome.name}").join(", ")
 }
 
 pub fn checks_run() -> Int { Exec.calls.count(words => words[0] == "checker") }

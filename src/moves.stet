@@ -67,6 +67,9 @@ pub fn Problem.longest_limit(self, left: Duration, has_answer: Bool) -> Duration
   if has_answer { left - @wrap_up } else { left - @wrap_up - @reserve() }
 }
 
+// The last moment to start afresh, which is one wrap-up before the reserve.
+pub fn Problem.last_call(self, due: Moment) -> Moment { due - @reserve() - @wrap_up }
+
 pub fn Position.start(job: Job, left: Duration, held: Quality?) -> Position {
   Position { left, held, untried: List.filled_by(job.better.size, index => index), fallback_tries }
 }

@@ -14,6 +14,8 @@ const tries_to_list = 3
 pub data Report {
   answer: Grade?,  // The one that the rounds count on. A stale one that they began with is none.
   late_by: Span? = none,
+  changes: Int = 0,  // How many the run has acted on. The rounds and times are since the last.
+  outdated_rounds: List<List<Attempt>> = [],  // Those from before it.
   earlier_rounds: List<List<Attempt>> = [],
   attempts: List<Attempt> = [],  // Those of the latest round.
   left_at_start: Duration,
@@ -52,7 +54,16 @@ pub fn Report.add(edit self, take made: Attempt, left: Duration) {
 
 pub fn Report.start_round(edit self) { @earlier_rounds.push(replace(edit @attempts, [])) }
 
-pub fn Report.rounds(self) -> List<List<Attempt>> { @earlier_rounds + [@attempts] }
+// Carries over what matters from the rounds that a change put an end to.
+pub fn Report.follow(edit self, previous: Report) {
+  @changes = previous.changes + 1
+  @outdated_rounds = previous.all_rounds()
+  @published = @published else previous.published
+}
+
+fn Report.rounds(self) -> List<List<Attempt>> { @earlier_rounds + [@attempts] }
+
+pub fn Report.all_rounds(self) -> List<List<Attempt>> { @outdated_rounds + @rounds() }
 
 pub spec fn Report.has_tried(self, mode: Mode) -> Bool {
   any made in @attempts { made.mode.name == mode.name }
@@ -113,6 +124,14 @@ pub fn Report.explain(self, problem: Problem) -> Text {
     lines.push("  {contender.mode.name} ({contender.mode.quality}) {@fate(problem, contender)}.")
   }
 
+  if @changes > 0 {
+    lead: Str = if lines.size > 1 { " Since the last:" } else { "" }
+    lines.insert(
+      1,
+      "The run acted on {@changes.with_noun("change", "changes")} to its inputs.{lead}",
+    )
+  }
+
   lines.join("\n")
 }
 
@@ -135,10 +154,11 @@ fn Report.fate(self, problem: Problem, contender: Contender) -> Text {
 
   need = contender.forecast.quickest() + problem.wrap_up
   needs = "wasn't tried: it needs at least {span.describe(need)}"
+  start: Str = if @changes == 0 { "the run began" } else { "planning began again" }
   match @obstacle(problem, contender) {
     :interrupted => "wasn't tried before the run was interrupted"
     :already_answered => "wasn't tried: the fallback only runs while there's no answer"
-    :time_at_start => "{needs}, and the run began with {time_left(@left_at_start, need)}"
+    :time_at_start => "{needs}, and {start} with {time_left(@left_at_start, need)}"
     :reserve_at_start => "{needs}, and that didn't fit before the fallback's reserve"
     :time_at_end => "{needs}, and the other attempts ended with {time_left(@left_at_end, need)}"
     :reserve_at_end => "{needs}, and the other attempts left less before the fallback's reserve"

@@ -1,5 +1,5 @@
 // Makes attempts until there's nothing better to try, with a new plan after each. If that leaves no
-// answer, it waits and then starts another round of them.
+// answer, it waits and then starts another round of them. A change to the inputs cuts it all short.
 import clock
 import tasks
 import ./assignment { Assignment }
@@ -49,11 +49,13 @@ pub fn play(
 
   // It only ends with no answer if it's interrupted, or if the fallback had the last word.
   claim result.is_interrupted
+    or watch.has_changed()
     or result.answer is not none
     or (last attempt.make(_, _, mode, _) returned _ and mode == assignment.job.fallback)
 
   // Nor does it give up while there's time for another round.
   claim result.is_interrupted
+    or watch.has_changed()
     or result.answer is not none
     or (last Clock.now returned now
       and spare_micros(assignment, problem.fallback.forecast.allowance, now) <= 0)
@@ -67,6 +69,7 @@ pub fn play(
   // It only ends with an answer once each better mode has been tried in the last round, or has run
   // out of time.
   claim result.is_interrupted
+    or watch.has_changed()
     or (last Clock.now returned now
       and result.left_at_end == assignment.due - now
       and result.leaves_nothing_in_reach(problem))
@@ -99,7 +102,7 @@ pub fn play(
     }
 
     report.is_interrupted = tasks.is_canceled()
-    if report.is_interrupted { break }
+    if report.is_interrupted or watch.has_changed() { break }
     if plan.next(problem, position) is some(next) {
       wording.announce(assignment, problem, next, now)
 
@@ -122,7 +125,7 @@ pub fn play(
       spare = problem.longest_limit(position.left, has_answer: false)
       if position.held is not none or spare <= 0s { break }
       wording.announce_wait(assignment, min(next_wait, spare), now)
-      wait_for_next_round(next_wait, now + spare)
+      watch.during(() => wait_for_next_round(next_wait, now + spare))
       next_wait = min(next_wait * 2, longest_wait)
       report.start_round()
       position = Position.start(job, position.left, none)

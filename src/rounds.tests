@@ -1,9 +1,7 @@
 // Runs that wait and try again, on the simulated machine.
-import json
 import unix { SignalKind }
 import server/scenarios { move_clock, read_file, run_command, start_command }
-import ./fake_dairy { answer, attempted, behave, behave_all, in_dairy }
-import ./history { PastRun }
+import ./fake_dairy { answer, attempted, behave, behave_all, in_dairy, recorded }
 
 with scenarios
 
@@ -12,12 +10,6 @@ fn waits_in(warnings: Str) -> List<Text> {
   warnings.lines().filter_map(line => {
     (try line.strip_prefix("warning: there's no answer yet, so it will try again in ")).cut(',').0
   })
-}
-
-fn recorded() -> Text {
-  lines = read_file("dairy/history.jsonl") else ""
-  runs = lines.lines().map(line => json.decode<PastRun>(line))
-  runs.map(run => "{run.mode} {run.outcome.name}").join(", ")
 }
 
 // With no history, the last wait has to end 3m28s before the deadline.

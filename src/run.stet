@@ -1,4 +1,5 @@
-// A whole run: it takes the shift, makes its rounds of attempts, and reports how they went.
+// A whole run: it takes the shift, makes its rounds of attempts, again after each change to the
+// inputs, and reports how they went.
 import io
 import tasks
 import ./assignment { Assignment }
@@ -54,16 +55,25 @@ pub fn to_the_end(assignment: Assignment) -> u8 {
 
   // The forecasts stay as they are for the whole run, so that a reserve that was kept stays enough.
   problem = Problem(job, history.load(assignment.history_file()))
-  var watch = Watch(assignment, look)
+  var watch = Watch(assignment, look, problem.last_call(assignment.due))
   var report = rounds.play(assignment, shift, problem, if_current(found, look), edit watch)
-  take_stock(assignment, shift, found, edit watch, edit report)
+  loop {
+    take_stock(assignment, shift, found, edit watch, edit report)
+    if report.is_interrupted or not watch.has_changed() { break }
+
+    watch.settle()
+    answer = if_current(report.standing, watch.assumed)
+    previous = replace(edit report, rounds.play(assignment, shift, problem, answer, edit watch))
+    report.follow(previous)
+  }
+
   if report.warning() is some(warning) { io.print_error("warning: {warning}") }
 
   tasks.uncanceled(forever, () => {
     conclude(assignment, shift, report.explain(problem))
 
     // This comes last because it may have to wait for other runs.
-    remember(assignment, report.rounds())
+    remember(assignment, report.all_rounds())
   })
 
   report.exit_code()
@@ -80,8 +90,10 @@ fn take_stock(
   report.standing = find_answer(assignment, shift, report.published else found)
   report.is_from_earlier_run = report.published is none and report.standing == found
   report.judge_inputs(watch.latest)
-  if report.standing is some(grade) and report.needs_recheck() and not tasks.is_canceled() {
-    report.recheck = attempt.recheck(assignment, shift, grade.mode)
+  if tasks.is_canceled() or watch.has_changed() { return }
+
+  if report.standing is some(grade) and report.needs_recheck() {
+    report.recheck = watch.during(() => attempt.recheck(assignment, shift, grade.mode))
     watch.look()
     report.judge_inputs(watch.latest)
   }

@@ -1,26 +1,123 @@
-// Keeps an eye on the inputs during a run.
+// Keeps an eye on the inputs during a run, and decides which changes it acts on.
+import clock
 import io
 import tasks
 import ./assignment { Assignment }
-import ./inputs { Look }
+import ./inputs { Basis, Look }
+import ./process
 
-pub type Watch { folder: Path, names: List<Text>, pub readonly latest: Look }
+// The pause between looks. After a look that took longer, it's that long, to leave the planner some
+// of the machine.
+const look_interval = 500ms
 
-pub fn Watch.new(assignment: Assignment, take first: Look) -> Watch {
-  Watch { folder: assignment.folder, names: assignment.job.inputs, latest: first }
+// How long the inputs have to stay the same before a new round.
+const quiet_time = 1s
+
+pub type Watch {
+  folder: Path,
+  names: List<Text>,
+  pub readonly last_call: Moment,
+  pub readonly latest: Look,
+  // What the rounds take the inputs to hold. It ignores changes after the last call.
+  pub readonly assumed: Look,
+  changed: List<Text> = [],  // The inputs that call for a new round.
+  changed_at: MonotonicTime,
 }
+
+pub fn Watch.new(assignment: Assignment, first: Look, last_call: Moment) -> Watch {
+  Watch {
+    folder: assignment.folder,
+    names: assignment.job.inputs,
+    last_call,
+    latest: first,
+    assumed: first,
+    changed_at: Clock.monotonic(),
+  }
+}
+
+// Whether there's a change to act on. It stays true until `settle`.
+pub fn Watch.has_changed(self) -> Bool { not @changed.is_empty() }
 
 // A signal doesn't cut it short, since the report rests on it.
 pub fn Watch.look(edit self) {
   @take_in(tasks.uncanceled(forever, () => inputs.look(@folder, @names)))
 }
 
+// Routes that are planned while an input is unreadable can never be current. So whatever that holds
+// when it's back, it will call for a new round.
+pub fn Watch.begin_attempt(edit self) -> Basis {
+  for at, input in @latest.inputs {
+    if input.reading is :unreadable(_) { @assumed.inputs[at] = input }
+  }
+
+  @latest.basis()
+}
+
+// Keeps looking while `work` runs, and cancels it if there's a change to act on.
+pub fn Watch.during<R>(edit self, work: fn() -> R) -> R {
+  if @names.is_empty() { return work() }
+  tasks.cancel_when_with(edit self, work, watch => watch.look_until(now => now.has_changed()))
+}
+
+// Waits until the inputs are quiet, or until the last call, and then accepts them as they are.
+pub fn Watch.settle(edit self) {
+  claim before clock.sleep_until(until, _) { until == old @last_call }
+
+  last_call = @last_call
+  tasks.cancel_when_with(
+    edit self,
+    () => {
+      _ = clock.sleep_until(last_call, process.clock_check_interval)
+    },
+    watch => watch.look_until(now => Clock.monotonic() - now.changed_at >= quiet_time),
+  )
+
+  if Clock.now() >= last_call or tasks.is_canceled() { @look() }
+  @assume_latest()
+  @changed.clear()
+}
+
+fn Watch.look_until(edit self, is_done: fn(Watch) -> Bool) {
+  var pause = look_interval
+  while not is_done(self) and tasks.sleep(pause) is :woke {
+    began = Clock.monotonic()
+    seen = inputs.look(@folder, @names)
+    if tasks.is_canceled() { return }
+    @take_in(seen)
+    pause = max(look_interval, Clock.monotonic() - began)
+  }
+}
+
 fn Watch.take_in(edit self, take seen: Look) {
+  // After the last call, a change stops no attempt and starts no round.
+  claim @changed == old @changed or (last Clock.now returned now and now < @last_call)
+
+  var differing = List<Text>()
   for at, input in seen.inputs {
-    if input.reading is :unreadable(cause) and @latest.inputs[at].reading is :holds(_) {
-      io.print_error("warning: can't read an input: {cause}")
+    match input.reading {
+      :holds(_) => if input != @assumed.inputs[at] { differing.push_unique(input.name) }
+      :unreadable(cause) => if @latest.inputs[at].reading is :holds(_) {
+        io.print_error("warning: can't read an input: {cause}")
+      }
     }
   }
 
   @latest = seen
+  if differing.is_empty() or Clock.now() >= @last_call { return }
+
+  unnamed = differing.filter(name => not @changed.has(name))
+  if not unnamed.is_empty() {
+    io.print_error("warning: the inputs have changed: {unnamed.join(", ")}")
+  }
+
+  @changed.append(unnamed)
+  @changed_at = Clock.monotonic()
+  @assume_latest()
+}
+
+// Being unreadable isn't a change.
+fn Watch.assume_latest(edit self) {
+  for at, input in @latest.inputs {
+    if input.reading is :holds(_) { @assumed.inputs[at] = input }
+  }
 }
