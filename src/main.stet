@@ -1,4 +1,4 @@
-// best-answer run|plan FOLDER --by DEADLINE [--shift NAME]
+// best-answer run|plan FOLDER --by DEADLINE [--shift NAME] [--watch]
 import cli
 import exec
 import io
@@ -26,6 +26,7 @@ type Action =
 data Options {
   due: Text,     // the deadline: 05:30, 2027-03-01T05:30:00Z, or 45m from now
   shift: Name?,  // what the answer is for (default: the deadline's date)
+  watch: Bool,   // stay until the last call, and plan again if the inputs change
 }
 
 Action is cli.Cli
@@ -67,10 +68,14 @@ fn show_plan(assignment: Assignment) -> u8 {
   0
 }
 
+fn load(folder: cli.File, options: Options) -> Assignment {
+  Assignment.load(folder.path(), options.due, options.shift, options.watch)
+}
+
 fn perform(action: Action) -> u8 {
   match action {
-    :run(folder, options) => run_job(Assignment.load(folder.path(), options.due, options.shift))
-    :plan(folder, options) => show_plan(Assignment.load(folder.path(), options.due, options.shift))
+    :run(folder, options) => run_job(load(folder, options))
+    :plan(folder, options) => show_plan(load(folder, options))
   } catch e {
     io.report(2, "best-answer: {e}")
   }

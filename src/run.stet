@@ -58,6 +58,7 @@ pub fn to_the_end(assignment: Assignment) -> u8 {
   var watch = Watch(assignment, look, problem.last_call(assignment.due))
   var report = rounds.play(assignment, shift, problem, if_current(found, look), edit watch)
   loop {
+    if assignment.stays_to_watch { keep_watching(assignment, edit watch) }
     take_stock(assignment, shift, found, edit watch, edit report)
     if report.is_interrupted or not watch.has_changed() { break }
 
@@ -77,6 +78,13 @@ pub fn to_the_end(assignment: Assignment) -> u8 {
   })
 
   report.exit_code()
+}
+
+fn keep_watching(assignment: Assignment, edit watch: Watch) {
+  now = Clock.now()
+  if now >= watch.last_call or watch.has_changed() or tasks.is_canceled() { return }
+  wording.announce_watch(assignment, watch.last_call, now)
+  watch.stay()
 }
 
 // Finds out what's in place, whether it's current, and if need be whether it passes today's check.

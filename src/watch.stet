@@ -59,6 +59,13 @@ pub fn Watch.during<R>(edit self, work: fn() -> R) -> R {
   tasks.cancel_when_with(edit self, work, watch => watch.look_until(now => now.has_changed()))
 }
 
+// Waits for a change to act on, or until the last call.
+pub fn Watch.stay(edit self) {
+  last_call = @last_call
+  @during(() => wait_until(last_call))
+  @look()
+}
+
 // Waits until the inputs are quiet, or until the last call, and then accepts them as they are.
 pub fn Watch.settle(edit self) {
   claim before clock.sleep_until(until, _) { until == old @last_call }
@@ -66,9 +73,7 @@ pub fn Watch.settle(edit self) {
   last_call = @last_call
   tasks.cancel_when_with(
     edit self,
-    () => {
-      _ = clock.sleep_until(last_call, process.clock_check_interval)
-    },
+    () => wait_until(last_call),
     watch => watch.look_until(now => Clock.monotonic() - now.changed_at >= quiet_time),
   )
 
@@ -76,6 +81,8 @@ pub fn Watch.settle(edit self) {
   @assume_latest()
   @changed.clear()
 }
+
+fn wait_until(moment: Moment) { _ = clock.sleep_until(moment, process.clock_check_interval) }
 
 fn Watch.look_until(edit self, is_done: fn(Watch) -> Bool) {
   var pause = look_interval

@@ -1,9 +1,9 @@
 // Runs whose inputs change under them, on the simulated machine. With no history, the last call is
 // 3m28s before the deadline.
-import server/scenarios { read_file, run_command, start_command, write_file }
+import server/scenarios { move_clock, read_file, run_command, start_command, write_file }
 import ./fake_dairy {
-  Behavior, answer, attempted, behave, behave_all, checks_run, hide_farms, in_dairy_with_farms,
-  recorded, set_farms,
+  Behavior, answer, attempted, behave, behave_all, checks_run, hide_farms, in_dairy,
+  in_dairy_with_farms, recorded, set_farms,
 }
 
 with scenarios
@@ -206,5 +206,62 @@ test "a signal ends the wait for a quiet second, with the report" {
     expect running.wait_for_exit(100ms) == 143 and attempted() == "rough exact"
     report = read_file("dairy/shifts/2027-03-01/report.txt") else ""
     expect report.contains("but it's stale") and report.contains("acted on 1 change")
+  })
+}
+
+test "--watch is refused without inputs" {
+  in_dairy(() => {
+    result = run_command("{each("run", "plan")} dairy --by 2h --watch")
+    expect result.exit_code == 2 and result.stderr.contains("--watch") and attempted() == ""
+  })
+}
+
+test "--watch says that it's staying, acts on each change, and ends at the last call" {
+  in_dairy_with_farms("Ash", () => {
+    behave_all(:is_quick)
+    running = start_command("run dairy --by 09:05 --watch")
+    for farms in ["Elm", "Oak"] {
+      _ = running.wait_for_exit(10s)
+      expect running.stdout()
+        .ends_with(" nothing left to try: watching the inputs until 09:01:32\n")
+      set_farms(farms)
+      _ = running.wait_for_exit(2s)
+      expect answer() == "rough {farms} routes\n"
+    }
+
+    expect running.wait_for_exit(67s) is none and running.wait_for_exit(1100ms) == 0
+    expect running.stderr() == warning + warning and running.stdout().contains("acted on 2 changes")
+    expect checks_run() == 3
+  })
+}
+
+test "--watch doesn't stay once the last call has passed" {
+  in_dairy_with_farms("Ash", () => {
+    result = run_command("run dairy --by 4m --watch")
+    expect result.exit_code == 0 and not result.stdout.contains("watching")
+  })
+}
+
+test "watching doesn't alter why a mode wasn't tried, and follows the wall clock" {
+  in_dairy_with_farms("Ash", () => {
+    running = start_command("run dairy --by 7m --watch")
+    _ = running.wait_for_exit(130s)
+    move_clock(90s)
+    expect running.wait_for_exit(300ms) == 0
+    expect running.stdout().ends_with("and the other attempts ended with 4m59s left.\n")
+  })
+}
+
+test "a signal ends the watching at once, with a last look and the report" {
+  in_dairy_with_farms("Ash", () => {
+    behave_all(:is_quick)
+    running = start_command("run dairy --by 1h --watch")
+    _ = running.wait_for_exit(10s)
+    is_moved = each(true, false)
+    if is_moved { set_farms("Elm") }
+    running.signal(:term)
+    expect running.wait_for_exit(100ms) == 143 and answer() == "exact Ash routes\n"
+    report = read_file("dairy/shifts/2027-03-01/report.txt") else ""
+    expect report.contains("Published: exact") and report.contains("stale") == is_moved
   })
 }

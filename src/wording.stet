@@ -49,6 +49,13 @@ pub fn announce_wait(assignment: Assignment, length: Span, now: Moment) {
   io.print_error("warning: there's no answer yet, so it will try again {when}")
 }
 
+pub fn announce_watch(assignment: Assignment, last_call: Moment, now: Moment) {
+  until = assignment.time_of_day(last_call)
+  Console.print(
+    "{assignment.time_of_day(now)} nothing left to try: watching the inputs until {until}"
+  )
+}
+
 // Says so if the answer is stale.
 pub fn announce_staleness(answer: Grade?, look: Look) {
   grade = answer else return
