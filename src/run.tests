@@ -7,7 +7,8 @@ import server/scenarios {
   write_file,
 }
 import ./fake_dairy {
-  Behavior, answer, attempted, behave, behave_all, give_history, in_dairy, reject, run_in_dairy,
+  Behavior, answer, attempted, behave, behave_all, give_history, hide_farms, in_dairy,
+  in_dairy_with_farms, reject, run_in_dairy, set_farms,
 }
 import ./job { Job, Mode }
 import ./samples { dairy, spotless }
@@ -176,6 +177,95 @@ test "however the check changes its mind, exit code 0 means that it passes the a
       routes = answer() else panic("an answer stays in place")
       expect exit_code == if rejected.any(mode => routes.contains(mode)) { 1 } else { 0 }
     }
+  })
+}
+
+type Farms = ash | elm | oak
+
+// What happens to the farms after a pause. With none, they become unreadable.
+data Edit { pause: u8, farms: Farms? }
+type FewEdits = List<Edit> where it.size <= 8
+
+// The quality of some routes, or 0 unless they're for these farms.
+fn worth(routes: Text?, farms: Farms) -> Int {
+  text = routes else return 0
+  if not text.contains(" {farms.name} ") { return 0 }
+  dairy().modes().first_where(mode => text.contains(mode.name))?.quality else panic("no such mode")
+}
+
+// The last call comes 5m22s or more into the run, so tuned fits at first.
+test "however the inputs change, routes are on time, and stale ones are never passed off" (
+  edits: FewEdits,
+  tuned: Behavior,
+  is_rough_quick: Bool,
+  spare_seconds: u8,
+  watches: Bool,
+) {
+  in_dairy_with_farms("ash", () => {
+    behave("tuned", tuned)
+    if is_rough_quick { behave("rough", :is_quick) }
+    length = 530s + Int(spare_seconds) * 1s
+    due = Clock.now() + length
+    running = start_command("run dairy --by {length}{if watches { " --watch" } else { "" }}")
+    var farms = Farms.ash, is_hidden = false
+    for next in edits {
+      before = worth(answer(), farms)
+      if running.wait_for_exit(130ms + Int(next.pause) * 700ms) is not none { break }
+      expect is_hidden or worth(answer(), farms) >= before
+      is_hidden = next.farms is none
+      farms = next.farms else farms
+      if is_hidden { hide_farms() } else { set_farms(farms.name) }
+    }
+
+    exit_code = running.wait_for_exit(max(due - Clock.now(), 0s))
+    expect Clock.now() <= due and answer() is not none
+    expect exit_code == if worth(answer(), farms) > 0 and not is_hidden { 0 } else { 4 }
+    expect not running.stderr().contains("too slow")
+  })
+}
+
+test "whatever fails while stale routes are replaced, the next run knows which farms they're for" {
+  in_dairy_with_farms("ash", () => {
+    behave_all(:is_quick)
+    _ = run_command("run dairy --by 4m")
+    set_farms("elm")
+    result = simulate(() => run_command("run dairy --by 200s"))
+    power_loss()
+    survivor = answer()
+    expect survivor == "rough elm routes\n"
+      or (survivor == "rough ash routes\n" and result.exit_code != 0)
+
+    behave_all(:lacks_input)
+    for farms in [Farms.ash, Farms.elm] {
+      set_farms(farms.name)
+      exit_code = run_command("run dairy --by 1m").exit_code
+
+      // If the farms couldn't be read as an attempt began, its routes aren't known to match them.
+      may_be_blind =
+        survivor == "rough elm routes\n" and result.stderr.contains("can't read an input")
+      expected = if worth(survivor, farms) > 0 { 0 } else { 4 }
+      expect exit_code == expected or (may_be_blind and exit_code == 4)
+    }
+  })
+}
+
+// The farms go back to what the first answer was for, as routes for others are being published.
+test "a publish that fails and still takes effect isn't mistaken for the answer that it replaced" {
+  successes = each(0..30)
+  in_dairy_with_farms("ash", () => {
+    behave_all(:is_quick)
+    _ = run_command("run dairy --by 4m")
+    set_farms("elm")
+    behave("rough", :slows_the_check)
+    running = start_command("run dairy --by 200s")
+    _ = running.wait_for_exit(125s)
+    behave("rough", :crashes)
+    main_host().edit_disk(disk => { disk.failing_changes = [successes] })
+    if running.wait_for_exit(10s) is not none { return }
+
+    main_host().edit_disk(disk => { disk.failing_changes = [] })
+    set_farms("ash")
+    expect running.wait_for_exit(5m) == if worth(answer(), :ash) > 0 { 0 } else { 4 }
   })
 }
 
