@@ -1,6 +1,7 @@
 {
   "command": ["./planner.py", "farms.csv"],
   "check": ["./check.py", "farms.csv"],
+  "inputs": ["farms.csv"],
   "fallback": {"name": "rough", "quality": 40, "arguments": ["rough"], "estimate": "500ms"},
   "better": [
     {"name": "tuned", "quality": 70, "arguments": ["tuned"], "estimate": "1s"},
