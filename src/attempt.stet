@@ -46,15 +46,23 @@ pub fn make(
       and identical(checker.input, :file(shift.candidate(), :read))
   }
 
-  // After the deadline, only a stale answer that the round counts as none is replaced.
-  claim before Shift.publish(_, _, look) {
-    Shift.published returned none
-      or (not has_answer
-        and any Shift.published returned some(was) { not look.confirms(was.basis) })
-      or after run_check(_, _, _, _) returned _ {
-        any Clock.now returned now { now <= assignment.due }
-      }
+  // Routes carry what the inputs held before the planner started. They're only offered if a look
+  // after the check left no change to act on, and they're judged by that look.
+  claim before Invocation.run_until(_, _, _) { Watch.begin_attempt returned _ }
+  claim Watch.begin_attempt.calls.size == 1
+  claim before offer(given, _, grade, look, is_answered) {
+    given.due == assignment.due
+      and is_answered == has_answer
+      and last run_check returned :exited(0)
+      and after run_check(_) returned _ { Watch.look returned _ }
+      and last Watch.look(looked) returned _
+      and not looked.has_changed()
+      and identical(look, looked.latest)
+      and last Watch.begin_attempt returned basis
+      and identical(grade.basis, basis)
   }
+
+  claim never uses Shift.publish except [offer]
 
   claim before Invocation.run_until(_, _, _) { Shift.prepare_candidate returned _ }
 
@@ -150,6 +158,18 @@ fn offer(
   look: Look,
   has_answer: Bool,
 ) -> Ending {
+  claim before Shift.publish(_, offered, judged) {
+    identical(offered, grade) and identical(judged, look)
+  }
+
+  // After the deadline, only a stale answer that the round counts as none is replaced.
+  claim before Shift.publish(_) {
+    Shift.published returned none
+      or (not has_answer
+        and any Shift.published returned some(was) { not look.confirms(was.basis) })
+      or any Clock.now returned now { now <= assignment.due }
+  }
+
   // The trucks may already have left with the published answer.
   if Clock.now() > assignment.due and shift.published() is some(standing) {
     if has_answer or look.matches(standing.basis) { return :too_late }

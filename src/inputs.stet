@@ -27,6 +27,12 @@ pub data Basis { fingerprints: Map<Text, Fingerprint> = Map() }
 pub Basis is Json { is_saved = true }
 
 pub fn Look.basis(self) -> Basis {
+  claim every name, content in result.fingerprints {
+    any input in @inputs {
+      input.name == name and input.reading is :holds(seen) and seen == content
+    }
+  }
+
   var basis = Basis {}
   for input in @inputs {
     if input.reading is :holds(content) { basis.fingerprints[input.name] = content }

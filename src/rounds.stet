@@ -36,12 +36,18 @@ pub fn play(
       and is_safe_cutoff(assignment, allowance, mode, cutoff, has_answer(answer))
   }
 
+  // Each attempt knows of the first answer, and none starts while a change is pending.
+  claim before attempt.make(_, _, _, _, is_answered, watching) {
+    (is_answered or answer is none) and not watching.has_changed()
+  }
+
   // Each attempt is announced first, and one that starts without the reserve comes with a warning.
   claim before attempt.make(_, _, mode, _) {
     last wording.announce(_, _, announced, now) returned _
       and wording.announce.calls.size == attempt.make.calls.size + 1
-      and last Clock.now returned latest
+      and last read_clock returned latest
       and latest == now
+      and is_clock_fresh()
       and if not has_answer(answer) and assignment.due - now < problem.reserve() {
         announced.reason is :too_slow and mode == assignment.job.fallback
       }
@@ -57,7 +63,7 @@ pub fn play(
   claim result.is_interrupted
     or watch.has_changed()
     or result.answer is not none
-    or (last Clock.now returned now
+    or (last read_clock returned now
       and spare_micros(assignment, problem.fallback.forecast.allowance, now) <= 0)
 
   // Each wait comes with a warning, and is cut off as early as an attempt would be.
@@ -70,24 +76,27 @@ pub fn play(
   // out of time.
   claim result.is_interrupted
     or watch.has_changed()
-    or (last Clock.now returned now
+    or (last read_clock returned now
       and result.left_at_end == assignment.due - now
       and result.leaves_nothing_in_reach(problem))
 
+  claim is_clock_fresh()
   claim result.recheck is none and (result.published is none or Shift.publish returned _)
 
   job = assignment.job
-  var now = Clock.now()
+  var now = read_clock()
   var position = Position.start(job, assignment.due - now, answer?.quality)
   var report = Report { answer, left_at_start: position.left, left_at_end: position.left }
   var next_wait: Span = first_wait
   loop {
-    invariant position.left == assignment.due - now and last Clock.now returned now
+    invariant position.left == assignment.due - now and last read_clock returned now
+    invariant is_clock_fresh()
     invariant wording.announce.calls.size == attempt.make.calls.size
     invariant wording.announce_wait.calls.size == wait_for_next_round.calls.size
     invariant if position.held is not none { has_answer(answer) }
     invariant report.recheck is none
       and if report.published is not none { Shift.publish returned _ }
+    invariant answer is none or position.held is not none
     invariant (position.held is none) == (report.answer is none)
     invariant if position.held is some(held) and report.answer is some(grade) {
       grade.quality >= held
@@ -132,12 +141,25 @@ pub fn play(
     }
 
     watch.look()
-    now = Clock.now()
+    now = read_clock()
     position.left = assignment.due - now
   }
 
   report.left_at_end = position.left
   report
+}
+
+// The watch reads the clock too, in another task. This lets the claims name the plans' readings.
+fn read_clock() -> Moment {
+  claim last Clock.now returned result
+
+  Clock.now()
+}
+
+// The clock has been read since each attempt and each wait.
+spec fn is_clock_fresh() -> Bool {
+  after attempt.make(_) returned _ { read_clock called }
+    and after wait_for_next_round(_) returned _ { read_clock called }
 }
 
 spec fn is_drawn_from(problem: Problem, job: Job) -> Bool {
@@ -168,7 +190,7 @@ spec fn is_safe_cutoff(
 }
 
 // The time from `moment` until one wrap-up before the fallback's reserve.
-spec fn spare_micros(assignment: Assignment, allowance: Span, moment: Moment) -> Int {
+pub spec fn spare_micros(assignment: Assignment, allowance: Span, moment: Moment) -> Int {
   job = assignment.job
   wrap_up = (max(job.stop_grace.length, job.check_limit.length) + job.margin.length).micros()
   assignment.due.micros() - moment.micros() - wrap_up - (allowance.micros() + wrap_up)

@@ -20,18 +20,40 @@ import ./wording
 // that meets it.
 pub fn to_the_end(assignment: Assignment) -> u8 {
   // The rounds keep their promises about this assignment, with the allowance that the history gives
-  // the fallback, and only do without the reserve for an answer that's on the disk.
+  // the fallback, and only do without the reserve for an answer that's on the disk, and current.
   claim before rounds.play(given, _, problem, answer) {
     given.due == assignment.due
       and given.job == assignment.job
-      and (answer is none or Shift.published returned some(_))
+      and (answer is none or Shift.published returned some(_) or Shift.publish returned _)
+      and last if_current returned counted
+      and identical(answer, counted)
       and any history.load(_) returned past {
         problem.fallback.forecast.allowance == Forecast(assignment.job.fallback, past).allowance
       }
   }
 
-  // It doesn't end before they do.
-  claim before Report.explain(_, _) { rounds.play returned _ }
+  // The last call is exactly one wrap-up before the reserve.
+  claim before Watch.new(_, _, last_call) {
+    any history.load(_) returned past {
+      allowance = Forecast(assignment.job.fallback, past).allowance
+      every moment: Moment {
+        (moment < last_call) == (rounds.spare_micros(assignment, allowance, moment) > 0)
+      }
+    }
+  }
+
+  // Unless it's interrupted, it doesn't end with rounds that a change cut short.
+  claim before Report.explain(_, _) {
+    last rounds.play(_, _, _, _, left) returned played
+      and (played.is_interrupted or not left.has_changed())
+  }
+
+  // Exit codes 0 and 3 mean that the answer was current at the last look.
+  claim if succeeds and (result == 0 or result == 3) {
+    last take_stock(_, _, _, watched, stock) returned _
+      and stock.standing is some(grade)
+      and watched.latest.confirms(grade.basis)
+  }
 
   // Exit code 0 means that this run published the answer, which it only does after the check, or
   // that the job's check has just passed the answer that's there.
@@ -58,6 +80,11 @@ pub fn to_the_end(assignment: Assignment) -> u8 {
   var watch = Watch(assignment, look, problem.last_call(assignment.due))
   var report = rounds.play(assignment, shift, problem, if_current(found, look), edit watch)
   loop {
+    invariant report.recheck is none and (report.published is none or Shift.publish returned _)
+    invariant last rounds.play(_, _, _, _, left) returned played
+      and played.is_interrupted == report.is_interrupted
+      and left.has_changed() == watch.has_changed()
+
     if assignment.stays_to_watch { keep_watching(assignment, edit watch) }
     take_stock(assignment, shift, found, edit watch, edit report)
     if report.is_interrupted or not watch.has_changed() { break }
@@ -95,6 +122,11 @@ fn take_stock(
   edit watch: Watch,
   edit report: Report,
 ) {
+  proved require report.recheck is none
+  claim if report.exit_code() is 0 | 3 {
+    report.standing is some(grade) and watch.latest.confirms(grade.basis)
+  }
+
   report.standing = find_answer(assignment, shift, report.published else found)
   report.is_from_earlier_run = report.published is none and report.standing == found
   report.judge_inputs(watch.latest)

@@ -23,8 +23,11 @@ pub type Watch {
   changed: List<Text> = [],  // The inputs that call for a new round.
   changed_at: MonotonicTime,
 }
+  claim every method { @last_call == old @last_call }
 
 pub fn Watch.new(assignment: Assignment, first: Look, last_call: Moment) -> Watch {
+  claim result.last_call == last_call
+
   Watch {
     folder: assignment.folder,
     names: assignment.job.inputs,
@@ -40,12 +43,16 @@ pub fn Watch.has_changed(self) -> Bool { not @changed.is_empty() }
 
 // A signal doesn't cut it short, since the report rests on it.
 pub fn Watch.look(edit self) {
+  claim last inputs.look returned seen and identical(@latest, seen)
+
   @take_in(tasks.uncanceled(forever, () => inputs.look(@folder, @names)))
 }
 
 // Routes that are planned while an input is unreadable can never be current. So whatever that holds
 // when it's back, it will call for a new round.
 pub fn Watch.begin_attempt(edit self) -> Basis {
+  claim last Look.basis(seen) returned result and identical(seen, old @latest)
+
   for at, input in @latest.inputs {
     if input.reading is :unreadable(_) { @assumed.inputs[at] = input }
   }
