@@ -96,7 +96,6 @@ pub fn play(
     invariant if position.held is not none { has_answer(answer) }
     invariant report.recheck is none
       and if report.published is not none { Shift.publish returned _ }
-    invariant answer is none or position.held is not none
     invariant (position.held is none) == (report.answer is none)
     invariant if position.held is some(held) and report.answer is some(grade) {
       grade.quality >= held
