@@ -7,6 +7,8 @@
 - **What are routes worth if their attempt began while an input was unreadable?** Nobody knows what
   it held then, so they're stale for good. Being unreadable isn't a change, but if an attempt began
   meanwhile, the input's return counts as one, even with its old bytes, so that the run plans again.
+- **Should the wrap-up grow with the inputs?** Two looks for each attempt come out of `margin`, whose
+  default covers a few gigabytes. With more than it covers, rule 1 can fail, and nothing warns of that.
 
 ## Rules that must always hold
 1. Until there are checked routes, every attempt leaves time to stop it and then run the fallback.
@@ -77,5 +79,5 @@
 - If a change is undone, the answer is current again, and keeps its place against lesser routes. That
   holds after the last call too, where the round would otherwise have replaced it.
 - An answer whose record of its inputs is missing, damaged or private is stale.
-- Publishing removes the shift's checked files that were planned for other contents of the inputs.
+- Publishing removes the shift's checked files whose record has other contents for the inputs.
 - `plan` takes `--watch` as `run` does, but doesn't stay.
