@@ -225,6 +225,7 @@ test "however the inputs change, routes are on time, and stale ones are never pa
 }
 
 test "whatever fails while stale routes are replaced, the next run knows which farms they're for" {
+  set_time_limit(120s)
   in_dairy_with_farms("ash", () => {
     behave_all(:is_quick)
     _ = run_command("run dairy --by 4m")
