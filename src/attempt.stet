@@ -77,9 +77,7 @@ pub fn make(
 
   claim result.mode == mode
   claim if result.ending is :outranked(_) { Shift.publish returned _ }
-  claim if result.ending is :published(grade) {
-    Shift.publish returned _ and grade.quality >= mode.quality
-  }
+  claim if result.ending is :published(grade) { has_published() and grade.quality >= mode.quality }
 
   basis = watch.begin_attempt()
   started = Clock.now()
@@ -107,6 +105,11 @@ pub fn make(
   // A partial answer may have filled the disk.
   shift.discard_candidate() catch e { Log.line("warning: {e}") }
   Attempt { mode, started, took, ending }
+}
+
+// Routes were published, and not turned down for an answer that this run may not have checked.
+pub spec fn has_published() -> Bool {
+  any Shift.publish(_, _, look) returned placing { placing.is_new or look.inputs.is_empty() }
 }
 
 // Runs today's check on the published answer, which came from `mode`.

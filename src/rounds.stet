@@ -81,7 +81,7 @@ pub fn play(
       and result.leaves_nothing_in_reach(problem))
 
   claim is_clock_fresh()
-  claim result.recheck is none and (result.published is none or Shift.publish returned _)
+  claim result.recheck is none and (result.published is none or attempt.has_published())
 
   job = assignment.job
   var now = read_clock()
@@ -94,8 +94,7 @@ pub fn play(
     invariant wording.announce.calls.size == attempt.make.calls.size
     invariant wording.announce_wait.calls.size == wait_for_next_round.calls.size
     invariant if position.held is not none { has_answer(answer) }
-    invariant report.recheck is none
-      and if report.published is not none { Shift.publish returned _ }
+    invariant report.recheck is none and if report.published is not none { attempt.has_published() }
     invariant (position.held is none) == (report.answer is none)
     invariant if position.held is some(held) and report.answer is some(grade) {
       grade.quality >= held

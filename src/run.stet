@@ -58,7 +58,7 @@ pub fn to_the_end(assignment: Assignment) -> u8 {
   // Exit code 0 means that this run published the answer, which it only does after the check, or
   // that the job's check has just passed the answer that's there.
   claim if succeeds and result == 0 {
-    Shift.publish returned _
+    attempt.has_published()
       or (last Invocation.run_for(checker, _) returned :exited(0)
         and checker.words == assignment.job.check
         and any Shift.open(_, _) returned opened {
@@ -80,7 +80,7 @@ pub fn to_the_end(assignment: Assignment) -> u8 {
   var watch = Watch(assignment, look, problem.last_call(assignment.due))
   var report = rounds.play(assignment, shift, problem, if_current(found, look), edit watch)
   loop {
-    invariant report.recheck is none and (report.published is none or Shift.publish returned _)
+    invariant report.recheck is none and (report.published is none or attempt.has_published())
     invariant last rounds.play(_, _, _, _, left) returned played
       and played.is_interrupted == report.is_interrupted
       and left.has_changed() == watch.has_changed()
@@ -125,6 +125,13 @@ fn take_stock(
   proved require report.recheck is none
   claim if report.exit_code() is 0 | 3 {
     report.standing is some(grade) and watch.latest.confirms(grade.basis)
+  }
+
+  claim report.published == old report.published
+  claim if report.exit_code() == 0 and report.published is none {
+    last Invocation.run_for(checker, _) returned :exited(0)
+      and checker.words == assignment.job.check
+      and identical(checker.input, :file(shift.answer(), :read))
   }
 
   report.standing = find_answer(assignment, shift, report.published else found)
