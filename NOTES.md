@@ -1,19 +1,18 @@
 # Notes
 
 ## Open questions
-- **Should a change that's undone during an attempt make its routes stale?** Before the last call it
-  stops the attempt, if a look sees it. After that the attempt goes on, and its routes count as
-  current if the bytes are back, as the definition says. Yet the planner may have read the other ones.
-- **What are routes worth if their attempt began while an input was unreadable?** Nobody knows what
-  it held then, so they're stale for good. Being unreadable isn't a change, but if an attempt began
-  meanwhile, the input's return counts as one, even with its old bytes, so that the run plans again.
-- **Should the wrap-up grow with the inputs?** Two looks for each attempt come out of `margin`, whose
-  default covers a few gigabytes. With more than it covers, rule 1 can fail, and nothing warns of that.
+- **Should stopped routes ever outrank their own mode?** If its `stopped_quality` is removed, and its
+  `quality` is lowered to the number that they were published with or less, they keep that number, as
+  the ticket says. They're still reported as stopped early, but the mode isn't tried again that shift.
+- **Is it all right that `stopped_quality` brings a mode's cutoff forward?** Its planner may use all
+  of `stop_grace`, and then its check all of `check_limit`. Rule 1 needs time for both, so the mode
+  loses the shorter of the two (5s by default), and isn't tried if it only fitted with that.
 
 ## Rules that must always hold
-1. Until there are checked routes, every attempt leaves time to stop it and then run the fallback.
-   Stale routes count as none. However often the inputs change, the fallback keeps its reserve, and
-   one that works within its allowance gives me routes by the deadline.
+1. Until there are checked routes, every attempt leaves time to stop it, check any routes that it
+   may then give, and run the fallback. Stale routes count as none. However often the inputs change,
+   the fallback keeps its reserve, and one that works within its allowance gives me routes by the
+   deadline.
 2. Current routes are only ever replaced by better current ones, even after a crash or in a second
    run. Without inputs, all routes are current.
 3. Only whole routes that passed the check are published.
@@ -26,6 +25,9 @@
 9. Trouble with a log that's there when a command starts never costs me routes.
 10. Stale routes are never passed off as current, even after a crash. Exit codes 0 and 3 mean that
     they were current at the run's last look.
+11. A stopped attempt's routes are only published if its planner exited with 0 and they passed the
+    check.
+12. They're never reported or valued as finished routes, even by a later run.
 
 ## Other rules
 - Late routes are better than none, so a fallback that's the last resort may run past the deadline.
@@ -46,12 +48,20 @@
 - A wait's cutoff follows the wall clock, but its length doesn't, so setting the clock back can't
   stretch it.
 - The report gives a mode that had more than three tries by their number and how the last ended.
-- What an abandoned attempt printed is discarded, even if it exits with 0 when it's stopped.
+- A signal, or a change before the last call, discards stopped routes even if it comes after the
+  cutoff, while the planner is stopping or they're being checked.
+- Stopped routes are checked even if they can't improve on the answer. If they don't replace it, they
+  don't stand in for today's check of it.
+- Stopped routes never replace an answer that's as good and was planned for the same inputs, even if
+  both have gone stale.
+- Once a planner has handed over stopped routes, the attempt is in the history as abandoned whatever
+  becomes of them, unless a change discards them.
+- A `stopped_quality` of `null` is refused.
 - An answer whose check ends after the deadline doesn't replace one that's current, or that its round
   counts as current.
 - An answer that's reported as published outlasts a power cut. One that "couldn't be published"
   because of a disk error may be in place all the same, but then it may not outlast one.
-- The time that an untried mode "needs at least" is its quickest forecast success, plus the wrap-up.
+- The time that an untried mode "needs at least" is its quickest forecast success, plus its wrap-up.
 - The fallback doesn't run while there's a current answer, even if it's now rated higher than that.
 - Remove `answer` to plan a shift afresh, as when its check, a mode's arguments or a file that isn't
   in `inputs` have changed. Old shifts are never removed.
