@@ -20,7 +20,11 @@ pub data Mode {
   quality: Quality,
   arguments: List<Text> = [],  // These follow the job's command.
   estimate: WrittenSpan,       // The operator's guess, which past runs gradually outweigh.
+  // What its answer is worth if it's stopped at its cutoff, and then exits with 0.
+  stopped_quality: Quality? = none,
 }
+
+pub Mode is Json { null_is_none = false }
 
 pub data Job {
   command: Words,  // It prints an answer.
@@ -35,12 +39,20 @@ pub data Job {
 }
   where better.all(mode => mode.quality > fallback.quality),
     "each better mode needs a higher quality than the fallback",
+    fallback.stopped_quality is none, "the fallback can't have a stopped_quality",
+    better.all(mode => has_fitting_stopped_quality(mode, fallback)),
+    "a stopped_quality has to be above the fallback's quality, and below its own mode's",
     has_distinct_names(fallback, better), "each mode needs a name of its own",
     check_limit.length > 0s and margin.length > 0s, "check_limit and margin can't be 0s"
 
 pub Job is Json
 
 pub fn Job.modes(self) -> List<Mode> { @better + [@fallback] }
+
+fn has_fitting_stopped_quality(mode: Mode, fallback: Mode) -> Bool {
+  stopped = mode.stopped_quality else return true
+  fallback.quality < stopped < mode.quality
+}
 
 fn has_distinct_names(fallback: Mode, better: [Mode]) -> Bool {
   names = Set.of(better.map(mode => mode.name))
