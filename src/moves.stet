@@ -19,6 +19,7 @@ pub data Problem {
   // The most time that an attempt needs after its limit, either to be stopped, or to be checked and
   // published.
   wrap_up: Span,
+  long_wrap_up: Span,  // The same for a mode with a stopped_quality, which may need both in turn.
   overtime: Span,
 }
 
@@ -39,11 +40,13 @@ pub data Move { choice: Choice, limit: Span }
 pub fn Problem.new(job: Job, past: [PastRun]) -> Problem {
   claim result.wrap_up >= job.stop_grace.length + job.margin.length
   claim result.wrap_up >= job.check_limit.length + job.margin.length
+  claim result.long_wrap_up >= job.stop_grace.length + job.check_limit.length + job.margin.length
 
   Problem {
     fallback: Contender { mode: job.fallback, forecast: Forecast(job.fallback, past) },
     better: job.better.map(mode => Contender { mode, forecast: Forecast(mode, past) }),
     wrap_up: max(job.stop_grace.length, job.check_limit.length) + job.margin.length,
+    long_wrap_up: job.stop_grace.length + job.check_limit.length + job.margin.length,
     overtime: job.overtime.length,
   }
 }
@@ -62,9 +65,13 @@ pub fn Problem.best_first(self) -> List<Contender> {
 // The time that's kept back for running, checking and publishing the fallback.
 pub fn Problem.reserve(self) -> Span { @fallback.forecast.allowance + @wrap_up }
 
+pub fn Problem.wrap_up_for(self, mode: Mode) -> Span {
+  if mode.stopped_quality is none { @wrap_up } else { @long_wrap_up }
+}
+
 // How long an attempt that starts now may run, unless it's the last resort.
-pub fn Problem.longest_limit(self, left: Duration, has_answer: Bool) -> Duration {
-  if has_answer { left - @wrap_up } else { left - @wrap_up - @reserve() }
+pub fn Problem.longest_limit(self, mode: Mode, left: Duration, has_answer: Bool) -> Duration {
+  if has_answer { left - @wrap_up_for(mode) } else { left - @wrap_up_for(mode) - @reserve() }
 }
 
 // The last moment to start afresh, which is one wrap-up before the reserve.
@@ -103,14 +110,17 @@ pub fn Problem.after(self, position: Position, move: Move, outcome: Outcome) -> 
 
 // The rule that every move keeps. It's in exact microseconds, and doesn't use the code's sums.
 pub spec fn Problem.allows(self, left: Duration, held: Quality?, move: Move) -> Bool {
-  left_once_stopped = left.micros() - move.limit.micros() - @wrap_up.micros()
+  if move.choice is :better(index) and index >= @better.size { return false }
+
+  own_wrap_up = @wrap_up_for(@contender(move.choice).mode)
+  left_once_stopped = left.micros() - move.limit.micros() - own_wrap_up.micros()
   keeps_reserve = left_once_stopped >= @fallback.forecast.allowance.micros() + @wrap_up.micros()
   match move.choice {
     :fallback => held is none
       and move.limit >= @fallback.forecast.allowance
       and (keeps_reserve or move.limit >= left)
     :better(index) => if held is some(quality) {
-      index < @better.size and @better[index].mode.quality > quality and left_once_stopped >= 0
+      @better[index].mode.quality > quality and left_once_stopped >= 0
     } else {
       keeps_reserve
     }
@@ -122,7 +132,12 @@ pub spec fn Problem.is_in_reach(self, index: Size, position: Position) -> Bool {
   index < @better.size
     and position.held is some(quality)
     and @better[index].mode.quality > quality
-    and @better[index].forecast.quickest().micros() + @wrap_up.micros() <= position.left.micros()
+    and @least_micros(@better[index]) <= position.left.micros()
+}
+
+// The least time in which a mode has any chance, with its wrap-up.
+pub spec fn Problem.least_micros(self, contender: Contender) -> Int {
+  contender.forecast.quickest().micros() + @wrap_up_for(contender.mode).micros()
 }
 
 // The run is over when there are no moves.
@@ -170,13 +185,13 @@ fn Problem.better_moves(self, position: Position) -> List<Move> {
 
 // An attempt is abandoned as late as it can be, or at the last moment when another mode still fits.
 fn Problem.moves_for(self, choice: Choice, position: Position, shortest: Span) -> List<Move> {
-  longest = @longest_limit(position.left, position.held is not none)
+  longest = @longest_limit(@contender(choice).mode, position.left, position.held is not none)
   if longest < shortest { return [] }
 
   var found: List<Move> = [Move { choice, limit: longest }]
   for index in position.untried {
     other = @better[index]
-    limit = longest - @wrap_up - other.forecast.allowance
+    limit = longest - @wrap_up_for(other.mode) - other.forecast.allowance
     if choice != :better(index) and position.is_improved_by(other.mode) and limit >= shortest {
       found.push(Move { choice, limit })
     }

@@ -1,10 +1,15 @@
 import time
-import ./samples { dairy }
+import ./samples { dairy, stoppable }
 
 // With no history, rough is allowed 3m, tuned 15m and exact 1h, and wrapping up takes 14s.
-fn listed(left: Duration, held: Quality? = none, tries: Size = 3) -> List<Text> {
-  problem = Problem(dairy(), [])
-  position = Position { ..Position.start(dairy(), left, held), fallback_tries: tries }
+fn listed(
+  left: Duration,
+  held: Quality? = none,
+  tries: Size = 3,
+  job: Job = dairy(),
+) -> List<Text> {
+  problem = Problem(job, [])
+  position = Position { ..Position.start(job, left, held), fallback_tries: tries }
   problem.moves(position).map(move => {
     "{problem.contender(move.choice).mode.name} {time.format_duration(move.limit)}"
   })
@@ -21,6 +26,19 @@ test "with an answer in hand there's no reserve, and only better modes are tried
   expect listed(1h, held: 70) == ["exact 59m46s"]
   expect listed(1h, held: 100) == []
   expect listed(-1s, held: 40) == []
+}
+
+test "a mode with a stopped_quality leaves time to be stopped and then checked" {
+  job = stoppable(tuned: 50)
+  just_enough = 5m + 19s + 3m + 14s
+  expect listed(just_enough, job: job) == ["rough 23m33s", "tuned 5m0s"]
+  expect listed(just_enough - 1us, job: job) == ["rough 23m32.999999s"]
+  expect listed(1h, held: 40, job: job) == ["tuned 59m41s", "exact 59m46s", "exact 44m27s"]
+}
+
+test "one mode's stopped_quality doesn't enlarge the reserve, or bring the last call forward" {
+  problem = Problem(stoppable(tuned: 50, exact: 80), [])
+  expect problem.reserve() == 194s and problem.last_call(Moment.epoch()) == Moment.epoch() - 208s
 }
 
 test "a fallback that doesn't fit still gets its allowance and the overtime" {

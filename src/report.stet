@@ -72,8 +72,7 @@ pub spec fn Report.has_tried(self, mode: Mode) -> Bool {
 pub spec fn Report.leaves_nothing_in_reach(self, problem: Problem) -> Bool {
   every contender in problem.better {
     if @answer is some(grade) and contender.mode.quality > grade.quality {
-      @has_tried(contender.mode)
-        or @left_at_end.micros() < contender.forecast.quickest().micros() + problem.wrap_up.micros()
+      @has_tried(contender.mode) or @left_at_end.micros() < problem.least_micros(contender)
     }
   }
 }
@@ -152,7 +151,7 @@ fn Report.fate(self, problem: Problem, contender: Contender) -> Text {
 
   if not tries.is_empty() { return tries.map(made => made.describe()).join("; then it ") }
 
-  need = contender.forecast.quickest() + problem.wrap_up
+  need = contender.forecast.quickest() + problem.wrap_up_for(contender.mode)
   needs = "wasn't tried: it needs at least {span.describe(need)}"
   start: Str = if @changes == 0 { "the run began" } else { "planning began again" }
   match @obstacle(problem, contender) {
@@ -173,14 +172,18 @@ fn Report.obstacle(self, problem: Problem, contender: Contender) -> Obstacle {
   if @is_interrupted { return :interrupted }
 
   // An earlier run's answer can rank below the fallback if its mode has since left the job.
-  if contender.mode.name == problem.fallback.mode.name { return :already_answered }
+  mode = contender.mode
+  if mode.name == problem.fallback.mode.name { return :already_answered }
 
   quickest = contender.forecast.quickest()
   has_answer = @answer is not none
-  if problem.longest_limit(@left_at_start, has_answer: true) < quickest { return :time_at_start }
-  if problem.longest_limit(@left_at_start, has_answer) < quickest { return :reserve_at_start }
-  if problem.longest_limit(@left_at_end, has_answer: true) < quickest { return :time_at_end }
-  if problem.longest_limit(@left_at_end, has_answer) < quickest { return :reserve_at_end }
+  if problem.longest_limit(mode, @left_at_start, has_answer: true) < quickest {
+    return :time_at_start
+  }
+
+  if problem.longest_limit(mode, @left_at_start, has_answer) < quickest { return :reserve_at_start }
+  if problem.longest_limit(mode, @left_at_end, has_answer: true) < quickest { return :time_at_end }
+  if problem.longest_limit(mode, @left_at_end, has_answer) < quickest { return :reserve_at_end }
 
   // The fallback's last try waits until nothing else fits, so the clock has been set back since.
   :out_of_tries
@@ -188,7 +191,7 @@ fn Report.obstacle(self, problem: Problem, contender: Contender) -> Obstacle {
 
 // What has to be so for each reason to be true.
 spec fn Report.bears_out(self, obstacle: Obstacle, problem: Problem, contender: Contender) -> Bool {
-  need = contender.forecast.quickest().micros() + problem.wrap_up.micros()
+  need = problem.least_micros(contender)
   reserve = problem.fallback.forecast.allowance.micros() + problem.wrap_up.micros()
   at_start = @left_at_start.micros()
   at_end = @left_at_end.micros()

@@ -3,7 +3,7 @@ import server/scenarios { run_command, write_file }
 import ./attempt { Ending }
 import ./fake_dairy { Behavior, answer, attempted, behave, give_history, in_dairy }
 import ./job { Quality }
-import ./samples { dairy, dairy_json, past_runs, spotless }
+import ./samples { dairy, dairy_json, past_runs, spotless, stoppable }
 
 with scenarios
 
@@ -116,6 +116,12 @@ test exact_fate {
   1408s, 1213s    => "the other attempts ended with 20m13s left."
   1408s, 1214s    => "the other attempts left less before the fallback's reserve."
   1408s, 1408s    => "the fallback ran out of tries first."
+}
+
+test "a mode with a stopped_quality is said to need time for both the stop and the check" {
+  report = Report { answer: none, left_at_start: 1218s, left_at_end: 0s }
+  expect fate_in(report.explain(Problem(stoppable(exact: 80), [])), "exact")
+    == "wasn't tried: it needs at least 20m19s, and the run began with 20m18s left."
 }
 
 test "every mode above the answer gets a line, best first, and no other does" {

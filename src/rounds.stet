@@ -129,7 +129,7 @@ pub fn play(
       position = problem.after(position, next.move, made.ending.outcome())
       if position.held is none { position.held = report.answer?.quality }
     } else {
-      spare = problem.longest_limit(position.left, has_answer: false)
+      spare = problem.longest_limit(job.fallback, position.left, has_answer: false)
       if position.held is not none or spare <= 0s { break }
       wording.announce_wait(assignment, min(next_wait, spare), now)
       watch.during(() => wait_for_next_round(next_wait, now + spare))
@@ -164,6 +164,7 @@ spec fn is_drawn_from(problem: Problem, job: Job) -> Bool {
   problem.fallback.mode == job.fallback
     and problem.better.map(contender => contender.mode) == job.better
     and problem.wrap_up == max(job.stop_grace.length, job.check_limit.length) + job.margin.length
+    and problem.long_wrap_up == job.stop_grace.length + job.check_limit.length + job.margin.length
 }
 
 // There was an answer to begin with, or one has been published.
@@ -180,7 +181,9 @@ spec fn is_safe_cutoff(
 ) -> Bool {
   job = assignment.job
   wrap_up = (max(job.stop_grace.length, job.check_limit.length) + job.margin.length).micros()
-  left_once_stopped = assignment.due.micros() - cutoff.micros() - wrap_up
+  stop_and_check = (job.stop_grace.length + job.check_limit.length + job.margin.length).micros()
+  own_wrap_up = if mode.stopped_quality is none { wrap_up } else { stop_and_check }
+  left_once_stopped = assignment.due.micros() - cutoff.micros() - own_wrap_up
   is_last_resort = mode == job.fallback and cutoff >= assignment.due
   left_once_stopped >= allowance.micros() + wrap_up
     or is_last_resort

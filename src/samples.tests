@@ -1,7 +1,7 @@
 // The job and the histories that tests share.
 import json
 import ./history { Outcome, PastRun }
-import ./job { Job, Mode }
+import ./job { Job, Mode, Quality }
 import ./span { Span, WrittenSpan }
 
 pub const dairy_json = """
@@ -18,6 +18,14 @@ pub const dairy_json = """
 
 pub fn dairy() -> Job {
   json.try_decode<Job>(dairy_json) else panic("the sample is valid")
+}
+
+// The sample job, with a stopped_quality for either better mode.
+pub fn stoppable(tuned: Quality? = none, exact: Quality? = none) -> Job {
+  var job = dairy()
+  job.better[0].stopped_quality = tuned
+  job.better[1].stopped_quality = exact
+  job
 }
 
 pub fn dairy_modes() -> List<Mode> { dairy().modes() }

@@ -28,12 +28,10 @@ pub fn shortlist(problem: Problem, position: Position) -> Position {
   }
 
   // Unless the fallback is down to its last try, it can go first and so free the reserve.
-  limit = problem.longest_limit(
-    position.left,
-    has_answer: position.held is not none or position.fallback_tries != 1,
-  )
+  has_answer = position.held is not none or position.fallback_tries != 1
   ranked = position.untried.sorted_by(index => {
     contender = problem.better[index]
+    limit = problem.longest_limit(contender.mode, position.left, has_answer)
     gain = F64(contender.mode.quality - (position.held else 0))
     -gain * contender.forecast.chance_within(limit)
   })
@@ -41,6 +39,7 @@ pub fn shortlist(problem: Problem, position: Position) -> Position {
   // Those that can't help go last, whatever the arithmetic on their chances gave.
   hopeful_first = ranked.sorted_by(index => {
     contender = problem.better[index]
+    limit = problem.longest_limit(contender.mode, position.left, has_answer)
     not position.is_improved_by(contender.mode) or contender.forecast.quickest() > limit
   })
 
@@ -67,7 +66,8 @@ fn Search.odds_of(edit self, position: Position, move: Move) -> Odds {
   var failed = @problem.after(position, move, :failed)
   var odds = Odds {}, chance_running = 1.0
   problem = @problem
-  for prospect in problem.contender(move.choice).forecast.prospects {
+  contender = problem.contender(move.choice)
+  for prospect in contender.forecast.prospects {
     if prospect.took > min(move.limit, position.left) { break }
     edit next = if prospect.is_success { succeeded } else { failed }
     next.left = position.left - prospect.took
@@ -75,8 +75,9 @@ fn Search.odds_of(edit self, position: Position, move: Move) -> Odds {
     chance_running -= prospect.chance
   }
 
+  // A plan doesn't count on any routes from an attempt that's stopped.
   var abandoned = @problem.after(position, move, :abandoned)
-  abandoned.left = position.left - move.limit - @problem.wrap_up
+  abandoned.left = position.left - move.limit - problem.wrap_up_for(contender.mode)
   odds.add(chance_running, @best_odds(abandoned))
   odds
 }

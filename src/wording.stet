@@ -9,10 +9,10 @@ import ./shift { Grade }
 import ./span { Span }
 
 pub fn forecasts(problem: Problem, left: Duration) -> Text {
-  longest = problem.longest_limit(left, has_answer: true)
   var rows: List<List<Text>> = [["mode", "quality", "quickest", "allowance", "chance in time"]]
   for contender in problem.best_first() {
     forecast = contender.forecast
+    longest = problem.longest_limit(contender.mode, left, has_answer: true)
     rows.push([
       contender.mode.name,
       "{contender.mode.quality}",
