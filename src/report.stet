@@ -136,7 +136,8 @@ pub fn Report.explain(self, problem: Problem) -> Text {
 
 fn Report.headline(self, top_quality: Int) -> Text {
   grade = @standing else return "No answer was published."
-  var line: Text = "Published: {grade.mode}, quality {grade.quality} of {top_quality}"
+  early: Str = if grade.is_stopped_early { ", stopped early" } else { "" }
+  var line: Text = "Published: {grade.mode}{early}, quality {grade.quality} of {top_quality}"
   if @late_by is some(delay) { line.add(", {span.describe(delay)} after the deadline") }
   if @is_from_earlier_run { line.add(", from an earlier run") }
   if @doubt() is some(doubt) { line.add(", but {doubt}") }

@@ -143,6 +143,14 @@ test "every mode above the answer gets a line, best first, and no other does" {
   expect explanation.lines()[1..].map(line => line.trim().cut(' ').0).join(" ") == modes
 }
 
+test "stopped routes are reported as such, and their own mode still gets a line" {
+  grade = Grade { mode: "exact", quality: 80, is_stopped_early: true }
+  report = Report { answer: grade, standing: grade, left_at_start: 0s, left_at_end: 0s }
+  [headline, line] = report.explain(Problem(dairy(), [])).lines() else panic("it has two lines")
+  expect headline == "Published: exact, stopped early, quality 80 of 100."
+  expect line.starts_with("  exact (100) ")
+}
+
 // The exit code after publishing an answer with `left` to go.
 fn exit_code_after(had_answer: Bool, left: Duration) -> u8 {
   earlier: Grade? = if had_answer { Grade { mode: "rough", quality: 40 } } else { none }

@@ -3,6 +3,8 @@
 // `answer` is a link to a file named `checked.MODE.QUALITY`. So one rename publishes an answer and
 // its quality together, and no crash can leave the two disagreeing. If the job has inputs, the name
 // also ends in `.TAG`, and `inputs.TAG` records what they held, so the same goes for that.
+//
+// Routes that were stopped early have passed the check too, but their name begins with `stopped`.
 import codec
 import error
 import file_details
@@ -16,7 +18,12 @@ import ./job { Mode, Name, Quality }
 const tag_size = 26
 
 // Where an answer came from.
-pub data Grade { mode: Name, quality: Quality, basis: Basis = Basis {} }
+pub data Grade {
+  mode: Name,
+  quality: Quality,
+  is_stopped_early: Bool = false,
+  basis: Basis = Basis {},
+}
 
 // The answer after an offer of routes, and whether it's those.
 pub data Placing { answer: Grade, is_new: Bool }
@@ -77,9 +84,6 @@ pub fn Shift.add_report(self, lines: Str) { @folder.append_lines("report.txt", l
 pub fn Shift.published(self) -> Grade? { published_in(@path, @modes) }
 
 // Returns none if there's no answer, or if someone has removed the file that it links to.
-//
-// job.json may have changed since, and qualities from two versions of it can't be compared. So the
-// answer is worth what `modes` says, and the quality in its name only counts if its mode has gone.
 pub fn published_in(path: Path, modes: [Mode]) -> Grade? {
   answer: Path = "{path}/answer"
   if io.stat(answer) is none { return none }
@@ -87,8 +91,14 @@ pub fn published_in(path: Path, modes: [Mode]) -> Grade? {
   (named, tag) = parse_file_name(target)
     else fail error.other("{answer.display()} has an unknown quality, so it won't be replaced")
   grade = if tag is some(known) { Grade { ..named, basis: read_basis(path, known) } } else { named }
-  mode = modes.first_where(other => other.name == grade.mode) else return grade
-  Grade { ..grade, quality: mode.quality }
+  Grade { ..grade, quality: grade.worth_today(modes) }
+}
+
+// job.json may have changed since, and qualities from two versions of it can't be compared. So the
+// answer is worth what `modes` says, and the quality in its name only counts if that has gone.
+fn Grade.worth_today(self, modes: [Mode]) -> Quality {
+  mode = modes.first_where(other => other.name == @mode) else return @quality
+  if @is_stopped_early { mode.stopped_quality else @quality } else { mode.quality }
 }
 
 // A stale answer counts as none.
@@ -169,14 +179,15 @@ fn Grade.tag(self) -> Text? {
 }
 
 fn Grade.file_name(self) -> Text {
-  name = "checked.{@mode}.{@quality}"
+  kind: Str = if @is_stopped_early { "stopped" } else { "checked" }
+  name = "{kind}.{@mode}.{@quality}"
   if @tag() is some(tag) { "{name}.{tag}" } else { name }
 }
 
 // The tag of a checked file or a record.
 fn tag_in(name: Str) -> Str? {
   match name.split('.').list() {
-    ["checked", _, _, tag] | ["inputs", tag] if is_tag(tag) => tag
+    ["checked" | "stopped", _, _, tag] | ["inputs", tag] if is_tag(tag) => tag
     else => none
   }
 }
@@ -188,6 +199,13 @@ fn parse_file_name(bytes: [u8]) -> (Grade, Str?)? {
   name = try bytes.utf8()
   tag = tag_in(name)
   untagged = if tag is none { name } else { name.cut_last('.').0 }
-  ["checked", mode, quality] = untagged.split('.').list() else return none
-  (Grade { mode: try Name.of(mode), quality: try Quality.of(try quality.to_int()) }, tag)
+  [kind, mode, quality] = untagged.split('.').list() else return none
+  if kind is not ("checked" | "stopped") { return none }
+  grade = Grade {
+    mode: try Name.of(mode),
+    quality: try Quality.of(try quality.to_int()),
+    is_stopped_early: kind == "stopped",
+  }
+
+  (grade, tag)
 }

@@ -1,5 +1,6 @@
 import system { FakeDisk }
 import ./inputs { Input }
+import ./samples { stoppable }
 
 with Fs, Disk, FileInfo, FileControl = FakeDisk.new()
 
@@ -89,14 +90,27 @@ test "a grade reads back from its file's name" (grade: Grade) {
 
 test "the longest name and the highest quality can be published" {
   basis = each(Basis {}, farms_are("Ash").basis())
-  grade = Grade { mode: "m".repeat(200), quality: Int.max_value(), basis }
+  grade = Grade {
+    mode: "m".repeat(200),
+    quality: Int.max_value(),
+    is_stopped_early: each(false, true),
+    basis,
+  }
+
   shift = Shift.open("monday", [])
   shift.prepare_candidate()
   expect shift.publish(grade, Look {}).answer == grade and shift.published() == grade
 }
 
 test "a link that the program didn't make is left alone" {
-  target = each("routes", "checked.mode.0", "checked.mode.high", "checked.a.b.40", "checked.a.40.b")
+  target = each(
+    "routes",
+    "other.mode.40",
+    "checked.mode.0",
+    "checked.mode.high",
+    "checked.a.b.40",
+    "checked.a.40.b",
+  )
   io.make_folders("monday")
   io.save("monday/{target}", "by hand")
   file_details.make_symlink_below(io.Folder.open_to_edit("monday"), "answer", target)
@@ -175,4 +189,47 @@ test "routes for earlier inputs don't pile up" {
   for farms in ["Ash", "Elm", "Oak"] { offer_for(farms, 70, farms) }
   expect io.list_names("monday").map(name => name.cut('.').0).join(" ")
     == "answer checked inputs inputs"
+}
+
+// Publishes routes that say whether they were stopped early.
+fn offer_from(mode: Name, quality: Quality, is_stopped_early: Bool, look: Look = Look {}) {
+  shift = Shift.open("monday", [])
+  io.save(shift.candidate(), "{is_stopped_early}", durable: false)
+  _ = shift.publish(Grade { mode, quality, is_stopped_early, basis: look.basis() }, look)
+}
+
+// What routes that were published at 80 are worth, when exact has this stopped_quality.
+fn worth_later(mode: Name, is_stopped_early: Bool, stopped_quality: Quality?) -> Quality? {
+  offer_from(mode, 80, is_stopped_early)
+  grade = try published_in("monday", stoppable(exact: stopped_quality).modes())
+  expect grade.is_stopped_early == is_stopped_early
+  grade.quality
+}
+
+test worth_later {
+  "exact", true, 90    => 90
+  "exact", true, 50    => 50
+  "exact", true, none  => 80
+  "renamed", true, 90  => 80
+  "rough", true, 90    => 80
+  "exact", false, 90   => 100
+  "renamed", false, 90 => 80
+}
+
+test "no power cut or disk error turns stopped routes into finished ones, or the reverse" {
+  is_first_stopped = each(false, true)
+  offer_from("exact", 70, is_first_stopped)
+  step = each(0..20)
+  if each(true, false) { Disk.power_loss_after = step } else { Fs.failing_changes = [step] }
+  offer_from("exact", 80, not is_first_stopped) catch _ {}
+  Fs.failing_changes = []
+  Disk.restart(each(0..8))
+  grade = published_in("monday", []) else panic("there's an answer")
+  expect io.read_text("monday/answer") == "{grade.is_stopped_early}"
+}
+
+test "stopped routes for earlier inputs don't pile up" {
+  for farms in ["Ash", "Elm", "Oak"] { offer_from("exact", 80, true, farms_are(farms)) }
+  expect io.list_names("monday").map(name => name.cut('.').0).join(" ") == "answer inputs stopped"
+  expect published_in("monday", [])?.basis == farms_are("Oak").basis()
 }
