@@ -3,7 +3,7 @@ import exec
 import ./assignment { Assignment }
 import ./history { Outcome }
 import ./inputs { Look }
-import ./job { Mode, Name }
+import ./job { Mode, Name, Quality }
 import ./process { Exit, Invocation }
 import ./shift { Grade, Shift }
 import ./span { Span }
@@ -18,8 +18,13 @@ pub type Ending =
   | outranked(Grade)  // The answer is current, and these routes are stale or no better.
   | disk_failed(Text)
 
-// `took` is the planner's time alone.
-pub data Attempt { mode: Mode, started: Moment, took: Span, ending: Ending }
+pub data Attempt {
+  mode: Mode,
+  started: Moment,
+  took: Span,                      // The planner's time alone.
+  is_stopped_early: Bool = false,  // The planner gave routes when it was stopped at its cutoff.
+  ending: Ending,
+}
 
 // `watch` has just looked at the inputs. `has_answer` is whether the round counts on an answer.
 pub fn make(
@@ -84,7 +89,9 @@ pub fn make(
   began = Clock.monotonic()
   exit = watch.during(() => run_planner(assignment, shift, mode, cutoff))
   took = Clock.monotonic() - began
-  verdict: Exit? = if exit is :exited(0) and not watch.has_changed() {
+  worth = worth_of_routes(mode, exit)
+  is_stopped_early = worth is not none and exit is :out_of_time(_)
+  verdict: Exit? = if worth is not none and not watch.has_changed() {
     watch.during(() => run_check(assignment, shift, mode.name, shift.candidate()))
   } else {
     none
@@ -95,8 +102,8 @@ pub fn make(
   ending: Ending = match verdict {
     _ if watch.has_changed() => :overtaken
     none => :unfinished(exit)
-    some(:exited(0)) => {
-      grade = Grade { mode: mode.name, quality: mode.quality, basis }
+    some(:exited(0)) if worth is some(quality) => {
+      grade = Grade { mode: mode.name, quality, is_stopped_early, basis }
       offer(assignment, shift, grade, watch.latest, has_answer) catch e { :disk_failed("{e}") }
     }
     some(other) => :unchecked(other)
@@ -104,12 +111,23 @@ pub fn make(
 
   // A partial answer may have filled the disk.
   shift.discard_candidate() catch e { Log.line("warning: {e}") }
-  Attempt { mode, started, took, ending }
+  Attempt { mode, started, took, is_stopped_early, ending }
+}
+
+// Returns none if what the planner printed has to be discarded.
+fn worth_of_routes(mode: Mode, exit: Exit) -> Quality? {
+  match exit {
+    :exited(0) => mode.quality
+    :out_of_time(:exited(0)) => mode.stopped_quality
+    else => none
+  }
 }
 
 // Routes were published, and not turned down for an answer that this run may not have checked.
 pub spec fn has_published() -> Bool {
-  any Shift.publish(_, _, look) returned placing { placing.is_new or look.inputs.is_empty() }
+  any Shift.publish(_, grade, look) returned placing {
+    placing.is_new or (look.inputs.is_empty() and not grade.is_stopped_early)
+  }
 }
 
 // Runs today's check on the published answer, which came from `mode`.
@@ -178,40 +196,51 @@ fn offer(
     if has_answer or look.matches(standing.basis) { return :too_late }
   }
 
-  // Without inputs, an answer that's as good can only be this run's own, whose sync failed.
+  // Without inputs, an answer that's as good as finished routes can only be this run's own, whose
+  // sync failed. Stopped routes may fall short of the answer that their mode set out to improve on.
   placing = shift.publish(grade, look)
-  if placing.is_new or look.inputs.is_empty() {
+  if placing.is_new or (look.inputs.is_empty() and not grade.is_stopped_early) {
     :published(placing.answer)
   } else {
     :outranked(placing.answer)
   }
 }
 
-pub fn Ending.outcome(self) -> Outcome {
-  // A success frees the reserve.
-  claim (result is :succeeded) == (self is :published(_))
+pub fn Attempt.outcome(self) -> Outcome {
+  // A success frees the reserve, and tells the forecasts how long the mode takes to finish.
+  claim (result is :succeeded) == (@ending is :published(_) and not @is_stopped_early)
 
-  match self {
+  match @ending {
+    _ if @is_stopped_early => :abandoned
     :published(_) => :succeeded
-    :unfinished(:out_of_time | :interrupted) | :overtaken => :abandoned
+    :unfinished(:out_of_time(_) | :interrupted) | :overtaken => :abandoned
     :unfinished(_) | :unchecked(_) | :too_late | :outranked(_) | :disk_failed(_) => :failed
   }
 }
 
 // Whether it says something about the mode, and not just about this machine or its operator.
-pub fn Ending.belongs_in_history(self) -> Bool {
-  match self {
+pub fn Attempt.belongs_in_history(self) -> Bool {
+  match @ending {
+    :overtaken => false
+    _ if @is_stopped_early => true
     :published(_) => true
     :unfinished(exit) | :unchecked(exit) => not (exit is :interrupted | :not_started(_))
-    :overtaken | :too_late | :outranked(_) | :disk_failed(_) => false
+    :too_late | :outranked(_) | :disk_failed(_) => false
   }
 }
 
 pub fn Attempt.describe(self) -> Text {
   took = span.describe(@took)
+  if @is_stopped_early {
+    return "was stopped after {took}, {describe_stopped_routes(@ending)}"
+  }
+
   match @ending {
     :published(_) => "finished in {took}, and passed the check"
-    :unfinished(:out_of_time) => "was abandoned after {took}"
+    :unfinished(:out_of_time(stopped)) if @mode.stopped_quality is not none => {
+      "was abandoned after {took}, and its routes were discarded: it {describe_stop(stopped)}"
+    }
+    :unfinished(:out_of_time(_)) => "was abandoned after {took}"
     :unfinished(:not_started(cause)) => "couldn't start: {cause}"
     :unfinished(exit) => "{describe_exit(exit)} after {took}"
     :unchecked(exit) => "finished in {took}, but the check {describe_verdict(exit)}"
@@ -219,6 +248,27 @@ pub fn Attempt.describe(self) -> Text {
     :too_late => "finished in {took}, but too late to replace the published answer"
     :outranked(_) => "finished in {took}, but its routes weren't both current and better"
     :disk_failed(cause) => "finished in {took}, but couldn't be published: {cause}"
+  }
+}
+
+fn describe_stopped_routes(ending: Ending) -> Text {
+  match ending {
+    :published(_) => "and its routes passed the check and were published"
+    :unfinished(_) => panic("a planner that gave routes has them checked")
+    :unchecked(:exited(code)) => "but the check rejected what it printed, with code {code}"
+    :unchecked(exit) => "but its routes were discarded: the check {describe_exit(exit)}"
+    :overtaken => "but its routes were discarded: the inputs changed"
+    :too_late => "but its routes came too late to replace the published answer"
+    :outranked(_) => "but its routes didn't improve on the published answer"
+    :disk_failed(cause) => "but its routes couldn't be published: {cause}"
+  }
+}
+
+fn describe_stop(stopped: exec.StopResult) -> Text {
+  match stopped {
+    :exited(code) => describe_exit(:exited(code))
+    :killed(signal) => describe_exit(:killed(signal))
+    :gone | :timed_out => "wasn't seen to exit"
   }
 }
 
@@ -233,7 +283,7 @@ fn describe_exit(exit: Exit) -> Text {
     :exited(code) => "failed with code {code}"
     :killed(signal) => "was killed by signal {signal}"
     :not_started(cause) => "couldn't start: {cause}"
-    :out_of_time => "took too long"
+    :out_of_time(_) => "took too long"
     :interrupted => "was interrupted"
   }
 }

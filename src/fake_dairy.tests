@@ -22,6 +22,11 @@ pub type Behavior =
   | ignores_sigterm
   | slows_the_check
   | hangs_the_check
+  // These search until SIGTERM comes, and then take 4s of their grace.
+  | yields
+  | yields_and_fails
+  | yields_nonsense
+  | yields_intricate_routes
 
 pub fn in_dairy(scene: fn()) { run_in_dairy(main.main, scene) }
 
@@ -44,9 +49,9 @@ pub fn behave_all(behavior: Behavior) {
 // From now on, the check rejects the routes of just these modes, whenever they were planned.
 pub fn reject(modes: [Text]) { write_file("dairy/rejected", modes.join(" ")) }
 
-pub fn list_inputs(inputs: [Text]) {
-  write_file("dairy/job.json", json.encode(Job { ..dairy(), inputs }))
-}
+pub fn give_job(job: Job) { write_file("dairy/job.json", json.encode(job)) }
+
+pub fn list_inputs(inputs: [Text]) { give_job(Job { ..dairy(), inputs }) }
 
 // Lists farms.csv as the job's input, and writes it.
 pub fn in_dairy_with_farms(farms: Str, scene: fn()) {
@@ -119,9 +124,11 @@ fn play(name: Str, usual_time: Duration, behavior: Behavior) -> u8 {
   if behavior is :lacks_input { return 66 }
 
   Console.print(match behavior {
-    :is_wrong => "nonsense"
+    :is_wrong | :yields_nonsense => "nonsense"
     :slows_the_check => "intricate {name} routes"
     :hangs_the_check => "a riddle"
+    :yields | :yields_and_fails => "unfinished {name} routes"
+    :yields_intricate_routes => "intricate unfinished {name} routes"
     else => "{name} routes"
   })
 
@@ -129,10 +136,14 @@ fn play(name: Str, usual_time: Duration, behavior: Behavior) -> u8 {
     :is_quick => tasks.sleep(100ms)
     :hangs => tasks.sleep(100h)
     :ignores_sigterm => sockets.ignore_signals([:term], () => tasks.sleep(100h))
+    :yields | :yields_and_fails | :yields_nonsense | :yields_intricate_routes => {
+      _ = sockets.until_signal([:term], 1h, () => tasks.sleep(100h))
+      tasks.sleep(4s)
+    }
     else => tasks.sleep(usual_time)
   }
 
-  if behavior is :crashes { 9 } else { 0 }
+  if behavior is :crashes | :yields_and_fails { 9 } else { 0 }
 }
 
 fn checker() -> u8 {

@@ -8,7 +8,12 @@ import ./job { Words }
 // How often to look at the wall clock, in case it was set or the machine was suspended.
 pub const clock_check_interval = 250ms
 
-pub type Exit = exited(Int) | killed(Int) | not_started(Text) | out_of_time | interrupted
+pub type Exit =
+  | exited(Int)
+  | killed(Int)
+  | not_started(Text)
+  | out_of_time(exec.StopResult)  // How it ended once it was told to stop.
+  | interrupted
 
 pub data Invocation {
   words: Words,
@@ -80,8 +85,8 @@ fn Invocation.run(self, grace: Duration, wait_for_cutoff: concurrent fn()) -> Ex
     :gone => panic("nothing else waits for the child")
     :timed_out => {
       // Even if it now exits with 0, it was cut short, and so isn't of its mode's quality.
-      _ = exec.stop(child, :term, grace)
-      if tasks.is_canceled() { :interrupted } else { :out_of_time }
+      stopped = exec.stop(child, :term, grace)
+      if tasks.is_canceled() { :interrupted } else { :out_of_time(stopped) }
     }
   }
 }

@@ -19,12 +19,19 @@ test "a command that ends by itself gets no signal" {
 }
 
 test "a slow command is stopped at the cutoff" {
-  expect timed(Script { steps: [:sleep(1h)] }) == (:out_of_time, 60)
+  expect timed(Script { steps: [:sleep(1h)] }) == (:out_of_time(:killed(15)), 60)
   expect Exec.signals[0] == :term
 }
 
 test "one that ignores SIGTERM is killed after the grace" {
-  expect timed(Script { steps: [:sleep(1h)], ignores_signals: true }) == (:out_of_time, 65)
+  expect timed(Script { steps: [:sleep(1h)], ignores_signals: true })
+    == (:out_of_time(:killed(9)), 65)
+}
+
+test "one that exits within the grace is still out of time, and its code is kept" {
+  code = each(0, 3)
+  expect timed(Script { steps: [:sleep(62s)], code, ignores_signals: true })
+    == (:out_of_time(:exited(code)), 62)
 }
 
 test "a check is killed at its limit, with no grace" {
@@ -32,7 +39,7 @@ test "a check is killed at its limit, with no grace" {
   Exec.register("checker", Script { steps: [:sleep(1h)], ignores_signals: true })
   began = Clock.now()
   checker = Invocation { words: ["checker"], folder: "dairy", output: :discard, error: :discard }
-  expect checker.run_for(10s) == :out_of_time and (Clock.now() - began).seconds() == 10
+  expect checker.run_for(10s) == :out_of_time(:killed(9)) and (Clock.now() - began).seconds() == 10
 }
 
 test "a cancel stops the command, and isn't taken for its being slow" {

@@ -46,8 +46,9 @@ pub fn Report.add(edit self, take made: Attempt, left: Duration) {
     @standing = grade
   }
 
-  // A change that's undone can make an answer current again.
-  if made.ending is :outranked(grade) and @answer is none { @answer = grade }
+  // A change that's undone can make an answer current again, and publishing may fail and still take
+  // effect.
+  if made.ending is :outranked(grade) { @answer = grade }
 
   @attempts.push(made)
 }

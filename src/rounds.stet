@@ -126,8 +126,8 @@ pub fn play(
       ended = Clock.now()
       Console.print("{assignment.time_of_day(ended)} {mode.name} {made.describe()}")
       report.add(made, assignment.due - ended)
-      position = problem.after(position, next.move, made.ending.outcome())
-      if position.held is none { position.held = report.answer?.quality }
+      position = problem.after(position, next.move, made.outcome())
+      position.held = report.answer?.quality
     } else {
       spare = problem.longest_limit(job.fallback, position.left, has_answer: false)
       if position.held is not none or spare <= 0s { break }

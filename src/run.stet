@@ -171,10 +171,10 @@ fn conclude(assignment: Assignment, shift: Shift, explanation: Str) {
 
 fn remember(assignment: Assignment, played: [List<Attempt>]) {
   // One outage mustn't push out the successes that the allowance rests on.
-  later = played[1..].flat_map(round => round.filter(made => made.ending.outcome() is not :failed))
-  runs = (played[0] + later).filter(made => made.ending.belongs_in_history()).map(made => PastRun {
+  later = played[1..].flat_map(round => round.filter(made => made.outcome() is not :failed))
+  runs = (played[0] + later).filter(made => made.belongs_in_history()).map(made => PastRun {
     mode: made.mode.name,
-    outcome: made.ending.outcome(),
+    outcome: made.outcome(),
     took: WrittenSpan { length: made.took },
     started: made.started,
   })

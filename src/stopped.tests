@@ -1,0 +1,134 @@
+// Runs whose planner gives routes when it's stopped, on the simulated machine.
+import server/scenarios { read_file, run_command }
+import ./fake_dairy {
+  Behavior, answer, attempted, behave, checks_run, give_history, give_job, in_dairy, recorded,
+  reject,
+}
+import ./job { Quality }
+import ./samples { spotless, stoppable }
+
+with scenarios
+
+const stopped_routes = "unfinished exact routes\n"
+const headline = "Published: exact, stopped early, quality 80 of 100"
+
+// Tuned fails at once, rough takes 2m, and exact is cut off 19s before the deadline.
+fn with_stoppable_exact(scene: fn()) {
+  in_dairy(() => {
+    give_job(stoppable(exact: 80))
+    behave("tuned", :lacks_input)
+    behave("exact", :yields)
+    scene()
+  })
+}
+
+fn after_a_stop(scene: fn()) {
+  with_stoppable_exact(() => {
+    expect run_command("run dairy --by 30m").exit_code == 0 and answer() == stopped_routes
+    scene()
+  })
+}
+
+test "stopped routes are checked, published and reported, and the attempt counts as abandoned" {
+  with_stoppable_exact(() => {
+    result = run_command("run dairy --by 30m")
+    expect result.exit_code == 0 and result.stderr == "" and answer() == stopped_routes
+    for report in [result.stdout, read_file("dairy/shifts/2027-03-01/report.txt") else ""] {
+      expect report.ends_with("""
+        {headline}.
+          exact (100) was stopped after 27m44s, and its routes passed the check and were published.
+
+        """)
+    }
+
+    expect recorded() == "tuned failed, rough succeeded, exact abandoned" and checks_run() == 2
+  })
+}
+
+test "they're discarded unless the planner exits with 0 and the check passes them" {
+  discarded = "and its routes were discarded: it"
+  (behavior, fate) = each(
+    (Behavior.yields_and_fails, "abandoned after 27m44s, {discarded} failed with code 9"),
+    (Behavior.hangs, "abandoned after 27m40s, {discarded} was killed by signal 15"),
+    (Behavior.ignores_sigterm, "abandoned after 27m45s, {discarded} was killed by signal 9"),
+    (
+      Behavior.yields_nonsense,
+      "stopped after 27m44s, but the check rejected what it printed, with code 1",
+    ),
+  )
+  with_stoppable_exact(() => {
+    behave("exact", behavior)
+    result = run_command("run dairy --by 30m")
+    expect result.exit_code == 0 and answer() == "rough routes\n"
+    expect result.stdout.contains("quality 40 of 100.\n  exact (100) was {fate}.\n")
+    expect recorded() == "tuned failed, rough succeeded, exact abandoned"
+  })
+}
+
+test "a mode with no stopped_quality has them discarded unchecked" {
+  with_stoppable_exact(() => {
+    give_job(stoppable(tuned: 50))
+    expect run_command("run dairy --by 30m").stdout.contains("(100) was abandoned after 27m49s.\n")
+    expect answer() == "rough routes\n" and checks_run() == 1
+  })
+}
+
+test "a later run values them by today's stopped_quality, or else as they were published" {
+  today: Quality? = each(90, 60, none)
+  worth = today else 80
+  after_a_stop(() => {
+    give_job(stoppable(exact: today))
+    behave("tuned", :is_quick)
+    expect run_command("run dairy --by 4m").stdout.contains(
+      "exact, stopped early, quality {worth} of 100, from an earlier run.\n  exact (100) "
+    )
+    _ = run_command("run dairy --by 15m")
+    expect answer() == if worth < 70 { "tuned routes\n" } else { stopped_routes }
+  })
+}
+
+test "the same mode improves on them by finishing" {
+  after_a_stop(() => {
+    give_job(stoppable(exact: each(80, none)))
+    behave("exact", :works)
+    expect run_command("plan dairy --by 1h").stdout.contains("exact: improving on")
+    result = run_command("run dairy --by 1h")
+    expect result.exit_code == 0 and answer() == "exact routes\n"
+    expect result.stdout.ends_with("Published: exact, quality 100 of 100.\n")
+  })
+}
+
+test "an answer that stopped routes don't improve on still needs today's check" {
+  passes = each(true, false)
+  after_a_stop(() => {
+    if not passes { reject(["exact"]) }
+    give_job(stoppable(tuned: 50, exact: 60))
+    behave("tuned", :yields)
+    result = run_command("run dairy --by 15m")
+    expect result.exit_code == if passes { 0 } else { 1 }
+    expect answer() == stopped_routes and checks_run() == 4
+    expect result.stdout.contains("stopped early, quality 60 of 100, from an earlier run")
+    expect result.stdout.ends_with("but its routes didn't improve on the published answer.\n")
+    expect recorded().ends_with("exact abandoned, tuned abandoned")
+  })
+}
+
+test "routes that are only as good don't replace them" {
+  after_a_stop(() => {
+    behave("exact", :yields_intricate_routes)
+    expect run_command("run dairy --by 30m").stdout.contains("{headline}, from an earlier run.")
+    expect answer() == stopped_routes
+  })
+}
+
+// With a good record, exact goes first, and leaves time for tuned.
+test "after stopped routes, a lesser mode is only tried if it's worth more than they are" {
+  (worth, tried) = each((69, "exact tuned"), (70, "exact"))
+  with_stoppable_exact(() => {
+    give_job(stoppable(exact: worth))
+    give_history(spotless())
+    behave("tuned", :works)
+    expect run_command("run dairy --by 2h").exit_code == 0 and attempted() == tried
+    expect answer() == if worth < 70 { "tuned routes\n" } else { stopped_routes }
+  })
+}
