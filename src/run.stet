@@ -147,16 +147,24 @@ fn take_stock(
 }
 
 // Publishing may fail and still take effect, so only the disk can say which inputs the answer is
-// for.
+// for, and whether it was stopped early.
 fn find_answer(assignment: Assignment, shift: Shift, expected: Grade?) -> Grade? {
-  if assignment.job.inputs.is_empty() { return expected }
+  job = assignment.job
+  has_inputs = not job.inputs.is_empty()
+  if not has_inputs and job.better.all(mode => mode.stopped_quality is none) { return expected }
 
   tasks.uncanceled(forever, () => {
     answer = shift.published()
     if answer != expected { shift.sync() }
     answer
   }) catch e {
-    Log.line("warning: can't tell which inputs the answer is for: {e}")
+    unknown: LogLine = if has_inputs {
+      "which inputs the answer is for"
+    } else {
+      "which answer is in place"
+    }
+
+    Log.line("warning: can't tell {unknown}: {e}")
     expected.map(grade => Grade { ..grade, basis: Basis {} })
   }
 }

@@ -1,5 +1,5 @@
 // Runs whose planner gives routes when it's stopped, on the simulated machine.
-import server/scenarios { read_file, run_command }
+import server/scenarios { main_host, read_file, run_command, start_command }
 import ./fake_dairy {
   Behavior, answer, attempted, behave, checks_run, give_history, give_job, in_dairy, recorded,
   reject,
@@ -130,5 +130,18 @@ test "after stopped routes, a lesser mode is only tried if it's worth more than 
     behave("tuned", :works)
     expect run_command("run dairy --by 2h").exit_code == 0 and attempted() == tried
     expect answer() == if worth < 70 { "tuned routes\n" } else { stopped_routes }
+  })
+}
+
+// The disk fails during exact's check, which ends 6s before the deadline.
+test "a publish that fails and still takes effect doesn't pass stopped routes off as finished" {
+  successes = each(0..12)
+  with_stoppable_exact(() => {
+    behave("exact", :yields_intricate_routes)
+    running = start_command("run dairy --by 30m")
+    _ = running.wait_for_exit(30m - 10s)
+    main_host().edit_disk(disk => { disk.failing_changes = [successes] })
+    expect running.wait_for_exit(1m) == 0
+    expect running.stdout().contains(headline) == (answer() != "rough routes\n")
   })
 }
