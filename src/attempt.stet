@@ -15,7 +15,7 @@ pub type Ending =
   | unchecked(Exit)   // The check didn't succeed.
   | overtaken         // The inputs changed before the last call.
   | too_late
-  | outranked(Grade)  // The answer is current, and these routes are stale or no better.
+  | outranked(Grade)  // These routes are no better than the answer, or only it is current.
   | disk_failed(Text)
 
 pub data Attempt {

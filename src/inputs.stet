@@ -68,6 +68,13 @@ pub fn Look.mismatches(self, basis: Basis) -> List<Text> {
 
 pub fn Look.matches(self, basis: Basis) -> Bool { @mismatches(basis).is_empty() }
 
+// Whether two attempts are known to have begun with the same bytes in each of these inputs.
+pub fn Look.finds_alike(self, one: Basis, other: Basis) -> Bool {
+  @inputs.all(input => {
+    one.fingerprints.get(input.name) is some(held) and other.fingerprints.get(input.name) == held
+  })
+}
+
 // If the task is canceled, the inputs that are left may come out as unreadable.
 pub fn look(folder: Path, names: [Text]) -> Look {
   claim result.inputs.map(input => input.name) == names

@@ -147,6 +147,12 @@ fn Report.headline(self, top_quality: Int) -> Text {
 
 fn Report.fate(self, problem: Problem, contender: Contender) -> Text {
   tries = @rounds().flat_map(round => round.filter(made => made.mode.name == contender.mode.name))
+
+  // Only stopped routes can follow better ones, and only after a change.
+  if tries.last() is some(made) and made.outcome() is :succeeded {
+    return "{made.describe()}, but its routes went stale and were replaced"
+  }
+
   if tries.size > tries_to_list {
     return "had {tries.size} tries, and the last {tries[tries.size - 1].describe()}"
   }

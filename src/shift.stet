@@ -145,7 +145,13 @@ pub fn Shift.publish(self, grade: Grade, look: Look) -> Placing {
 pub fn Shift.sync(self) { @folder.sync() }
 
 fn Grade.holds_against(self, rival: Grade, look: Look) -> Bool {
-  look.matches(@basis) and (@quality >= rival.quality or not look.matches(rival.basis))
+  if look.matches(@basis) {
+    return @quality >= rival.quality or not look.matches(rival.basis)
+  }
+
+  // Stopped routes may be worse than the answer that their mode set out to improve on. A change
+  // that has made both stale doesn't make them any better.
+  rival.is_stopped_early and @quality >= rival.quality and look.finds_alike(@basis, rival.basis)
 }
 
 // Current routes are only ever replaced by better current ones.

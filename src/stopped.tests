@@ -2,10 +2,10 @@
 import server/scenarios { main_host, read_file, run_command, start_command }
 import ./fake_dairy {
   Behavior, answer, attempted, behave, checks_run, give_history, give_job, in_dairy, recorded,
-  reject,
+  set_farms, reject,
 }
-import ./job { Quality }
-import ./samples { spotless, stoppable }
+import ./job { Job, Quality }
+import ./samples { past_runs, spotless, stoppable }
 
 with scenarios
 
@@ -143,5 +143,103 @@ test "a publish that fails and still takes effect doesn't pass stopped routes of
     main_host().edit_disk(disk => { disk.failing_changes = [successes] })
     expect running.wait_for_exit(1m) == 0
     expect running.stdout().contains(headline) == (answer() != "rough routes\n")
+  })
+}
+
+// Exact is stopped at 29m41s, exits at 29m45s, and has been checked at 29m54s.
+test "a signal discards them, whether it comes before the cutoff, in the grace or in the check" {
+  (signaled_at, outcomes) = each(
+    (10m, "tuned failed, rough succeeded"),
+    (30m - 18s, "tuned failed, rough succeeded"),
+    (30m - 10s, "tuned failed, rough succeeded, exact abandoned"),
+  )
+  with_stoppable_exact(() => {
+    behave("exact", :yields_intricate_routes)
+    running = start_command("run dairy --by 30m")
+    _ = running.wait_for_exit(signaled_at)
+    running.signal(:term)
+    expect running.wait_for_exit(5s) == 143 and answer() == "rough routes\n"
+    expect running.stdout().contains("was interrupted") and recorded() == outcomes
+  })
+}
+
+fn watch_farms(job: Job) {
+  give_job(Job { ..job, inputs: ["farms.csv"] })
+  set_farms("Ash")
+}
+
+test "a change before the last call discards them, though the planner exits with 0" {
+  with_stoppable_exact(() => {
+    watch_farms(stoppable(exact: 80))
+    running = start_command("run dairy --by 30m")
+    _ = running.wait_for_exit(10m)
+    set_farms("Elm")
+    expect running.wait_for_exit(20m) == 0 and answer() == "rough Elm routes\n"
+    expect running.stdout().contains("exact was discarded after ") and checks_run() == 2
+    expect not recorded().contains("exact")
+  })
+}
+
+// With a good record, exact goes first, and exits after 1h41m17s, to leave time for tuned.
+test "so does a change that comes in the grace or in the check" {
+  (changed_at, fate) = each(
+    (1h + 41m + 15s, "was discarded after 1h41m, because the inputs changed"),
+    (1h + 41m + 22s, "was stopped after 1h41m, but its routes were discarded: the inputs changed"),
+  )
+  with_stoppable_exact(() => {
+    watch_farms(stoppable(exact: 80))
+    give_history(spotless())
+    behave("tuned", :works)
+    behave("exact", :yields_intricate_routes)
+    running = start_command("run dairy --by 2h")
+    _ = running.wait_for_exit(changed_at)
+    set_farms("Elm")
+    expect running.wait_for_exit(10s) is none and answer() is none
+    expect running.stdout().contains("exact {fate}\n")
+    expect running.wait_for_exit(20m) == 0 and answer() == "tuned Elm routes\n"
+    expect not recorded().contains("abandoned")
+  })
+}
+
+test "they replace a stale answer of any quality" {
+  with_stoppable_exact(() => {
+    watch_farms(stoppable(exact: 80))
+    behave("exact", :is_quick)
+    _ = run_command("run dairy --by 1h")
+    set_farms("Elm")
+    behave("rough", :lacks_input)
+    behave("exact", :yields)
+    result = run_command("run dairy --by 30m")
+    expect result.exit_code == 0 and answer() == "unfinished exact Elm routes\n"
+    expect result.stdout.contains("{headline}.\n")
+  })
+}
+
+test "a change after the last call doesn't let them replace better routes for the same farms" {
+  (worth, routes) = each((70, "tuned Ash routes\n"), (71, "unfinished exact Ash routes\n"))
+  with_stoppable_exact(() => {
+    watch_farms(stoppable(exact: worth))
+    behave("tuned", :is_quick)
+    running = start_command("run dairy --by 30m")
+    _ = running.wait_for_exit(29m)
+    set_farms("Elm")
+    expect running.wait_for_exit(1m) == 4 and answer() == routes
+  })
+}
+
+// The farms change after the last call, while tuned is running, so exact begins with the new ones.
+test "if they replace better routes that have gone stale, the report says why" {
+  with_stoppable_exact(() => {
+    var job = stoppable(exact: 50)
+    job.better[1].estimate.length = 20s
+    watch_farms(job)
+    give_history(spotless() + past_runs("exact", :abandoned, 3h, 30))
+    behave("rough", :is_quick)
+    behave("tuned", :works)
+    running = start_command("run dairy --by 12m")
+    _ = running.wait_for_exit(9m)
+    set_farms("Elm")
+    expect running.wait_for_exit(3m) == 0 and answer() == "unfinished exact Elm routes\n"
+    expect running.stdout().ends_with("the check, but its routes went stale and were replaced.\n")
   })
 }
