@@ -27,6 +27,7 @@ pub type Behavior =
   | yields_and_fails
   | yields_nonsense
   | yields_intricate_routes
+  | yields_a_riddle
 
 pub fn in_dairy(scene: fn()) { run_in_dairy(main.main, scene) }
 
@@ -126,7 +127,7 @@ fn play(name: Str, usual_time: Duration, behavior: Behavior) -> u8 {
   Console.print(match behavior {
     :is_wrong | :yields_nonsense => "nonsense"
     :slows_the_check => "intricate {name} routes"
-    :hangs_the_check => "a riddle"
+    :hangs_the_check | :yields_a_riddle => "a riddle"
     :yields | :yields_and_fails => "unfinished {name} routes"
     :yields_intricate_routes => "intricate unfinished {name} routes"
     else => "{name} routes"
@@ -136,7 +137,8 @@ fn play(name: Str, usual_time: Duration, behavior: Behavior) -> u8 {
     :is_quick => tasks.sleep(100ms)
     :hangs => tasks.sleep(100h)
     :ignores_sigterm => sockets.ignore_signals([:term], () => tasks.sleep(100h))
-    :yields | :yields_and_fails | :yields_nonsense | :yields_intricate_routes => {
+    :yields | :yields_and_fails | :yields_nonsense | :yields_intricate_routes
+        | :yields_a_riddle => {
       _ = sockets.until_signal([:term], 1h, () => tasks.sleep(100h))
       tasks.sleep(4s)
     }

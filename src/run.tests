@@ -7,11 +7,11 @@ import server/scenarios {
   write_file,
 }
 import ./fake_dairy {
-  Behavior, answer, attempted, behave, behave_all, give_history, hide_farms, in_dairy,
+  Behavior, answer, attempted, behave, behave_all, give_history, give_job, hide_farms, in_dairy,
   in_dairy_with_farms, reject, run_in_dairy, set_farms,
 }
 import ./job { Job, Mode }
-import ./samples { dairy, spotless }
+import ./samples { dairy, spotless, stoppable }
 
 with scenarios
 
@@ -43,6 +43,48 @@ test "however the better modes behave, routes are on time and any drop is explai
   })
 }
 
+// Tuned's stopped routes are worth less than either mode's finished ones, and exact's may be too.
+test "however modes with a stopped_quality behave, routes are on time and truly reported" (
+  exact: Behavior,
+  tuned: Behavior,
+  spare_minutes: u8,
+  has_history: Bool,
+  exact_stops_well: Bool,
+) {
+  in_dairy(() => {
+    stopped_exact = if exact_stops_well { 80 } else { 45 }
+    give_job(stoppable(tuned: 50, exact: stopped_exact))
+    if has_history { give_history(spotless()) }
+    behave("exact", exact)
+    behave("tuned", tuned)
+    minutes = 4 + Int(spare_minutes) / 2
+    running = start_command("run dairy --by {minutes}m")
+    _ = running.wait_for_exit(minutes * 1m - reserve)
+    expect attempted().contains("rough") or answer() is not none
+    expect running.wait_for_exit(reserve) == 0 and running.stderr() == ""
+
+    // The best that the modes gave, of those that were tried.
+    var best: (Int, Text, Text) = (40, "rough", "rough routes\n")
+    for (mode, behavior, full, early) in [
+      ("tuned", tuned, 70, 50),
+      ("exact", exact, 100, stopped_exact),
+    ] {
+      if running.stdout().contains("{mode} finished")
+          and behavior is :works | :is_quick | :slows_the_check {
+        best = max(best, (full, mode, "{mode} routes\n"))
+      } else if attempted().contains(mode) and behavior is :yields | :yields_intricate_routes {
+        best = max(best, (early, "{mode}, stopped early", "unfinished {mode} routes\n"))
+      }
+    }
+
+    (quality, origin, routes) = best
+    expect answer()?.replace("intricate ", "") == routes
+    expect running.stdout().contains("Published: {origin}, quality {quality} of 100.\n")
+    expect running.stdout().contains("  exact (100) ") == (quality < 100)
+    expect running.stdout().contains("  tuned (70) ") == (quality < 70)
+  })
+}
+
 // The outage may last until just before the moment that's one wrap-up before the reserve.
 test "however long an outage lasts, routes are on time if it ends before the reserve" (
   outage_length: u8,
@@ -69,6 +111,18 @@ test "an attempt that uses all of its time and its wrap-up still leaves the rese
     behave("tuned", each(:hangs_the_check, :ignores_sigterm))
     running = start_command("run dairy --by {10m + 1s + 14s + reserve}")
     expect running.wait_for_exit(10m + 1s + 14s) is none and attempted() == "tuned rough"
+  })
+}
+
+// Tuned takes 4s to stop, and then its check takes all of its 10s.
+test "a stop and then a check still leave the reserve" {
+  in_dairy(() => {
+    give_job(stoppable(tuned: 50))
+    give_history(spotless())
+    behave("tuned", :yields_a_riddle)
+    running = start_command("run dairy --by 15m")
+    expect running.wait_for_exit(15m - reserve - 4s) is none and attempted() == "tuned rough"
+    expect running.stdout().contains("but its routes were discarded: the check took too long")
   })
 }
 
@@ -109,6 +163,26 @@ test "whatever fails during an improvement, the answer stays whole and gets no w
     expect survivor == "exact routes\n"
       or (survivor == "tuned routes\n" and not result.stdout.contains("Published: exact"))
     expect run_command("run dairy --by 4m").exit_code == 0 and answer() == survivor
+  })
+}
+
+test "whatever fails while stopped routes are published, the next run knows what they are" {
+  set_time_limit(120s)
+  in_dairy(() => {
+    var job = stoppable(exact: 80)
+    job.better[1].estimate.length = 1s  // So that few faults are spent on looking at the clock.
+    give_job(job)
+    behave("rough", :is_quick)
+    behave("exact", :yields)
+    _ = run_command("run dairy --by 1s")
+    result = simulate(() => run_command("run dairy --by 21s"))
+    power_loss()
+    is_stopped = answer() == "unfinished exact routes\n"
+    expect is_stopped
+      or (answer() == "rough routes\n" and not result.stdout.contains("Published: exact"))
+    expect not result.stdout.contains("Published: exact, quality")
+    origin: Str = if is_stopped { "exact, stopped early, quality 80" } else { "rough, quality 40" }
+    expect run_command("run dairy --by 1s").stdout.contains("Published: {origin} of 100")
   })
 }
 
