@@ -36,14 +36,19 @@ pub fn make(
   edit watch: Watch,
 ) -> Attempt {
   claim before Shift.publish(_, _) {
-    last run_planner returned :exited(0) and last run_check returned :exited(0)
+    last run_planner returned :exited(0) | :out_of_time(:exited(0))
+      and last run_check returned :exited(0)
   }
 
   // What's published is this mode's output, under its own grade, and the job's check has read it.
   claim before Shift.publish(_, grade) {
     grade.mode == mode.name
-      and grade.quality == mode.quality
-      and last Invocation.run_until(planner, _, _) returned :exited(0)
+      and last Invocation.run_until(planner, _, _) returned exit
+      and if grade.is_stopped_early {
+        exit is :out_of_time(:exited(0)) and mode.stopped_quality == grade.quality
+      } else {
+        exit is :exited(0) and grade.quality == mode.quality
+      }
       and planner.words == assignment.job.command + mode.arguments
       and identical(planner.output, :file(shift.candidate(), :truncate))
       and last Invocation.run_for(checker, _) returned :exited(0)
@@ -78,11 +83,31 @@ pub fn make(
 
   claim before Invocation.run_for(_, limit) { limit == assignment.job.check_limit.length }
   claim Invocation.run_until.calls.size <= 1 and Invocation.run_for.calls.size <= 1
-  claim before Invocation.run_for(_, _) { last Invocation.run_until returned :exited(0) }
+
+  // Only a mode with a stopped_quality, whose wrap-up allows for it, is checked after a stop.
+  claim before Invocation.run_for(_, _) {
+    last Invocation.run_until returned exit
+      and (exit is :exited(0)
+        or (exit is :out_of_time(:exited(0)) and mode.stopped_quality is not none))
+  }
+
+  // Such routes are checked unless the inputs have changed, and never count as a finished run.
+  claim if mode.stopped_quality is not none and result.ending is not :overtaken {
+    after Invocation.run_until(_, _, _) returned :out_of_time(:exited(0)) { run_check called }
+  }
+
+  claim if result.outcome() is :succeeded { last Invocation.run_until returned :exited(0) }
 
   claim result.mode == mode
   claim if result.ending is :outranked(_) { Shift.publish returned _ }
-  claim if result.ending is :published(grade) { has_published() and grade.quality >= mode.quality }
+  claim if result.ending is :published(grade) {
+    has_published()
+      and if result.is_stopped_early {
+        grade.is_stopped_early and mode.stopped_quality == grade.quality
+      } else {
+        grade.quality >= mode.quality
+      }
+  }
 
   basis = watch.begin_attempt()
   started = Clock.now()

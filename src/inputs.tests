@@ -38,3 +38,22 @@ test "a folder, a pipe, a loop or a private file is refused by name" {
   name = each("folder", "pipe", "loop", "private")
   expect first_look("job", ["absent", name]) fails e and "{e}".contains("job/{name}")
 }
+
+// What an input held as each of two attempts began, or none if it couldn't be read.
+fn are_alike(one: Text?, other: Text?) -> Bool {
+  seen_as(one).finds_alike(seen_as(one).basis(), seen_as(other).basis())
+}
+
+fn seen_as(content: Text?) -> Look {
+  reading: Reading = if content is some(held) { :holds(held) } else { :unreadable("denied") }
+  Look {
+    inputs: [Input { name: "roads", reading: :holds("B1234") }, Input { name: "farms", reading }],
+  }
+}
+
+test are_alike {
+  "Ash", "Ash" => true
+  "Ash", "Elm" => false
+  "Ash", none  => false
+  none, none   => false
+}

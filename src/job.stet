@@ -47,7 +47,14 @@ pub data Job {
 
 pub Job is Json
 
-pub fn Job.modes(self) -> List<Mode> { @better + [@fallback] }
+pub fn Job.modes(self) -> List<Mode> {
+  // Stopped routes are worth more than the fallback's, and less than their mode's finished ones.
+  claim every mode in result {
+    if mode.stopped_quality is some(stopped) { @fallback.quality < stopped < mode.quality }
+  }
+
+  @better + [@fallback]
+}
 
 fn has_fitting_stopped_quality(mode: Mode, fallback: Mode) -> Bool {
   stopped = mode.stopped_quality else return true

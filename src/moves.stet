@@ -21,7 +21,7 @@ pub data Problem {
   wrap_up: Span,
   long_wrap_up: Span,  // The same for a mode with a stopped_quality, which may need both in turn.
   overtime: Span,
-}
+} where long_wrap_up >= wrap_up
 
 // A better mode is identified by its index in the job.
 pub type Choice = fallback | better(Size)

@@ -63,6 +63,9 @@ fn Invocation.run(self, grace: Duration, wait_for_cutoff: concurrent fn()) -> Ex
     last exec.wait_for_end returned :exited(seen) and seen == code and exec.stop never called
   }
 
+  // How one that was out of time ended is its own too.
+  claim if result is :out_of_time(ending) { last exec.stop returned seen and seen == ending }
+
   options = exec.Start {
     folder: @folder,
     input: @input,

@@ -97,6 +97,12 @@ pub fn published_in(path: Path, modes: [Mode]) -> Grade? {
 // job.json may have changed since, and qualities from two versions of it can't be compared. So the
 // answer is worth what `modes` says, and the quality in its name only counts if that has gone.
 fn Grade.worth_today(self, modes: [Mode]) -> Quality {
+  // Stopped routes never take on their mode's full quality.
+  claim if @is_stopped_early {
+    result == @quality
+      or any mode in modes { mode.name == @mode and mode.stopped_quality == result }
+  }
+
   mode = modes.first_where(other => other.name == @mode) else return @quality
   if @is_stopped_early { mode.stopped_quality else @quality } else { mode.quality }
 }
@@ -125,6 +131,16 @@ fn read_basis(path: Path, tag: Str) -> Basis {
 pub fn Shift.publish(self, grade: Grade, look: Look) -> Placing {
   claim before Shift.replace_answer(_, new) {
     last Shift.published returned was and may_replace(new, was, look)
+  }
+
+  // Stopped routes never replace those that are as good for the same inputs, current or not.
+  claim before Shift.replace_answer(_, new) {
+    last Shift.published returned was
+      and if new.is_stopped_early
+          and was is some(standing)
+          and look.finds_alike(standing.basis, new.basis) {
+            new.quality > standing.quality
+          }
   }
 
   claim if succeeds and (result.is_new or look.confirms(grade.basis)) {
