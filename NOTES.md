@@ -53,9 +53,11 @@
 - Stopped routes are checked even if they can't improve on the answer. If they don't replace it, they
   don't stand in for today's check of it.
 - Stopped routes never replace an answer that's as good and was planned for the same inputs, even if
-  both have gone stale.
+  both have gone stale. If they replace a better one that's stale, its mode's line says so.
 - Once a planner has handed over stopped routes, the attempt is in the history as abandoned whatever
   becomes of them, unless a change discards them.
+- Once a stopped planner has exited with 0, its helpers have the rest of `stop_grace` to print. Any
+  that are left are killed, and what was printed by then is checked all the same.
 - A `stopped_quality` of `null` is refused.
 - An answer whose check ends after the deadline doesn't replace one that's current, or that its round
   counts as current.
