@@ -112,8 +112,8 @@ pub fn Problem.after(self, position: Position, move: Move, outcome: Outcome) -> 
 pub spec fn Problem.allows(self, left: Duration, held: Quality?, move: Move) -> Bool {
   if move.choice is :better(index) and index >= @better.size { return false }
 
-  own_wrap_up = @wrap_up_for(@contender(move.choice).mode)
-  left_once_stopped = left.micros() - move.limit.micros() - own_wrap_up.micros()
+  own_wrap_up = @wrap_up_micros(@contender(move.choice).mode)
+  left_once_stopped = left.micros() - move.limit.micros() - own_wrap_up
   keeps_reserve = left_once_stopped >= @fallback.forecast.allowance.micros() + @wrap_up.micros()
   match move.choice {
     :fallback => held is none
@@ -137,7 +137,12 @@ pub spec fn Problem.is_in_reach(self, index: Size, position: Position) -> Bool {
 
 // The least time in which a mode has any chance, with its wrap-up.
 pub spec fn Problem.least_micros(self, contender: Contender) -> Int {
-  contender.forecast.quickest().micros() + @wrap_up_for(contender.mode).micros()
+  contender.forecast.quickest().micros() + @wrap_up_micros(contender.mode)
+}
+
+// The claims have their own version of `wrap_up_for`, so that a slip in that can't change them too.
+pub spec fn Problem.wrap_up_micros(self, mode: Mode) -> Int {
+  if mode.stopped_quality is not none { @long_wrap_up.micros() } else { @wrap_up.micros() }
 }
 
 // The run is over when there are no moves.

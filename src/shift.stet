@@ -85,6 +85,15 @@ pub fn Shift.published(self) -> Grade? { published_in(@path, @modes) }
 
 // Returns none if there's no answer, or if someone has removed the file that it links to.
 pub fn published_in(path: Path, modes: [Mode]) -> Grade? {
+  // Stopped routes stay so, and never take on their mode's full quality.
+  claim if succeeds and result is some(found) {
+    last parse_file_name(_) returned some(parsed)
+      and found.is_stopped_early == parsed.0.is_stopped_early
+      and (not found.is_stopped_early or found.quality == parsed.0.quality or any mode in modes {
+        mode.name == found.mode and mode.stopped_quality == found.quality
+      })
+  }
+
   answer: Path = "{path}/answer"
   if io.stat(answer) is none { return none }
   target = file_details.link_target(answer) catch io.Error { reason: :invalid, .. } { [] }
@@ -97,12 +106,6 @@ pub fn published_in(path: Path, modes: [Mode]) -> Grade? {
 // job.json may have changed since, and qualities from two versions of it can't be compared. So the
 // answer is worth what `modes` says, and the quality in its name only counts if that has gone.
 fn Grade.worth_today(self, modes: [Mode]) -> Quality {
-  // Stopped routes never take on their mode's full quality.
-  claim if @is_stopped_early {
-    result == @quality
-      or any mode in modes { mode.name == @mode and mode.stopped_quality == result }
-  }
-
   mode = modes.first_where(other => other.name == @mode) else return @quality
   if @is_stopped_early { mode.stopped_quality else @quality } else { mode.quality }
 }
