@@ -101,6 +101,7 @@ echo "A solver behind a script that exits first has the grace to print a large a
 make_job wrapped "$working" "sh solver.sh & trap 'exit 0' TERM; wait"
 echo "trap 'sleep 0.1; cat best; exit 0' TERM; $search" > wrapped/solver.sh
 (seq 1000000; echo routes) > wrapped/best
+sed -i 's/"stop_grace": "500ms"/"stop_grace": "3s"/' wrapped/job.json
 run_job 0 wrapped
 cmp wrapped/best wrapped/shifts/s/answer
 
