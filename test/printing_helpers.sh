@@ -1,0 +1,35 @@
+#!/bin/sh
+# Planners whose helpers are still printing when they exit, run with real processes.
+set -eu
+
+fail() { echo "$1"; cat out err; exit 1; }
+
+# Takes the job's folder, its stop_grace and the planner's lines.
+make_job() {
+  mkdir "$1"
+  printf '%s\n' "$3" > "$1/plan.sh"
+  cat > "$1/job.json" <<JSON
+{
+  "command": ["bash", "plan.sh"],
+  "check": ["grep", "-q", "routes"],
+  "fallback": {"name": "rough", "quality": 40, "arguments": ["rough"], "estimate": "200ms"},
+  "better": [],
+  "stop_grace": "$2", "check_limit": "500ms", "margin": "300ms"
+}
+JSON
+}
+
+# Takes the exit code to expect, the job and the deadline.
+run_job() {
+  job=$2 code=0
+  timeout -s KILL 30 "$PROGRAM" run "$job" --by "$3" --shift s > out 2> err || code=$?
+  [ "$code" = "$1" ] || fail "$job: expected exit code $1, but got $code"
+}
+
+expect_answer() { [ "$(cat "$job/shifts/s/answer")" = "$1" ] || fail "$job: the answer isn't '$1'"; }
+
+echo "A filter that's slow to start gives both lines, from the first try."
+make_job filtered 500ms 'exec > >(sleep 0.1; tee planner.out); echo routes; echo Elm'
+run_job 0 filtered 5s
+expect_answer "$(printf 'routes\nElm')"
+[ "$(wc -l < filtered/history.jsonl)" = 1 ] || fail "it took more than one try"
