@@ -33,3 +33,23 @@ make_job filtered 500ms 'exec > >(sleep 0.1; tee planner.out); echo routes; echo
 run_job 0 filtered 5s
 expect_answer "$(printf 'routes\nElm')"
 [ "$(wc -l < filtered/history.jsonl)" = 1 ] || fail "it took more than one try"
+
+echo "However a planner's helpers print within the grace, the answer is what a pipe would have got."
+count=0
+for delay in 0 0.2; do
+  for last in 3 100000; do
+    for planner in \
+      "exec > >(sleep $delay; cat); echo routes; seq $last" \
+      "exec > >(sort -rn | (sleep $delay; tee copy)); echo routes; seq $last" \
+      "echo routes; (sleep $delay; seq $last) &" \
+      "echo routes; setsid sh -c 'sleep $delay; seq $last' &" \
+      "echo routes; (sleep $delay; (sleep $delay; seq $last) &) &"
+    do
+      count=$((count + 1))
+      make_job piped$count 10s "$planner"
+      run_job 0 piped$count 1h
+      (cd $job && bash plan.sh) | cmp - $job/shifts/s/answer || fail "lines were lost: $planner"
+      [ ! -s err ] || fail "there was a warning: $planner"
+    done
+  done
+done
