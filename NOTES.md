@@ -7,6 +7,9 @@
 - **Is it all right that `stopped_quality` brings a mode's cutoff forward?** Its planner may use all
   of `stop_grace`, and then its check all of `check_limit`. Rule 1 needs time for both, so the mode
   loses the shorter of the two (5s by default), and isn't tried if it only fitted with that.
+- **Should routes be kept if the cutoff comes during the wait for helpers?** The helpers haven't had
+  their grace, so the routes may not be whole, and the attempt is stopped like any other. A planner
+  that leaves a daemon running therefore has to finish `stop_grace` before its cutoff.
 
 ## Rules that must always hold
 1. Until there are checked routes, every attempt leaves time to stop it, check any routes that it
@@ -28,6 +31,7 @@
 11. A stopped attempt's routes are only published if its planner exited with 0 and they passed the
     check.
 12. They're never reported or valued as finished routes, even by a later run.
+13. Waiting for helpers never eats into the fallback's reserve.
 
 ## Other rules
 - Late routes are better than none, so a fallback that's the last resort may run past the deadline.
@@ -58,6 +62,7 @@
   becomes of them, unless a change discards them.
 - Once a stopped planner has exited with 0, its helpers have the rest of `stop_grace` to print. Any
   that are left are killed, and what was printed by then is checked all the same.
+- The helpers of a planner that fails are killed within half a second, and those of a check at once.
 - A `stopped_quality` of `null` is refused.
 - An answer whose check ends after the deadline doesn't replace one that's current, or that its round
   counts as current.

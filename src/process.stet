@@ -1,12 +1,19 @@
 // Runs the job's commands, and stops them along with every process that they started.
 import clock { Timer }
 import error
-import exec
+import exec { Exec }
+import io
 import tasks
 import ./job { Words }
 
 // How often to look at the wall clock, in case it was set or the machine was suspended.
 pub const clock_check_interval = 250ms
+
+// How often to see whether a command has failed, and left helpers that needn't be waited for.
+const failure_check_interval = 500ms
+
+// In /proc/PID/stat, counting from the state that follows the name. See proc_pid_stat(5).
+const exit_status_field = 49
 
 pub type Exit =
   | exited(Int)
@@ -30,8 +37,10 @@ pub fn require_program(words: Words, folder: Path) {
   }
 }
 
-// At `cutoff` the command gets SIGTERM, and after `grace` SIGKILL.
+// At `cutoff` the command gets SIGTERM, and after `grace` SIGKILL. If it exits with 0 before then,
+// its helpers have `grace` to finish, but it counts as running until they have.
 pub fn Invocation.run_until(self, cutoff: Moment, grace: Duration) -> Exit {
+  claim before exec.start(_, given) { given.group == :tree(grace) }
   claim before clock.sleep_until(until, _) { until == cutoff }
   claim before exec.stop(_, _, patience) { patience == grace }
   claim last Invocation.run(invoked, _, _) returned result and identical(invoked, self)
@@ -41,6 +50,7 @@ pub fn Invocation.run_until(self, cutoff: Moment, grace: Duration) -> Exit {
 
 // After `limit` the command is killed, with no grace.
 pub fn Invocation.run_for(self, limit: Duration) -> Exit {
+  claim before exec.start(_, given) { given.group == :tree(0s) }
   claim before Timer.sleep(length) { length == limit }
   claim before exec.stop(_, _, patience) { patience == 0s }
   claim last Invocation.run(invoked, _, _) returned result and identical(invoked, self)
@@ -51,7 +61,9 @@ pub fn Invocation.run_for(self, limit: Duration) -> Exit {
 fn Invocation.run(self, grace: Duration, wait_for_cutoff: concurrent fn()) -> Exit {
   // The system tracks every descendant, and a child that hasn't been seen to end is stopped.
   claim before exec.start(_, given) {
-    given.group == :tree(0s) and identical(given.input, @input) and identical(given.output, @output)
+    given.group == :tree(grace)
+      and identical(given.input, @input)
+      and identical(given.output, @output)
   }
 
   claim exec.start never returned :started(_)
@@ -72,7 +84,7 @@ fn Invocation.run(self, grace: Duration, wait_for_cutoff: concurrent fn()) -> Ex
     output: @output,
     error: @error,
     // A process that was left behind could change the answer after its check, or slow the fallback.
-    group: :tree(0s),
+    group: :tree(grace),
   }
 
   child = match exec.start(command_for(@words), options) {
@@ -82,7 +94,7 @@ fn Invocation.run(self, grace: Duration, wait_for_cutoff: concurrent fn()) -> Ex
     :failed(cause) => return :not_started("{cause}")
   }
 
-  match tasks.cancel_when(() => exec.wait_for_end(child), wait_for_cutoff) {
+  match tasks.cancel_when(() => wait_for_end(child, grace), wait_for_cutoff) {
     :exited(code) => :exited(code)
     :killed(signal) => :killed(signal)
     :gone => panic("nothing else waits for the child")
@@ -92,6 +104,35 @@ fn Invocation.run(self, grace: Duration, wait_for_cutoff: concurrent fn()) -> Ex
       if tasks.is_canceled() { :interrupted } else { :out_of_time(stopped) }
     }
   }
+}
+
+// The system gives helpers their grace however the command ended, but a failure has no use for it.
+fn wait_for_end(child: exec.Child, grace: Duration) -> exec.StopResult {
+  if grace > 0s {
+    pid = Exec.pid(child)
+    ending = tasks.cancel_when(() => exec.wait_for_end(child), () => wait_for_failure(pid))
+    if ending is not :timed_out { return ending }
+    if has_failed(pid) { _ = Exec.signal(child, :kill, group: true) }
+  }
+
+  exec.wait_for_end(child)
+}
+
+fn wait_for_failure(pid: Int) {
+  var pause = 10ms
+  while tasks.sleep(pause) is :woke and not has_failed(pid) {
+    pause = min(pause * 2, failure_check_interval)
+  }
+}
+
+// Until its helpers have gone, a command that has ended is a zombie, whose status only /proc shows.
+// If that can't be read, they just get their grace.
+fn has_failed(pid: Int) -> Bool {
+  stat = io.read("/proc/{pid}/stat") catch _ { return false }
+  fields = (stat.cut_last(')').1 else return false).words().list()
+  fields.first() == "Z".bytes
+    and fields.get(exit_status_field) is some(status)
+    and status != "0".bytes
 }
 
 fn command_for(words: Words) -> Command { exec.any_program(words[0], words[1..]) }

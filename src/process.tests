@@ -1,7 +1,9 @@
 import exec { FakeExec, FakeStreams, Script, Scripts }
 import sim
+import system { FakeDisk }
 
 with Exec, Scripts = FakeExec.new(), Net = FakeStreams.new()
+with Fs, Disk, FileInfo, FileControl = FakeDisk.new()
 
 // Runs a script with a cutoff in 60s and 5s of grace, and returns its exit and the seconds taken.
 fn timed(script: Script) -> (Exit, Int) {
@@ -52,4 +54,18 @@ test "a cancel stops the command, and isn't taken for its being slow" {
 
 test "a file that isn't a program doesn't start" {
   expect timed(Script { runnable: false }) == (:not_started("it isn't a program"), 0)
+}
+
+// Takes the name, the state and the wait status that /proc gives a process.
+fn reads_as_failed(name: Str, state: Str, status: Int) -> Bool {
+  Fs.files["/proc/7/stat"] = concat(["7 ({name}) {state}{" 1".repeat(48)} {status}\n"])
+  has_failed(7)
+}
+
+test reads_as_failed {
+  "sh", "Z", 768    => true
+  "sh", "Z", 9      => true
+  "sh", "Z", 0      => false
+  "sh", "T", 19     => false
+  "a) Z (b", "S", 0 => false
 }

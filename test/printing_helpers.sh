@@ -53,3 +53,36 @@ for delay in 0 0.2; do
     done
   done
 done
+
+# It ignores SIGTERM, and has left the planner's session.
+daemon='(trap "" TERM; exec setsid sh -c "sleep 60; echo junk") & echo $! > helper'
+expect_helper_gone() { ! kill -0 "$(cat "$job/helper")" 2> /dev/null || fail "$job: a helper is left"; }
+
+echo "A helper that outlasts the grace is killed, and the wait counts as the attempt's time."
+make_job lingering 1s "echo routes; $daemon"
+run_job 0 lingering 1h
+expect_answer routes
+expect_helper_gone
+grep -q '"outcome":"succeeded","took":"[1-9][0-9.]*s"' lingering/history.jsonl || fail "wrong history"
+
+for ending in 'exit 3:failed with code 3' 'kill -KILL $$:was killed by signal 9'; do
+  echo "The helpers of a planner that fails aren't waited for: ${ending%:*}."
+  rm -rf failing
+  make_job failing 50s "echo routes; [ ! -e helper ] || exit 0; $daemon; sleep 0.1; ${ending%:*}"
+  run_job 0 failing 1h
+  expect_helper_gone
+  grep -q "rough ${ending#*:} after" out || fail "the failure isn't described"
+done
+
+# Exact's cutoff comes after 2.1s, which is halfway through the wait for its helper.
+echo "Waiting for helpers doesn't move the cutoff, so the fallback is on time."
+make_job late 2s "echo \$1 routes; [ \$1 = rough ] || { $daemon; sleep 1; }"
+exact='{"name": "exact", "quality": 100, "arguments": ["exact"], "estimate": "200ms"}'
+sed -i "s/\"better\": \[/&$exact/" late/job.json
+for mode in rough exact; do
+  yes "{\"mode\":\"$mode\",\"outcome\":\"succeeded\",\"took\":\"200ms\"}" | head -n 30
+done > late/history.jsonl
+run_job 0 late 7s
+expect_answer "rough routes"
+expect_helper_gone
+grep -q "exact (100) was abandoned after" out || fail "exact wasn't abandoned"
