@@ -59,7 +59,7 @@
 - Stopped routes never replace an answer that's as good and was planned for the same inputs, even if
   both have gone stale. If they replace a better one that's stale, its mode's line says so.
 - Once a planner has handed over stopped routes, the attempt is in the history as abandoned whatever
-  becomes of them, unless a change discards them.
+  becomes of them, unless a change to the inputs or the shift discards them.
 - Once a stopped planner has exited with 0, its helpers have the rest of `stop_grace` to print. Any
   that are left are killed, and what was printed by then is checked all the same.
 - The helpers of a planner that fails are killed within half a second, and those of a check at once.
@@ -85,6 +85,9 @@
   or couldn't be published, and failures after the run's first round, whatever started the others.
 - SIGINT, SIGTERM and SIGHUP stop the attempt or the wait, write the report, and end the program by
   that signal.
+- Moving the job's folder moves the shift's, and so ends the run, even one that was started inside it.
+  The report then names no answer. It goes to the folder that the run began in, if that's still
+  there, and the history to the job's path.
 - A run only waits for whoever reads its output at the very end, for two seconds. Lines that can't
   be written are dropped, and the run goes on. The report is in `report.txt` all the same.
 - A link to nothing is a missing input, and an empty file isn't. Inputs are told apart by how they're

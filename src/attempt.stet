@@ -7,13 +7,13 @@ import ./job { Mode, Name, Quality }
 import ./process { Exit, Invocation }
 import ./shift { Grade, Shift }
 import ./span { Span }
-import ./watch { Watch }
+import ./watch { Upset, Watch }
 
 pub type Ending =
   | published(Grade)
   | unfinished(Exit)  // The planner didn't succeed.
   | unchecked(Exit)   // The check didn't succeed.
-  | overtaken         // The inputs changed before the last call.
+  | overtaken(Upset)
   | too_late
   | outranked(Grade)  // These routes are no better than the answer, or only it is current.
   | disk_failed(Text)
@@ -91,8 +91,8 @@ pub fn make(
         or (exit is :out_of_time(:exited(0)) and mode.stopped_quality is not none))
   }
 
-  // Such routes are checked unless the inputs have changed, and never count as a finished run.
-  claim if mode.stopped_quality is not none and result.ending is not :overtaken {
+  // Such routes are checked unless there's a change to act on, and never count as a finished run.
+  claim if mode.stopped_quality is not none and result.ending is not :overtaken(_) {
     after Invocation.run_until(_, _, _) returned :out_of_time(:exited(0)) { run_check called }
   }
 
@@ -125,7 +125,7 @@ pub fn make(
   // A failure gets this look too, since a change may have caused it.
   if not watch.has_changed() { watch.look() }
   ending: Ending = match verdict {
-    _ if watch.has_changed() => :overtaken
+    _ if watch.upset() is some(upset) => :overtaken(upset)
     none => :unfinished(exit)
     some(:exited(0)) if worth is some(quality) => {
       grade = Grade { mode: mode.name, quality, is_stopped_early, basis }
@@ -238,7 +238,7 @@ pub fn Attempt.outcome(self) -> Outcome {
   match @ending {
     _ if @is_stopped_early => :abandoned
     :published(_) => :succeeded
-    :unfinished(:out_of_time(_) | :interrupted) | :overtaken => :abandoned
+    :unfinished(:out_of_time(_) | :interrupted) | :overtaken(_) => :abandoned
     :unfinished(_) | :unchecked(_) | :too_late | :outranked(_) | :disk_failed(_) => :failed
   }
 }
@@ -246,7 +246,7 @@ pub fn Attempt.outcome(self) -> Outcome {
 // Whether it says something about the mode, and not just about this machine or its operator.
 pub fn Attempt.belongs_in_history(self) -> Bool {
   match @ending {
-    :overtaken => false
+    :overtaken(_) => false
     _ if @is_stopped_early => true
     :published(_) => true
     :unfinished(exit) | :unchecked(exit) => not (exit is :interrupted | :not_started(_))
@@ -269,7 +269,7 @@ pub fn Attempt.describe(self) -> Text {
     :unfinished(:not_started(cause)) => "couldn't start: {cause}"
     :unfinished(exit) => "{describe_exit(exit)} after {took}"
     :unchecked(exit) => "finished in {took}, but the check {describe_verdict(exit)}"
-    :overtaken => "was discarded after {took}, because the inputs changed"
+    :overtaken(upset) => "was discarded after {took}, because {upset.text}"
     :too_late => "finished in {took}, but too late to replace the published answer"
     :outranked(_) => "finished in {took}, but its routes weren't both current and better"
     :disk_failed(cause) => "finished in {took}, but couldn't be published: {cause}"
@@ -282,7 +282,7 @@ fn describe_stopped_routes(ending: Ending) -> Text {
     :unfinished(_) => panic("a planner that gave routes has them checked")
     :unchecked(:exited(code)) => "but the check rejected what it printed, with code {code}"
     :unchecked(exit) => "but its routes were discarded: the check {describe_exit(exit)}"
-    :overtaken => "but its routes were discarded: the inputs changed"
+    :overtaken(upset) => "but its routes were discarded: {upset.text}"
     :too_late => "but its routes came too late to replace the published answer"
     :outranked(_) => "but its routes didn't improve on the published answer"
     :disk_failed(cause) => "but its routes couldn't be published: {cause}"

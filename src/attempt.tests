@@ -21,7 +21,7 @@ test in_history {
   :unchecked(:out_of_time(:killed(9)))             => :failed
   :unchecked(:interrupted)                         => none
   :unchecked(:not_started("no log"))               => none
-  :overtaken                                       => none
+  :overtaken(:changed_inputs)                      => none
   :too_late                                        => none
   :outranked(Grade { mode: "rough", quality: 40 }) => none
   :disk_failed("full")                             => none
@@ -31,5 +31,5 @@ test "an attempt that was stopped early counts as abandoned, unless a change dis
   ending: Ending,
 ) {
   made = ended(ending, is_stopped_early: true)
-  expect made.outcome() == :abandoned and made.belongs_in_history() == (ending is not :overtaken)
+  expect made.outcome() == :abandoned and made.belongs_in_history() == (ending is not :overtaken(_))
 }

@@ -6,6 +6,7 @@ import ./moves { Contender, Problem }
 import ./process { Exit }
 import ./shift { Grade }
 import ./span { Span }
+import ./watch { Upset }
 import ./wording
 
 // A mode with more tries than this only has its last one described.
@@ -21,6 +22,7 @@ pub data Report {
   left_at_start: Duration,
   left_at_end: Duration,
   is_interrupted: Bool = false,
+  halted_by: Upset? = none,
   published: Grade? = none,  // The last answer that this run published.
   standing: Grade? = none,   // The one that's in place at the end.
   is_from_earlier_run: Bool = false,
@@ -89,6 +91,7 @@ fn Report.has_published(self) -> Bool { @published is not none and @standing == 
 pub fn Report.needs_recheck(self) -> Bool { @is_stale() or not @has_published() }
 
 pub fn Report.exit_code(self) -> u8 {
+  if @halted_by is not none { return 1 }
   is_checked = if @recheck is some(verdict) { verdict is :exited(0) } else { not @needs_recheck() }
   if not is_checked { 1 } else if @is_stale() { 4 } else if @late_by is none { 0 } else { 3 }
 }
@@ -107,6 +110,7 @@ fn Report.doubt(self) -> Text? {
 }
 
 pub fn Report.warning(self) -> Text? {
+  if @halted_by is not none { return none }
   origin: Str = if @is_from_earlier_run { "from an earlier run, and" } else { "in place, but" }
   "the answer is {origin} {try @doubt()}"
 }
@@ -136,6 +140,7 @@ pub fn Report.explain(self, problem: Problem) -> Text {
 }
 
 fn Report.headline(self, top_quality: Int) -> Text {
+  if @halted_by is some(upset) { return "The run was cut short: {upset.text}." }
   grade = @standing else return "No answer was published."
   early: Str = if grade.is_stopped_early { ", stopped early" } else { "" }
   var line: Text = "Published: {grade.mode}{early}, quality {grade.quality} of {top_quality}"

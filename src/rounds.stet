@@ -108,7 +108,7 @@ pub fn play(
       last attempt.make(_, _, tried, _) returned _ and tried == job.fallback
     }
 
-    report.is_interrupted = tasks.is_canceled()
+    report.is_interrupted = tasks.is_canceled() or watch.halted_by is not none
     if report.is_interrupted or watch.has_changed() { break }
     if plan.next(problem, position) is some(next) {
       wording.announce(assignment, problem, next, now)

@@ -33,7 +33,7 @@ pub fn to_the_end(assignment: Assignment) -> u8 {
   }
 
   // The last call is exactly one wrap-up before the reserve.
-  claim before Watch.new(_, _, last_call) {
+  claim before Watch.new(_, _, _, last_call) {
     any history.load(_) returned past {
       allowance = Forecast(assignment.job.fallback, past).allowance
       every moment: Moment {
@@ -43,9 +43,9 @@ pub fn to_the_end(assignment: Assignment) -> u8 {
   }
 
   // Unless it's interrupted, it doesn't end with rounds that a change cut short.
-  claim before Report.explain(_, _) {
+  claim before Report.explain(ended, _) {
     last rounds.play(_, _, _, _, left) returned played
-      and (played.is_interrupted or not left.has_changed())
+      and (played.is_interrupted or ended.halted_by is not none or not left.has_changed())
   }
 
   // Exit codes 0 and 3 mean that the answer was current at the last look.
@@ -77,7 +77,7 @@ pub fn to_the_end(assignment: Assignment) -> u8 {
 
   // The forecasts stay as they are for the whole run, so that a reserve that was kept stays enough.
   problem = Problem(job, history.load(assignment.history_file()))
-  var watch = Watch(assignment, look, problem.last_call(assignment.due))
+  var watch = Watch(assignment, shift.site, look, problem.last_call(assignment.due))
   var report = rounds.play(assignment, shift, problem, if_current(found, look), edit watch)
   loop {
     invariant report.recheck is none and (report.published is none or attempt.has_published())
@@ -87,7 +87,7 @@ pub fn to_the_end(assignment: Assignment) -> u8 {
 
     if assignment.stays_to_watch { keep_watching(assignment, edit watch) }
     take_stock(assignment, shift, found, edit watch, edit report)
-    if report.is_interrupted or not watch.has_changed() { break }
+    if report.is_interrupted or report.halted_by is not none or not watch.has_changed() { break }
 
     watch.settle()
     answer = if_current(report.standing, watch.assumed)
@@ -108,6 +108,8 @@ pub fn to_the_end(assignment: Assignment) -> u8 {
 }
 
 fn keep_watching(assignment: Assignment, edit watch: Watch) {
+  claim if (old watch).has_changed() { watch.has_changed() }
+
   now = Clock.now()
   if now >= watch.last_call or watch.has_changed() or tasks.is_canceled() { return }
   wording.announce_watch(assignment, watch.last_call, now)
@@ -127,6 +129,8 @@ fn take_stock(
     report.standing is some(grade) and watch.latest.confirms(grade.basis)
   }
 
+  claim if (old watch).has_changed() { watch.has_changed() }
+  claim report.is_interrupted == old report.is_interrupted
   claim report.published == old report.published
   claim if report.exit_code() == 0 and report.published is none {
     last Invocation.run_for(checker, _) returned :exited(0)
@@ -134,7 +138,12 @@ fn take_stock(
       and identical(checker.input, :file(shift.answer(), :read))
   }
 
-  report.standing = find_answer(assignment, shift, report.published else found)
+  if watch.halted_by is none {
+    report.standing = find_answer(assignment, shift, report.published else found)
+    watch.look_at_shift()
+  }
+
+  report.halted_by = watch.halted_by
   report.is_from_earlier_run = report.published is none and report.standing == found
   report.judge_inputs(watch.latest)
   if tasks.is_canceled() or watch.has_changed() { return }
@@ -142,6 +151,7 @@ fn take_stock(
   if report.standing is some(grade) and report.needs_recheck() {
     report.recheck = watch.during(() => attempt.recheck(assignment, shift, grade.mode))
     watch.look()
+    report.halted_by = watch.halted_by
     report.judge_inputs(watch.latest)
   }
 }

@@ -28,8 +28,18 @@ pub data Grade {
 // The answer after an offer of routes, and whether it's those.
 pub data Placing { answer: Grade, is_new: Bool }
 
+// The folder that a run opened, and where it was. Commands reach it by its path, and publishing by
+// its handle, so the two have to stay the same.
+pub type Site { path: Path, real_path: Text, identity: io.Stat }
+
+// A relative path moves with the working folder, so only the real path shows that move.
+pub fn Site.is_displaced(self) -> Bool {
+  found = io.stat(@path) else return true
+  not found.is_same_file(@identity) or io.real_path(@path) != @real_path
+}
+
 // It keeps other runs out of the folder. The system releases the lock however this process ends.
-pub type Shift { path: Path, modes: List<Mode>, folder: io.Folder, _lock: io.Lock }
+pub type Shift { pub readonly site: Site, modes: List<Mode>, folder: io.Folder, _lock: io.Lock }
 
 pub fn Shift.open(path: Path, take modes: List<Mode>) -> Shift {
   // Whatever answer this run finds will outlast a power cut.
@@ -46,16 +56,18 @@ pub fn Shift.open(path: Path, take modes: List<Mode>) -> Shift {
   }
 
   folder.sync()  // An earlier run may have been killed before its link was durable.
-  Shift { path, modes, folder, _lock: lock }
+  identity = folder.stat() else fail folder.error("", :missing)
+  site = Site { path, real_path: io.real_path(path), identity }
+  Shift { site, modes, folder, _lock: lock }
 }
 
 // The file that an attempt writes, and that the check reads.
-pub fn Shift.candidate(self) -> Path { "{@path}/candidate" }
+pub fn Shift.candidate(self) -> Path { "{@site.path}/candidate" }
 
 // The link that the dairy's own programs read.
-pub fn Shift.answer(self) -> Path { "{@path}/answer" }
+pub fn Shift.answer(self) -> Path { "{@site.path}/answer" }
 
-pub fn Shift.log(self, mode: Name) -> Path { "{@path}/{mode}.log" }
+pub fn Shift.log(self, mode: Name) -> Path { "{@site.path}/{mode}.log" }
 
 // Fails unless a command could add to the mode's log. Like the candidate, it's created here so that
 // it gets the umask's permissions.
@@ -81,7 +93,7 @@ pub fn Shift.discard_candidate(self) { @folder.remove("candidate", durable: fals
 // A second run adds to the file, so that the reasons that the first one gave aren't lost.
 pub fn Shift.add_report(self, lines: Str) { @folder.append_lines("report.txt", lines) }
 
-pub fn Shift.published(self) -> Grade? { published_in(@path, @modes) }
+pub fn Shift.published(self) -> Grade? { published_in(@site.path, @modes) }
 
 // Returns none if there's no answer, or if someone has removed the file that it links to.
 pub fn published_in(path: Path, modes: [Mode]) -> Grade? {
@@ -136,6 +148,12 @@ pub fn Shift.publish(self, grade: Grade, look: Look) -> Placing {
     last Shift.published returned was and may_replace(new, was, look)
   }
 
+  // The answer that it looked up is the one in the folder that it changes.
+  claim before Shift.replace_answer(_, _) {
+    last Site.is_displaced returned false
+      and after Shift.published(_) returned _ { Site.is_displaced called }
+  }
+
   // Stopped routes never replace those that are as good for the same inputs, current or not.
   claim before Shift.replace_answer(_, new) {
     last Shift.published returned was
@@ -155,6 +173,7 @@ pub fn Shift.publish(self, grade: Grade, look: Look) -> Placing {
     return Placing { answer: standing, is_new: false }
   }
 
+  if @site.is_displaced() { fail @folder.error("", :changed) }
   @replace_answer(grade)
   @remove_outdated(grade) catch e { Log.line("warning: {e}") }
   Placing { answer: grade, is_new: true }

@@ -1,10 +1,11 @@
-// Keeps an eye on the inputs during a run, and decides which changes it acts on.
+// Keeps an eye on the inputs and the shift during a run, and decides which changes it acts on.
 import clock
 import io
 import tasks
 import ./assignment { Assignment }
 import ./inputs { Basis, Look }
 import ./process
+import ./shift { Site }
 
 // The pause between looks. After a look that took longer, it's that long, to leave the planner some
 // of the machine.
@@ -13,24 +14,33 @@ const look_interval = 500ms
 // How long the inputs have to stay the same before a new round.
 const quiet_time = 1s
 
+// What can cut an attempt short, besides its cutoff and a signal.
+pub table Upset    | text: Str {
+  changed_inputs   | "the inputs changed"
+  displaced_folder | "the shift's folder was moved, replaced or removed"
+}
+
 pub type Watch {
   folder: Path,
   names: List<Text>,
+  site: Site,
   pub readonly last_call: Moment,
   pub readonly latest: Look,
   // What the rounds take the inputs to hold. It ignores changes after the last call.
   pub readonly assumed: Look,
   changed: List<Text> = [],  // The inputs that call for a new round.
   changed_at: MonotonicTime,
+  pub readonly halted_by: Upset? = none,  // It ends the run, as a signal would.
 }
   claim every method { @last_call == old @last_call }
 
-pub fn Watch.new(assignment: Assignment, first: Look, last_call: Moment) -> Watch {
+pub fn Watch.new(assignment: Assignment, site: Site, first: Look, last_call: Moment) -> Watch {
   claim result.last_call == last_call
 
   Watch {
     folder: assignment.folder,
     names: assignment.job.inputs,
+    site,
     last_call,
     latest: first,
     assumed: first,
@@ -38,14 +48,33 @@ pub fn Watch.new(assignment: Assignment, first: Look, last_call: Moment) -> Watc
   }
 }
 
-// Whether there's a change to act on. It stays true until `settle`.
-pub fn Watch.has_changed(self) -> Bool { not @changed.is_empty() }
+// The change to act on. It stays until `settle`, or for good if it has halted the run.
+pub fn Watch.upset(self) -> Upset? {
+  if @halted_by is not none { return @halted_by }
+  if @changed.is_empty() { none } else { :changed_inputs }
+}
+
+pub fn Watch.has_changed(self) -> Bool { @upset() is not none }
 
 // A signal doesn't cut it short, since the report rests on it.
 pub fn Watch.look(edit self) {
   claim last inputs.look returned seen and identical(@latest, seen)
 
-  @take_in(tasks.uncanceled(forever, () => inputs.look(@folder, @names)))
+  seen = tasks.uncanceled(forever, () => inputs.look(@folder, @names))
+  @look_at_shift()
+  @take_in(seen)
+}
+
+// A disk error shows nothing, and may well pass.
+pub fn Watch.look_at_shift(edit self) {
+  is_displaced = tasks.uncanceled(forever, () => @site.is_displaced()) catch _ { return }
+  if is_displaced { @halt(:displaced_folder) }
+}
+
+fn Watch.halt(edit self, upset: Upset) {
+  if @halted_by is not none { return }
+  io.print_error("warning: {upset.text}, so the run is ending")
+  @halted_by = upset
 }
 
 // Routes that are planned while an input is unreadable can never be current. So whatever that holds
@@ -62,7 +91,6 @@ pub fn Watch.begin_attempt(edit self) -> Basis {
 
 // Keeps looking while `work` runs, and cancels it if there's a change to act on.
 pub fn Watch.during<R>(edit self, work: fn() -> R) -> R {
-  if @names.is_empty() { return work() }
   tasks.cancel_when_with(edit self, work, watch => watch.look_until(now => now.has_changed()))
 }
 
@@ -81,7 +109,9 @@ pub fn Watch.settle(edit self) {
   tasks.cancel_when_with(
     edit self,
     () => wait_until(last_call),
-    watch => watch.look_until(now => Clock.monotonic() - now.changed_at >= quiet_time),
+    watch => watch.look_until(now => {
+      now.halted_by is not none or Clock.monotonic() - now.changed_at >= quiet_time
+    }),
   )
 
   if Clock.now() >= last_call or tasks.is_canceled() { @look() }
@@ -97,6 +127,7 @@ fn Watch.look_until(edit self, is_done: fn(Watch) -> Bool) {
     began = Clock.monotonic()
     seen = inputs.look(@folder, @names)
     if tasks.is_canceled() { return }
+    @look_at_shift()
     @take_in(seen)
     pause = max(look_interval, Clock.monotonic() - began)
   }
@@ -105,6 +136,12 @@ fn Watch.look_until(edit self, is_done: fn(Watch) -> Bool) {
 fn Watch.take_in(edit self, take seen: Look) {
   // After the last call, a change stops no attempt and starts no round.
   claim @changed == old @changed or (last Clock.now returned now and now < @last_call)
+
+  // The inputs may only seem to have changed because they went with the folder.
+  if @halted_by is not none {
+    @latest = seen
+    return
+  }
 
   var differing = List<Text>()
   for at, input in seen.inputs {
