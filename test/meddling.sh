@@ -56,3 +56,9 @@ echo "The job's folder is moved with the run inside it."
 make_job inside 'mv ../inside ../inside.old; sleep 60'
 (cd inside && run_job 1 . && expect_text err folder)
 expect_answer inside.old "rough routes"
+
+echo "The answer is removed once, and exact always fails."
+make_job removed 'if [ ! -e done ]; then touch done; rm shifts/s/answer; fi; exit 1'
+run_job 0 removed
+expect_text err removed
+expect_answer removed "rough routes"
