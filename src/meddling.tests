@@ -82,3 +82,34 @@ test "whenever and however the folder goes, the run soon ends, and publishes not
       == if displacement is :removed { none } else { before }
   })
 }
+
+fn remove_answer() { by_hand(() => io.remove("{shift_folder}/answer")) }
+
+// The last call comes after 872s. A second removal finds the routes that the first one led to.
+test "whenever the answer is removed, the run says so, and ends with routes in place" {
+  set_time_limit(120s)
+  first = each(125s, 725s, 869s, 875s, 1060s)
+  tuned = each(Behavior.slows_the_check, Behavior.ignores_sigterm, Behavior.lacks_input)
+  watching = each(Watching.all)
+  pauses: List<Duration> = each([first], [first, 130s])
+  in_dairy(() => {
+    behave("tuned", tuned)
+    due = Clock.now() + 18m
+    running = start_run(watching, 18m)
+    var removals = 0, is_in_time = true
+    for pause in pauses {
+      if running.wait_for_exit(pause) is not none or answer() is none { break }
+      remove_answer()
+      removals += 1
+      is_in_time = Clock.now() < due - 208s
+      _ = running.wait_for_exit(2s)
+      expect running.stderr().count("warning: the answer was removed") == removals
+    }
+
+    exit_code = running.wait_for_exit(1h)
+    expect answer() is not none and exit_code == if Clock.now() <= due { 0 } else { 3 }
+    expect exit_code == 0 or not is_in_time
+    mode = (answer() else "").replace("intricate ", "").cut(' ').0
+    expect running.stdout().contains("Published: {mode}, ")
+  })
+}

@@ -55,6 +55,9 @@ pub fn to_the_end(assignment: Assignment) -> u8 {
       and watched.latest.confirms(grade.basis)
   }
 
+  // They also mean that it was in place, by the disk and not by what the run remembers.
+  claim if succeeds and (result == 0 or result == 3) { last Shift.published returned some(_) }
+
   // Exit code 0 means that this run published the answer, which it only does after the check, or
   // that the job's check has just passed the answer that's there.
   claim if succeeds and result == 0 {
