@@ -54,7 +54,7 @@
 - The report gives a mode that had more than three tries by their number and how the last ended.
 - A signal, or a change before the last call, discards stopped routes even if it comes after the
   cutoff, while the planner is stopping or they're being checked.
-- Stopped routes are checked even if they can't improve on the answer. If they don't replace it, they
+- Stopped routes are checked even if they can't improve on the answer. Routes that don't replace it
   don't stand in for today's check of it.
 - Stopped routes never replace an answer that's as good and was planned for the same inputs, even if
   both have gone stale. If they replace a better one that's stale, its mode's line says so.
@@ -85,6 +85,10 @@
   or couldn't be published, and failures after the run's first round, whatever started the others.
 - SIGINT, SIGTERM and SIGHUP stop the attempt or the wait, write the report, and end the program by
   that signal.
+- Removing the file that `answer` links to counts as removing the answer, and so does removing a
+  stale one. After the last call, a removal gives the fallback its tries afresh, but no other mode,
+  unless the round had already ended.
+- If a run's last look can't read the answer, the report says so, and the exit code isn't 0 or 3.
 - Moving the job's folder moves the shift's, and so ends the run, even one that was started inside it.
   The report then names no answer. It goes to the folder that the run began in, if that's still
   there, and the history to the job's path.

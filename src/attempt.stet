@@ -134,6 +134,8 @@ pub fn make(
     some(other) => :unchecked(other)
   }
 
+  if ending is :published(_) | :outranked(_) { watch.note_answer(true) }
+
   // A partial answer may have filled the disk.
   shift.discard_candidate() catch e { Log.line("warning: {e}") }
   Attempt { mode, started, took, is_stopped_early, ending }
@@ -150,9 +152,7 @@ fn worth_of_routes(mode: Mode, exit: Exit) -> Quality? {
 
 // Routes were published, and not turned down for an answer that this run may not have checked.
 pub spec fn has_published() -> Bool {
-  any Shift.publish(_, grade, look) returned placing {
-    placing.is_new or (look.inputs.is_empty() and not grade.is_stopped_early)
-  }
+  any Shift.publish(_) returned placing { placing.is_new }
 }
 
 // Runs today's check on the published answer, which came from `mode`.
@@ -221,14 +221,8 @@ fn offer(
     if has_answer or look.matches(standing.basis) { return :too_late }
   }
 
-  // Without inputs, an answer that's as good as finished routes can only be this run's own, whose
-  // sync failed. Stopped routes may fall short of the answer that their mode set out to improve on.
   placing = shift.publish(grade, look)
-  if placing.is_new or (look.inputs.is_empty() and not grade.is_stopped_early) {
-    :published(placing.answer)
-  } else {
-    :outranked(placing.answer)
-  }
+  if placing.is_new { :published(placing.answer) } else { :outranked(placing.answer) }
 }
 
 pub fn Attempt.outcome(self) -> Outcome {

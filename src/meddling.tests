@@ -1,8 +1,10 @@
 // Runs whose shift is changed by hand under them, on the simulated machine.
 import file_details
 import io
-import server/scenarios { HostProcess, main_host, start_command }
-import ./fake_dairy { Behavior, answer, attempted, behave, in_dairy, list_inputs, set_farms }
+import server/scenarios { HostProcess, main_host, run_command, start_command }
+import ./fake_dairy {
+  Behavior, answer, attempted, behave, in_dairy, list_inputs, recorded, reject, set_farms,
+}
 
 with scenarios
 
@@ -111,5 +113,79 @@ test "whenever the answer is removed, the run says so, and ends with routes in p
     expect exit_code == 0 or not is_in_time
     mode = (answer() else "").replace("intricate ", "").cut(' ').0
     expect running.stdout().contains("Published: {mode}, ")
+  })
+}
+
+test "before the last call, a removal stops the attempt and starts a round" {
+  in_dairy(() => {
+    running = start_run(each(Watching.nothing, Watching.inputs), 18m)
+    _ = running.wait_for_exit(12m - 10s)
+    remove_answer()
+    expect running.wait_for_exit(3m) == 0 and answer()?.starts_with("rough ") == true
+    expect attempted() == "rough tuned rough" and recorded() == "rough succeeded, rough succeeded"
+    expect running.stdout()
+      .contains("tuned was discarded after 9m50s, because the answer was removed")
+    expect running.stdout()
+      .contains("An answer was removed during the run. Since planning began again:\n")
+    expect not running.stdout().contains("inputs")
+  })
+}
+
+// The last call comes after 572s, and tuned ends after 600s.
+test "after it, the attempt carries on, and the fallback only runs if that leaves no answer" {
+  (tuned, tried, routes, exit_code) = each(
+    (Behavior.works, "rough tuned", "tuned routes\n", 0),
+    (Behavior.crashes, "rough tuned rough", "rough routes\n", 0),
+    (Behavior.hangs, "rough tuned rough", "rough routes\n", 3),
+  )
+  in_dairy(() => {
+    _ = run_command("run dairy --by 4m")
+    behave("tuned", tuned)
+    running = start_run(:nothing, 13m)
+    _ = running.wait_for_exit(10m - 10s)
+    remove_answer()
+    expect running.wait_for_exit(10m) == exit_code and answer() == routes and attempted() == tried
+    expect running.stdout().contains("An answer was removed during the run.\n")
+    expect not running.stdout().contains("tuned (70) wasn't tried")
+  })
+}
+
+test "an answer that's removed during today's check of it is planned again, even late" {
+  (length, exit_code) = each((5m, 0), (1m, 3))
+  in_dairy(() => {
+    behave("rough", :slows_the_check)
+    _ = run_command("run dairy --by 4m")
+    behave("rough", :works)
+    running = start_run(:nothing, length)
+    _ = running.wait_for_exit(3s)
+    remove_answer()
+    expect running.wait_for_exit(5m) == exit_code and answer() == "rough routes\n"
+    expect not running.stdout().contains("from an earlier run")
+  })
+}
+
+test "an earlier answer that's taken away and put back still needs today's check" {
+  in_dairy(() => {
+    _ = run_command("run dairy --by 15m")
+    reject(["tuned"])
+    behave("exact", :crashes)
+    running = start_run(:nothing, 2h)
+    _ = running.wait_for_exit(1m)
+    by_hand(() => io.rename("{shift_folder}/answer", "aside"))
+    _ = running.wait_for_exit(1m)
+    by_hand(() => io.rename("aside", "{shift_folder}/answer"))
+    expect running.wait_for_exit(2h) == 1 and answer() == "tuned routes\n"
+    expect running.stdout().contains("from an earlier run, but today's check rejected it")
+  })
+}
+
+test "an answer that can't be looked at in the end isn't vouched for" {
+  in_dairy(() => {
+    behave("tuned", :crashes)
+    running = start_run(:nothing, 18m)
+    _ = running.wait_for_exit(3m)
+    main_host().edit_disk(disk => { disk.denied = ["dairy/shifts/2027-03-01/answer"] })
+    expect running.wait_for_exit(15m) == 1 and not running.stderr().contains("removed")
+    expect running.stdout().contains("but the run's last look couldn't confirm that.")
   })
 }

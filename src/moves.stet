@@ -81,6 +81,12 @@ pub fn Position.start(job: Job, left: Duration, held: Quality?) -> Position {
   Position { left, held, untried: List.filled_by(job.better.size, index => index), fallback_tries }
 }
 
+// The fallback has its tries afresh, but the modes that were tried stay so.
+pub fn Position.lose_answer(edit self) {
+  @held = none
+  @fallback_tries = fallback_tries
+}
+
 pub fn Position.is_improved_by(self, mode: Mode) -> Bool {
   if @held is some(held) { mode.quality > held } else { true }
 }

@@ -15,16 +15,19 @@ const tries_to_list = 3
 pub data Report {
   answer: Grade?,  // The one that the rounds count on. A stale one that they began with is none.
   late_by: Span? = none,
-  changes: Int = 0,  // How many the run has acted on. The rounds and times are since the last.
-  outdated_rounds: List<List<Attempt>> = [],  // Those from before it.
+  changes: Int = 0,           // How many to the inputs the run has acted on.
+  was_removed: Bool = false,  // An answer was, at any time in the run.
+  // Those from before planning last began again. The other rounds and the times are since then.
+  outdated_rounds: List<List<Attempt>> = [],
   earlier_rounds: List<List<Attempt>> = [],
   attempts: List<Attempt> = [],  // Those of the latest round.
   left_at_start: Duration,
   left_at_end: Duration,
   is_interrupted: Bool = false,
   halted_by: Upset? = none,
-  published: Grade? = none,  // The last answer that this run published.
-  standing: Grade? = none,   // The one that's in place at the end.
+  published: Grade? = none,      // The last answer that this run published.
+  standing: Grade? = none,       // The one that's in place at the end.
+  is_unconfirmed: Bool = false,  // The last look didn't show that it still is.
   is_from_earlier_run: Bool = false,
   stale_inputs: List<Text> = [],
   recheck: Exit? = none,  // How today's check ended, on a stale answer or an earlier run's.
@@ -58,8 +61,8 @@ pub fn Report.add(edit self, take made: Attempt, left: Duration) {
 pub fn Report.start_round(edit self) { @earlier_rounds.push(replace(edit @attempts, [])) }
 
 // Carries over what matters from the rounds that a change put an end to.
-pub fn Report.follow(edit self, previous: Report) {
-  @changes = previous.changes + 1
+pub fn Report.follow(edit self, previous: Report, has_new_inputs: Bool) {
+  @changes = previous.changes + if has_new_inputs { 1 } else { 0 }
   @outdated_rounds = previous.all_rounds()
   @published = @published else previous.published
 }
@@ -88,15 +91,16 @@ fn Report.is_stale(self) -> Bool { not @stale_inputs.is_empty() }
 
 fn Report.has_published(self) -> Bool { @published is not none and @standing == @published }
 
-pub fn Report.needs_recheck(self) -> Bool { @is_stale() or not @has_published() }
+pub fn Report.needs_recheck(self) -> Bool { @is_stale() or @is_unconfirmed or not @has_published() }
 
 pub fn Report.exit_code(self) -> u8 {
   if @halted_by is not none { return 1 }
   is_checked = if @recheck is some(verdict) { verdict is :exited(0) } else { not @needs_recheck() }
-  if not is_checked { 1 } else if @is_stale() { 4 } else if @late_by is none { 0 } else { 3 }
+  if not is_checked { return 1 }
+  if @is_stale() { 4 } else if @is_unconfirmed { 1 } else if @late_by is none { 0 } else { 3 }
 }
 
-// What to say of an answer that's stale, or that today's check didn't pass.
+// What to say of an answer that's stale or unconfirmed, or that today's check didn't pass.
 fn Report.doubt(self) -> Text? {
   if @is_stale() {
     stale = "it's {wording.staleness(@stale_inputs)}"
@@ -104,13 +108,14 @@ fn Report.doubt(self) -> Text? {
     return "{stale}. Today's check {attempt.describe_verdict(verdict)}"
   }
 
+  if @is_unconfirmed { return "the run's last look couldn't confirm that" }
   verdict = try @recheck
   if verdict is :exited(0) { return none }
   "today's check {attempt.describe_verdict(verdict)}. Removing `answer` plans the shift afresh"
 }
 
 pub fn Report.warning(self) -> Text? {
-  if @halted_by is not none { return none }
+  if @halted_by is not none or @standing is none { return none }
   origin: Str = if @is_from_earlier_run { "from an earlier run, and" } else { "in place, but" }
   "the answer is {origin} {try @doubt()}"
 }
@@ -128,16 +133,26 @@ pub fn Report.explain(self, problem: Problem) -> Text {
     lines.push("  {contender.mode.name} ({contender.mode.quality}) {@fate(problem, contender)}.")
   }
 
-  if @changes > 0 {
-    lead: Str = if lines.size > 1 { " Since the last:" } else { "" }
-    lines.insert(
-      1,
-      "The run acted on {@changes.with_noun("change", "changes")} to its inputs.{lead}",
-    )
-  }
-
+  if @upsets(has_fates: lines.size > 1) is some(line) { lines.insert(1, line) }
   lines.join("\n")
 }
+
+fn Report.upsets(self, has_fates: Bool) -> Text? {
+  var sentences = List<Text>()
+  if @changes > 0 {
+    sentences.push("The run acted on {@changes.with_noun("change", "changes")} to its inputs.")
+  }
+
+  if @was_removed { sentences.push("An answer was removed during the run.") }
+  if sentences.is_empty() { return none }
+  if has_fates and @has_begun_again() {
+    sentences.push(if @was_removed { "Since planning began again:" } else { "Since the last:" })
+  }
+
+  sentences.join(" ")
+}
+
+fn Report.has_begun_again(self) -> Bool { not @outdated_rounds.is_empty() }
 
 fn Report.headline(self, top_quality: Int) -> Text {
   if @halted_by is some(upset) { return "The run was cut short: {upset.text}." }
@@ -153,9 +168,10 @@ fn Report.headline(self, top_quality: Int) -> Text {
 fn Report.fate(self, problem: Problem, contender: Contender) -> Text {
   tries = @rounds().flat_map(round => round.filter(made => made.mode.name == contender.mode.name))
 
-  // Only stopped routes can follow better ones, and only after a change.
+  // Lesser routes can only follow better ones after a removal, or as stopped routes after a change.
   if tries.last() is some(made) and made.outcome() is :succeeded {
-    return "{made.describe()}, but its routes went stale and were replaced"
+    loss: Str = if @was_removed { "are no longer in place" } else { "went stale and were replaced" }
+    return "{made.describe()}, but its routes {loss}"
   }
 
   if tries.size > tries_to_list {
@@ -166,7 +182,7 @@ fn Report.fate(self, problem: Problem, contender: Contender) -> Text {
 
   need = contender.forecast.quickest() + problem.wrap_up_for(contender.mode)
   needs = "wasn't tried: it needs at least {span.describe(need)}"
-  start: Str = if @changes == 0 { "the run began" } else { "planning began again" }
+  start: Str = if @has_begun_again() { "planning began again" } else { "the run began" }
   match @obstacle(problem, contender) {
     :interrupted => "wasn't tried before the run was interrupted"
     :already_answered => "wasn't tried: the fallback only runs while there's no answer"

@@ -1,5 +1,5 @@
 // Makes attempts until there's nothing better to try, with a new plan after each. If that leaves no
-// answer, it waits and then starts another round of them. A change to the inputs cuts it all short.
+// answer, it waits and then starts another round of them. A change to act on cuts it all short.
 import clock
 import tasks
 import ./assignment { Assignment }
@@ -29,26 +29,29 @@ pub fn play(
   proved require is_drawn_from(problem, assignment.job)
 
   // Until there's an answer, each attempt is cut off in time to stop it and then run the fallback.
-  claim before attempt.make(given, _, mode, cutoff) {
+  claim before attempt.make(given, _, mode, cutoff, _, watching) {
     allowance = problem.fallback.forecast.allowance
+    is_answered = has_answer(answer) and not watching.has_lost_answer()
     given.due == assignment.due
       and given.job == assignment.job
-      and is_safe_cutoff(assignment, allowance, mode, cutoff, has_answer(answer))
+      and is_safe_cutoff(assignment, allowance, mode, cutoff, is_answered)
   }
 
-  // Each attempt knows of the first answer, and none starts while a change is pending.
+  // Each attempt knows of the first answer unless that was removed, and none starts while a change
+  // is pending.
   claim before attempt.make(_, _, _, _, is_answered, watching) {
-    (is_answered or answer is none) and not watching.has_changed()
+    (is_answered or answer is none or watching.was_removed) and not watching.has_changed()
   }
 
   // Each attempt is announced first, and one that starts without the reserve comes with a warning.
-  claim before attempt.make(_, _, mode, _) {
+  claim before attempt.make(_, _, mode, _, _, watching) {
+    is_answered = has_answer(answer) and not watching.has_lost_answer()
     last wording.announce(_, _, announced, now) returned _
       and wording.announce.calls.size == attempt.make.calls.size + 1
       and last read_clock returned latest
       and latest == now
       and is_clock_fresh()
-      and if not has_answer(answer) and assignment.due - now < problem.reserve() {
+      and if not is_answered and assignment.due - now < problem.reserve() {
         announced.reason is :too_slow and mode == assignment.job.fallback
       }
   }
@@ -94,6 +97,7 @@ pub fn play(
     invariant wording.announce.calls.size == attempt.make.calls.size
     invariant wording.announce_wait.calls.size == wait_for_next_round.calls.size
     invariant if position.held is not none { has_answer(answer) }
+    invariant position.held is not none or answer is none or watch.was_removed
     invariant report.recheck is none and if report.published is not none { attempt.has_published() }
     invariant (position.held is none) == (report.answer is none)
     invariant if position.held is some(held) and report.answer is some(grade) {
@@ -106,6 +110,11 @@ pub fn play(
 
     invariant if position.held is none and position.fallback_tries == 0 {
       last attempt.make(_, _, tried, _) returned _ and tried == job.fallback
+    }
+
+    if position.held is not none and watch.has_lost_answer() {
+      report.answer = none
+      position.lose_answer()
     }
 
     report.is_interrupted = tasks.is_canceled() or watch.halted_by is not none

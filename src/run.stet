@@ -1,5 +1,5 @@
 // A whole run: it takes the shift, makes its rounds of attempts, again after each change to the
-// inputs, and reports how they went.
+// inputs or removal of the answer, and reports how they went.
 import io
 import tasks
 import ./assignment { Assignment }
@@ -33,7 +33,7 @@ pub fn to_the_end(assignment: Assignment) -> u8 {
   }
 
   // The last call is exactly one wrap-up before the reserve.
-  claim before Watch.new(_, _, _, last_call) {
+  claim before Watch.new(last_call: last_call) {
     any history.load(_) returned past {
       allowance = Forecast(assignment.job.fallback, past).allowance
       every moment: Moment {
@@ -80,7 +80,8 @@ pub fn to_the_end(assignment: Assignment) -> u8 {
 
   // The forecasts stay as they are for the whole run, so that a reserve that was kept stays enough.
   problem = Problem(job, history.load(assignment.history_file()))
-  var watch = Watch(assignment, shift.site, look, problem.last_call(assignment.due))
+  var watch =
+    Watch(assignment, shift.site, look, found is not none, problem.last_call(assignment.due))
   var report = rounds.play(assignment, shift, problem, if_current(found, look), edit watch)
   loop {
     invariant report.recheck is none and (report.published is none or attempt.has_published())
@@ -90,12 +91,15 @@ pub fn to_the_end(assignment: Assignment) -> u8 {
 
     if assignment.stays_to_watch { keep_watching(assignment, edit watch) }
     take_stock(assignment, shift, found, edit watch, edit report)
-    if report.is_interrupted or report.halted_by is not none or not watch.has_changed() { break }
+    if report.is_interrupted or report.halted_by is not none { break }
 
-    watch.settle()
+    // Even after the last call, the rounds have to make up for an answer that they counted on.
+    if not watch.has_changed() and (report.answer is none or not watch.has_lost_answer()) { break }
+
+    has_new_inputs = watch.settle()
     answer = if_current(report.standing, watch.assumed)
     previous = replace(edit report, rounds.play(assignment, shift, problem, answer, edit watch))
-    report.follow(previous)
+    report.follow(previous, has_new_inputs)
   }
 
   if report.warning() is some(warning) { io.print_error("warning: {warning}") }
@@ -129,7 +133,9 @@ fn take_stock(
 ) {
   proved require report.recheck is none
   claim if report.exit_code() is 0 | 3 {
-    report.standing is some(grade) and watch.latest.confirms(grade.basis)
+    last Shift.published returned some(_)
+      and report.standing is some(grade)
+      and watch.latest.confirms(grade.basis)
   }
 
   claim if (old watch).has_changed() { watch.has_changed() }
@@ -141,45 +147,48 @@ fn take_stock(
       and identical(checker.input, :file(shift.answer(), :read))
   }
 
-  if watch.halted_by is none {
-    report.standing = find_answer(assignment, shift, report.published else found)
-    watch.look_at_shift()
-  }
-
-  report.halted_by = watch.halted_by
-  report.is_from_earlier_run = report.published is none and report.standing == found
-  report.judge_inputs(watch.latest)
+  look_at_answer(shift, found, edit watch, edit report)
   if tasks.is_canceled() or watch.has_changed() { return }
 
-  if report.standing is some(grade) and report.needs_recheck() {
-    report.recheck = watch.during(() => attempt.recheck(assignment, shift, grade.mode))
+  standing = report.standing
+  if standing is some(grade) and report.needs_recheck() {
+    verdict = watch.during(() => attempt.recheck(assignment, shift, grade.mode))
     watch.look()
-    report.halted_by = watch.halted_by
-    report.judge_inputs(watch.latest)
+    look_at_answer(shift, found, edit watch, edit report)
+
+    // The check says nothing of an answer that has taken this one's place.
+    if report.standing == grade { report.recheck = verdict } else { report.is_unconfirmed = true }
   }
 }
 
-// Publishing may fail and still take effect, so only the disk can say which inputs the answer is
-// for, and whether it was stopped early.
-fn find_answer(assignment: Assignment, shift: Shift, expected: Grade?) -> Grade? {
-  job = assignment.job
-  has_inputs = not job.inputs.is_empty()
-  if not has_inputs and job.better.all(mode => mode.stopped_quality is none) { return expected }
+// Only the disk can say what's in place, since anyone may remove the answer, and publishing may
+// fail and still take effect.
+fn look_at_answer(shift: Shift, found: Grade?, edit watch: Watch, edit report: Report) {
+  expected = report.published else found
+  report.is_unconfirmed = false
+  if watch.halted_by is none {
+    report.standing = read_answer(shift, expected) catch e {
+      Log.line("warning: can't tell which answer is in place: {e}")
+      report.is_unconfirmed = true
+      expected.map(grade => Grade { ..grade, basis: Basis {} })
+    }
 
+    watch.look_at_shift()
+  }
+
+  if watch.has_lost_answer() { report.standing = none }
+  report.was_removed = watch.was_removed
+  report.halted_by = watch.halted_by
+  report.is_from_earlier_run = report.published is none and report.standing == found
+  report.judge_inputs(watch.latest)
+}
+
+fn read_answer(shift: Shift, expected: Grade?) -> Grade? {
   tasks.uncanceled(forever, () => {
     answer = shift.published()
     if answer != expected { shift.sync() }
     answer
-  }) catch e {
-    unknown: LogLine = if has_inputs {
-      "which inputs the answer is for"
-    } else {
-      "which answer is in place"
-    }
-
-    Log.line("warning: can't tell {unknown}: {e}")
-    expected.map(grade => Grade { ..grade, basis: Basis {} })
-  }
+  })
 }
 
 fn conclude(assignment: Assignment, shift: Shift, explanation: Str) {

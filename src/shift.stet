@@ -38,6 +38,8 @@ pub fn Site.is_displaced(self) -> Bool {
   not found.is_same_file(@identity) or io.real_path(@path) != @real_path
 }
 
+pub fn Site.has_answer(self) -> Bool { io.stat("{@path}/answer") is not none }
+
 // It keeps other runs out of the folder. The system releases the lock however this process ends.
 pub type Shift { pub readonly site: Site, modes: List<Mode>, folder: io.Folder, _lock: io.Lock }
 

@@ -17,6 +17,7 @@ const quiet_time = 1s
 // What can cut an attempt short, besides its cutoff and a signal.
 pub table Upset    | text: Str {
   changed_inputs   | "the inputs changed"
+  removed_answer   | "the answer was removed"
   displaced_folder | "the shift's folder was moved, replaced or removed"
 }
 
@@ -30,11 +31,21 @@ pub type Watch {
   pub readonly assumed: Look,
   changed: List<Text> = [],  // The inputs that call for a new round.
   changed_at: MonotonicTime,
-  pub readonly halted_by: Upset? = none,  // It ends the run, as a signal would.
+  has_answer: Bool,                        // Any answer counts, even a stale one.
+  pub readonly was_removed: Bool = false,  // An answer was, at any time in the run.
+  is_removal_pending: Bool = false,        // That calls for a new round.
+  pub readonly halted_by: Upset? = none,   // It ends the run, as a signal would.
 }
   claim every method { @last_call == old @last_call }
+  claim every method { @was_removed or not old @was_removed }
 
-pub fn Watch.new(assignment: Assignment, site: Site, first: Look, last_call: Moment) -> Watch {
+pub fn Watch.new(
+  assignment: Assignment,
+  site: Site,
+  first: Look,
+  has_answer: Bool,
+  last_call: Moment,
+) -> Watch {
   claim result.last_call == last_call
 
   Watch {
@@ -45,16 +56,20 @@ pub fn Watch.new(assignment: Assignment, site: Site, first: Look, last_call: Mom
     latest: first,
     assumed: first,
     changed_at: Clock.monotonic(),
+    has_answer,
   }
 }
 
 // The change to act on. It stays until `settle`, or for good if it has halted the run.
 pub fn Watch.upset(self) -> Upset? {
   if @halted_by is not none { return @halted_by }
-  if @changed.is_empty() { none } else { :changed_inputs }
+  if not @changed.is_empty() { return :changed_inputs }
+  if @is_removal_pending { :removed_answer } else { none }
 }
 
 pub fn Watch.has_changed(self) -> Bool { @upset() is not none }
+
+pub fn Watch.has_lost_answer(self) -> Bool { @was_removed and not @has_answer }
 
 // A signal doesn't cut it short, since the report rests on it.
 pub fn Watch.look(edit self) {
@@ -67,8 +82,32 @@ pub fn Watch.look(edit self) {
 
 // A disk error shows nothing, and may well pass.
 pub fn Watch.look_at_shift(edit self) {
-  is_displaced = tasks.uncanceled(forever, () => @site.is_displaced()) catch _ { return }
+  // In this order, an answer that went with its folder isn't taken for one that was removed.
+  (has_answer, is_displaced) = tasks.uncanceled(
+    forever,
+    () => (@site.has_answer(), @site.is_displaced()),
+  ) catch _ {
+    return
+  }
+
   if is_displaced { @halt(:displaced_folder) }
+  if @halted_by is none { @note_answer(has_answer) }
+}
+
+// Publishing has to call this too, or an answer could come and go between two looks.
+pub fn Watch.note_answer(edit self, is_in_place: Bool) {
+  // After the last call, a removal stops no attempt.
+  claim @is_removal_pending == old @is_removal_pending
+    or (last Clock.now returned now and now < @last_call)
+
+  if @has_answer and not is_in_place {
+    io.print_error("warning: {Upset.removed_answer.text}")
+    @was_removed = true
+    @changed_at = Clock.monotonic()
+    if Clock.now() < @last_call { @is_removal_pending = true }
+  }
+
+  @has_answer = is_in_place
 }
 
 fn Watch.halt(edit self, upset: Upset) {
@@ -102,7 +141,8 @@ pub fn Watch.stay(edit self) {
 }
 
 // Waits until the inputs are quiet, or until the last call, and then accepts them as they are.
-pub fn Watch.settle(edit self) {
+// Returns whether they had changed, and not just the answer.
+pub fn Watch.settle(edit self) -> Bool {
   claim before clock.sleep_until(until, _) { until == old @last_call }
 
   last_call = @last_call
@@ -116,7 +156,8 @@ pub fn Watch.settle(edit self) {
 
   if Clock.now() >= last_call or tasks.is_canceled() { @look() }
   @assume_latest()
-  @changed.clear()
+  @is_removal_pending = false
+  not replace(edit @changed, []).is_empty()
 }
 
 fn wait_until(moment: Moment) { _ = clock.sleep_until(moment, process.clock_check_interval) }
