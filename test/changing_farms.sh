@@ -131,3 +131,14 @@ make_job piped '"farms.csv", "closures.csv"' "[ \$1 = rough ] || mkfifo closures
 run_job 4 piped 2h
 expect_text err "can't read an input"
 expect_answer "exact Ash,2,9"
+
+echo "After a change, the reserve allows for a fallback that has just been slower than its estimate."
+make_job slow '"farms.csv"' 'if [ $1 = rough ]; then sleep 1.5; echo rough routes $(cat farms.csv); exit 0; fi
+if ! grep -q Elm farms.csv; then echo Elm >> farms.csv; fi
+while :; do sleep 0.05; done'
+echo Ash > slow/farms.csv
+echo 'grep -q routes' > slow/check.sh
+sed -i '/"exact"/s/200ms/3s/; s/"[35]00ms"/"200ms"/g' slow/job.json
+run_job 0 slow 9s
+expect_answer "rough routes Ash Elm"
+expect_ms 3000 9000
