@@ -3,8 +3,10 @@ import file_details
 import io
 import server/scenarios { HostProcess, main_host, run_command, start_command }
 import ./fake_dairy {
-  Behavior, answer, attempted, behave, in_dairy, list_inputs, recorded, reject, set_farms,
+  Behavior, answer, attempted, behave, give_history, give_job, in_dairy, list_inputs, recorded,
+  reject, set_farms,
 }
+import ./samples { dairy, past_runs }
 
 with scenarios
 
@@ -187,5 +189,36 @@ test "an answer that can't be looked at in the end isn't vouched for" {
     main_host().edit_disk(disk => { disk.denied = ["dairy/shifts/2027-03-01/answer"] })
     expect running.wait_for_exit(15m) == 1 and not running.stderr().contains("removed")
     expect running.stdout().contains("but the run's last look couldn't confirm that.")
+  })
+}
+
+// With these records, exact goes first in each round. Rough takes 2m, so once it has succeeded,
+// the last call comes after 992s.
+test "a fallback that has succeeded is on time again, however quick it used to be" {
+  set_time_limit(120s)
+  usual = each(20s, 1m, 110s)
+  (moment, is_removal) =
+    each((130s, false), (130s, true), (985s, false), (985s, true), (1000s, false))
+  in_dairy(() => {
+    var job = dairy()
+    job.inputs = ["farms.csv"]
+    job.fallback.estimate.length = usual
+    job.better = [job.better[1]]
+    job.better[0].estimate.length = 10s
+    give_job(job)
+    give_history(
+      past_runs("exact", :succeeded, 10s, 30) + past_runs("rough", :succeeded, usual, 30)
+    )
+    set_farms("Ash")
+    behave("exact", :lacks_input)
+    running = start_command("run dairy --by 20m --watch")
+    _ = running.wait_for_exit(moment)
+    expect attempted() == "exact rough"
+
+    behave("exact", :hangs)
+    if is_removal { remove_answer() } else { set_farms("Elm") }
+    expect running.wait_for_exit(20m - moment) == 0
+    farms: Str = if is_removal or moment > 992s { "Ash" } else { "Elm" }
+    expect answer() == "rough {farms} routes\n"
   })
 }

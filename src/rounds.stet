@@ -176,6 +176,15 @@ spec fn is_drawn_from(problem: Problem, job: Job) -> Bool {
     and problem.long_wrap_up == job.stop_grace.length + job.check_limit.length + job.margin.length
 }
 
+// It's at least one and a half times each success that the fallback has had.
+pub spec fn covers_successes(allowance: Span, job: Job) -> Bool {
+  every attempt.make(_) returned made {
+    if made.mode == job.fallback and made.ending is :published(_) {
+      allowance.micros() >= made.took.micros() + made.took.micros() / 2
+    }
+  }
+}
+
 // There was an answer to begin with, or one has been published.
 spec fn has_answer(first: Grade?) -> Bool { first is not none or Shift.publish returned _ }
 

@@ -32,6 +32,11 @@ pub fn to_the_end(assignment: Assignment) -> u8 {
       }
   }
 
+  // No plan forgets how long the fallback has taken in this run.
+  claim before rounds.play(_, _, problem) {
+    rounds.covers_successes(problem.fallback.forecast.allowance, assignment.job)
+  }
+
   // The last call is exactly one wrap-up before the reserve.
   claim before Watch.new(last_call: last_call) {
     any history.load(_) returned past {
