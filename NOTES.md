@@ -44,6 +44,8 @@
   from half to one and a half times its length, and a hang always counts as a quarter of a run.
 - An allowance also covers the estimate until there are five recent successes. Each abandoned run
   since the last success can double it, up to one and a half times that run's length.
+- During a run, only the fallback's allowance changes, and not the chances. A try whose routes passed
+  the check counts as a success for that, even if they weren't published.
 - A plan maximizes expected quality, and counts a missed deadline as ten times as bad as the best
   answer is good. In a near tie it takes the best mode with an 85% chance, or else the fallback.
 - A plan weighs the four most promising better modes. Others get their turn in later plans.

@@ -23,6 +23,7 @@ pub data Attempt {
   started: Moment,
   took: Span,                      // The planner's time alone.
   is_stopped_early: Bool = false,  // The planner gave routes when it was stopped at its cutoff.
+  has_passed: Bool = false,        // The check passed its routes, whatever became of them.
   ending: Ending,
 }
 
@@ -99,6 +100,7 @@ pub fn make(
   claim if result.outcome() is :succeeded { last Invocation.run_until returned :exited(0) }
 
   claim result.mode == mode
+  claim result.has_passed == (last run_check returned :exited(0))
   claim if result.ending is :outranked(_) { Shift.publish returned _ }
   claim if result.ending is :published(grade) {
     has_published()
@@ -138,7 +140,7 @@ pub fn make(
 
   // A partial answer may have filled the disk.
   shift.discard_candidate() catch e { Log.line("warning: {e}") }
-  Attempt { mode, started, took, is_stopped_early, ending }
+  Attempt { mode, started, took, is_stopped_early, has_passed: verdict is some(:exited(0)), ending }
 }
 
 // Returns none if what the planner printed has to be discarded.

@@ -98,6 +98,11 @@ fn allowance_from(recent: [Sample], estimate: Span) -> Span {
 
 fn with_headroom(length: Span) -> Span { length + length / 2 }
 
+// Makes the allowance cover a success that isn't in the history yet.
+pub fn Forecast.allow_for(edit self, took: Span) {
+  @allowance = max(@allowance, with_headroom(took))
+}
+
 pub fn Forecast.chance_within(self, limit: Duration) -> F64 {
   @prospects.sum(next => if next.is_success and next.took <= limit { next.chance } else { 0.0 })
 }

@@ -6,6 +6,7 @@ import ./fake_dairy {
   Behavior, answer, attempted, behave, give_history, give_job, in_dairy, list_inputs, recorded,
   reject, set_farms,
 }
+import ./job { Job }
 import ./samples { dairy, past_runs }
 
 with scenarios
@@ -220,5 +221,22 @@ test "a fallback that has succeeded is on time again, however quick it used to b
     expect running.wait_for_exit(20m - moment) == 0
     farms: Str = if is_removal or moment > 992s { "Ash" } else { "Elm" }
     expect answer() == "rough {farms} routes\n"
+  })
+}
+
+test "a success moves the last call, even if a change then discards its routes" {
+  in_dairy(() => {
+    var job = Job { ..dairy(), better: [], inputs: ["farms.csv"] }
+    job.fallback.estimate.length = 20s
+    give_job(job)
+    set_farms("Ash")
+    behave("rough", :slows_the_check)
+    running = start_command("run dairy --by 09:20 --watch")
+    _ = running.wait_for_exit(128900ms)
+    behave("rough", :is_quick)
+    set_farms("Elm")
+    _ = running.wait_for_exit(10s)
+    expect running.stdout().contains("rough was discarded after 2m")
+    expect running.stdout().contains("watching the inputs until 09:16:3")
   })
 }

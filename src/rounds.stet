@@ -3,7 +3,7 @@
 import clock
 import tasks
 import ./assignment { Assignment }
-import ./attempt
+import ./attempt { Attempt }
 import ./job { Job, Mode }
 import ./moves { Position, Problem }
 import ./plan
@@ -18,23 +18,34 @@ import ./wording
 const first_wait = 1s
 const longest_wait = 1m
 
-// `answer` is the one to improve on, if there's one that's current.
+// `answer` is the one to improve on, if there's one that's current. Only the fallback's allowance
+// changes in `problem`, and it only grows.
 pub fn play(
   assignment: Assignment,
   shift: Shift,
-  problem: Problem,
+  edit problem: Problem,
   answer: Grade?,
   edit watch: Watch,
 ) -> Report {
   proved require is_drawn_from(problem, assignment.job)
+  proved require watch.last_call == problem.last_call(assignment.due)
+  claim is_drawn_from(problem, assignment.job) and has_learned(problem, old problem, assignment.job)
+  claim watch.last_call == problem.last_call(assignment.due)
+
+  // Each plan, and the last call during its attempt, goes by the fallback's successes so far.
+  claim before attempt.make(_, _, _, _, _, watching) {
+    last wording.announce(_, planned, _, _) returned _
+      and has_learned(planned, old problem, assignment.job)
+      and watching.last_call == planned.last_call(assignment.due)
+  }
 
   // Until there's an answer, each attempt is cut off in time to stop it and then run the fallback.
   claim before attempt.make(given, _, mode, cutoff, _, watching) {
-    allowance = problem.fallback.forecast.allowance
     is_answered = has_answer(answer) and not watching.has_lost_answer()
     given.due == assignment.due
       and given.job == assignment.job
-      and is_safe_cutoff(assignment, allowance, mode, cutoff, is_answered)
+      and last wording.announce(_, planned, _, _) returned _
+      and is_safe_cutoff(assignment, planned.fallback.forecast.allowance, mode, cutoff, is_answered)
   }
 
   // Each attempt knows of the first answer unless that was removed, and none starts while a change
@@ -46,12 +57,12 @@ pub fn play(
   // Each attempt is announced first, and one that starts without the reserve comes with a warning.
   claim before attempt.make(_, _, mode, _, _, watching) {
     is_answered = has_answer(answer) and not watching.has_lost_answer()
-    last wording.announce(_, _, announced, now) returned _
+    last wording.announce(_, planned, announced, now) returned _
       and wording.announce.calls.size == attempt.make.calls.size + 1
       and last read_clock returned latest
       and latest == now
       and is_clock_fresh()
-      and if not is_answered and assignment.due - now < problem.reserve() {
+      and if not is_answered and assignment.due - now < planned.reserve() {
         announced.reason is :too_slow and mode == assignment.job.fallback
       }
   }
@@ -72,7 +83,12 @@ pub fn play(
   // Each wait comes with a warning, and is cut off as early as an attempt would be.
   claim before wait_for_next_round(_, cutoff) {
     wording.announce_wait.calls.size == wait_for_next_round.calls.size + 1
-      and spare_micros(assignment, problem.fallback.forecast.allowance, cutoff) >= 0
+      and spare_micros(assignment, (old problem).fallback.forecast.allowance, cutoff) >= 0
+      and every attempt.make(_) returned made {
+        if is_success(made, assignment.job) {
+          spare_micros(assignment, made.took + made.took / 2, cutoff) >= 0
+        }
+      }
   }
 
   // It only ends with an answer once each better mode has been tried in the last round, or has run
@@ -94,6 +110,8 @@ pub fn play(
   loop {
     invariant position.left == assignment.due - now and last read_clock returned now
     invariant is_clock_fresh()
+    invariant is_drawn_from(problem, job) and has_learned(problem, old problem, job)
+    invariant watch.last_call == problem.last_call(assignment.due)
     invariant wording.announce.calls.size == attempt.make.calls.size
     invariant wording.announce_wait.calls.size == wait_for_next_round.calls.size
     invariant if position.held is not none { has_answer(answer) }
@@ -134,6 +152,11 @@ pub fn play(
       )
       ended = Clock.now()
       Console.print("{assignment.time_of_day(ended)} {mode.name} {made.describe()}")
+      if mode == job.fallback and made.has_passed {
+        problem.fallback.forecast.allow_for(made.took)
+        watch.bring_last_call_forward(problem.last_call(assignment.due))
+      }
+
       report.add(made, assignment.due - ended)
       position = problem.after(position, next.move, made.outcome())
       position.held = report.answer?.quality
@@ -169,20 +192,36 @@ spec fn is_clock_fresh() -> Bool {
     and after wait_for_next_round(_) returned _ { read_clock called }
 }
 
-spec fn is_drawn_from(problem: Problem, job: Job) -> Bool {
+pub spec fn is_drawn_from(problem: Problem, job: Job) -> Bool {
   problem.fallback.mode == job.fallback
     and problem.better.map(contender => contender.mode) == job.better
     and problem.wrap_up == max(job.stop_grace.length, job.check_limit.length) + job.margin.length
     and problem.long_wrap_up == job.stop_grace.length + job.check_limit.length + job.margin.length
 }
 
-// It's at least one and a half times each success that the fallback has had.
+// The fallback's allowance is what it was at first, or one and a half times its slowest success
+// since then, whichever is longer.
+spec fn has_learned(problem: Problem, first: Problem, job: Job) -> Bool {
+  allowance = problem.fallback.forecast.allowance
+  allowance >= first.fallback.forecast.allowance
+    and covers_successes(allowance, job)
+    and (allowance == first.fallback.forecast.allowance or is_from_success(allowance, job))
+}
+
 pub spec fn covers_successes(allowance: Span, job: Job) -> Bool {
   every attempt.make(_) returned made {
-    if made.mode == job.fallback and made.ending is :published(_) {
-      allowance.micros() >= made.took.micros() + made.took.micros() / 2
-    }
+    if is_success(made, job) { allowance >= made.took + made.took / 2 }
   }
+}
+
+pub spec fn is_from_success(allowance: Span, job: Job) -> Bool {
+  any attempt.make(_) returned made {
+    is_success(made, job) and allowance == made.took + made.took / 2
+  }
+}
+
+spec fn is_success(made: Attempt, job: Job) -> Bool {
+  made.mode == job.fallback and made.has_passed
 }
 
 // There was an answer to begin with, or one has been published.

@@ -7,6 +7,7 @@ import ./attempt { Attempt }
 import ./forecast { Forecast }
 import ./history { PastRun }
 import ./inputs { Basis }
+import ./job { Job }
 import ./moves { Problem }
 import ./process { Invocation }
 import ./report { Report }
@@ -19,31 +20,25 @@ import ./wording
 // Returns the exit code. It fails only if it can't begin, since later trouble just ends the attempt
 // that meets it.
 pub fn to_the_end(assignment: Assignment) -> u8 {
-  // The rounds keep their promises about this assignment, with the allowance that the history gives
-  // the fallback, and only do without the reserve for an answer that's on the disk, and current.
-  claim before rounds.play(given, _, problem, answer) {
+  // The rounds keep their promises about this assignment, and only do without the reserve for an
+  // answer that's on the disk, and current.
+  claim before rounds.play(given, _, _, answer) {
     given.due == assignment.due
       and given.job == assignment.job
       and (answer is none or Shift.published returned some(_) or Shift.publish returned _)
       and last if_current returned counted
       and identical(answer, counted)
-      and any history.load(_) returned past {
-        problem.fallback.forecast.allowance == Forecast(assignment.job.fallback, past).allowance
-      }
   }
 
-  // No plan forgets how long the fallback has taken in this run.
-  claim before rounds.play(_, _, problem) {
-    rounds.covers_successes(problem.fallback.forecast.allowance, assignment.job)
-  }
+  // They begin with the allowance that the history gives the fallback, unless one of its successes
+  // in this run calls for a longer one.
+  claim before rounds.play(_, _, problem) { is_up_to_date(problem, assignment.job) }
 
   // The last call is exactly one wrap-up before the reserve.
-  claim before Watch.new(last_call: last_call) {
-    any history.load(_) returned past {
-      allowance = Forecast(assignment.job.fallback, past).allowance
-      every moment: Moment {
-        (moment < last_call) == (rounds.spare_micros(assignment, allowance, moment) > 0)
-      }
+  claim before rounds.play(_, _, problem, _, watching) {
+    allowance = problem.fallback.forecast.allowance
+    every moment: Moment {
+      (moment < watching.last_call) == (rounds.spare_micros(assignment, allowance, moment) > 0)
     }
   }
 
@@ -83,13 +78,14 @@ pub fn to_the_end(assignment: Assignment) -> u8 {
   Console.print(assignment.title())
   wording.announce_staleness(found, look)
 
-  // The forecasts stay as they are for the whole run, so that a reserve that was kept stays enough.
-  problem = Problem(job, history.load(assignment.history_file()))
+  var problem = Problem(job, history.load(assignment.history_file()))
   var watch =
     Watch(assignment, shift.site, look, found is not none, problem.last_call(assignment.due))
-  var report = rounds.play(assignment, shift, problem, if_current(found, look), edit watch)
+  var report = rounds.play(assignment, shift, edit problem, if_current(found, look), edit watch)
   loop {
     invariant report.recheck is none and (report.published is none or attempt.has_published())
+    invariant rounds.is_drawn_from(problem, job) and is_up_to_date(problem, job)
+    invariant watch.last_call == problem.last_call(assignment.due)
     invariant last rounds.play(_, _, _, _, left) returned played
       and played.is_interrupted == report.is_interrupted
       and left.has_changed() == watch.has_changed()
@@ -103,7 +99,8 @@ pub fn to_the_end(assignment: Assignment) -> u8 {
 
     has_new_inputs = watch.settle()
     answer = if_current(report.standing, watch.assumed)
-    previous = replace(edit report, rounds.play(assignment, shift, problem, answer, edit watch))
+    previous =
+      replace(edit report, rounds.play(assignment, shift, edit problem, answer, edit watch))
     report.follow(previous, has_new_inputs)
   }
 
@@ -119,8 +116,17 @@ pub fn to_the_end(assignment: Assignment) -> u8 {
   report.exit_code()
 }
 
+spec fn is_up_to_date(problem: Problem, job: Job) -> Bool {
+  allowance = problem.fallback.forecast.allowance
+  rounds.covers_successes(allowance, job) and any history.load(_) returned past {
+    usual = Forecast(job.fallback, past).allowance
+    allowance == usual or (allowance > usual and rounds.is_from_success(allowance, job))
+  }
+}
+
 fn keep_watching(assignment: Assignment, edit watch: Watch) {
   claim if (old watch).has_changed() { watch.has_changed() }
+  claim watch.last_call == old watch.last_call
 
   now = Clock.now()
   if now >= watch.last_call or watch.has_changed() or tasks.is_canceled() { return }
@@ -144,6 +150,11 @@ fn take_stock(
   }
 
   claim if (old watch).has_changed() { watch.has_changed() }
+  claim watch.last_call == old watch.last_call
+  claim if report.standing is not none and report.halted_by is none {
+    Shift.published returned some(_) or found is not none or report.published is not none
+  }
+
   claim report.is_interrupted == old report.is_interrupted
   claim report.published == old report.published
   claim if report.exit_code() == 0 and report.published is none {

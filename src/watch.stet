@@ -36,7 +36,7 @@ pub type Watch {
   is_removal_pending: Bool = false,        // That calls for a new round.
   pub readonly halted_by: Upset? = none,   // It ends the run, as a signal would.
 }
-  claim every method { @last_call == old @last_call }
+  claim every method { @last_call <= old @last_call }
   claim every method { @was_removed or not old @was_removed }
 
 pub fn Watch.new(
@@ -59,6 +59,8 @@ pub fn Watch.new(
     has_answer,
   }
 }
+
+pub fn Watch.bring_last_call_forward(edit self, to: Moment) { @last_call = min(@last_call, to) }
 
 // The change to act on. It stays until `settle`, or for good if it has halted the run.
 pub fn Watch.upset(self) -> Upset? {
@@ -144,6 +146,7 @@ pub fn Watch.stay(edit self) {
 // Returns whether they had changed, and not just the answer.
 pub fn Watch.settle(edit self) -> Bool {
   claim before clock.sleep_until(until, _) { until == old @last_call }
+  claim @last_call == old @last_call
 
   last_call = @last_call
   tasks.cancel_when_with(
