@@ -62,3 +62,33 @@ make_job removed 'if [ ! -e done ]; then touch done; rm shifts/s/answer; fi; exi
 run_job 0 removed
 expect_text err removed
 expect_answer removed "rough routes"
+
+echo "The answer is written over while exact runs."
+make_job mine 'echo my own routes > shifts/s/answer; echo exact routes'
+run_job 1 mine
+expect_text err "by hand"
+expect_answer mine "my own routes"
+for word in Published rough quality; do expect_no_text mine/shifts/s/report.txt $word; done
+
+echo "A second run on that shift starts no planner, and plan refuses too."
+echo 'touch ran; echo $1 routes' > mine/plan.sh
+for command in run plan; do
+  run_job 2 mine $command
+  expect_text err "by hand"
+  expect_answer mine "my own routes"
+  [ ! -e mine/ran ] || fail "a planner ran"
+done
+
+echo "An edit between runs is found though it keeps the size and the time, and an input has changed."
+make_job edited 'echo exact routes'
+sed -i 's/"stop_grace"/"inputs": ["farms"], &/' edited/job.json
+run_job 0 edited
+touch -r edited/shifts/s/answer stamp
+echo my o. routes > edited/shifts/s/answer
+touch -r stamp edited/shifts/s/answer
+for farms in Ash Elm; do
+  run_job 2 edited
+  expect_text err "by hand"
+  expect_answer edited "my o. routes"
+  echo $farms > edited/farms
+done
