@@ -240,3 +240,61 @@ test "a success moves the last call, even if a change then discards its routes" 
     expect running.stdout().contains("watching the inputs until 09:16:3")
   })
 }
+
+const my_routes = "owner routes\n"  // They pass the check, and are as long as a mode's.
+
+type Writing = in_place | as_new_file | as_link
+
+fn write_my_routes(writing: Writing) {
+  by_hand(() => match writing {
+    :in_place => {
+      file = io.open_to_write("{shift_folder}/answer")
+      file.write_at(0, my_routes)
+      file.resize(my_routes.size)
+    }
+    :as_new_file => {
+      io.save("mine", my_routes)
+      io.rename("mine", "{shift_folder}/answer")
+    }
+    :as_link => {
+      io.save("mine", my_routes)
+      io.remove("{shift_folder}/answer")
+      file_details.make_symlink("/here/mine", "{shift_folder}/answer")
+    }
+  })
+}
+
+// Tuned runs from 120s to 720s, and is then checked.
+test "routes that are written by hand are left alone, and never passed off as a mode's" {
+  set_time_limit(120s)
+  writing = each(Writing.all)
+  watching = each(Watching.all)
+  (moment, tuned) = each(
+    (1m, Behavior.works),
+    (3m, Behavior.works),
+    (3m, Behavior.crashes),
+    (725s, Behavior.slows_the_check),
+    (13m, Behavior.works),
+  )
+  in_dairy(() => {
+    behave("tuned", tuned)
+    running = start_run(watching, 18m)
+    is_under_way = running.wait_for_exit(moment) is none
+    write_my_routes(writing)
+    if is_under_way {
+      expect running.wait_for_exit(1h) == 1 and running.stderr().count("by hand") == 1
+      expect not running.stdout().contains("Published") and answer() == my_routes
+    }
+
+    tried = attempted()
+    for farms in ["Ash", "Elm"] {
+      set_farms(farms)
+      for command in ["run", "plan"] {
+        result = run_command("{command} dairy --by 2h")
+        expect result.exit_code == 2 and result.stderr.contains("by hand") and result.stdout == ""
+      }
+    }
+
+    expect answer() == my_routes and attempted() == tried
+  })
+}
