@@ -32,6 +32,10 @@
     check.
 12. They're never reported or valued as finished routes, even by a later run.
 13. Waiting for helpers never eats into the fallback's reserve.
+14. On exit 0 or 3, `answer` was there at the run's last look, with exactly the bytes that passed the
+    check.
+15. Routes that I wrote by hand before a run's look are never passed off as a mode's, replaced or
+    deleted.
 
 ## Other rules
 - Late routes are better than none, so a fallback that's the last resort may run past the deadline.
@@ -78,8 +82,12 @@
   past the deadline. It writes to the log of the answer's mode, and adds nothing to the history. A
   signal stops it, and the report says so. A run that was interrupted before then skips it, and
   doesn't mention it. A change before the last call stops it too, and starts a round.
-- A run won't begin if another is working on the shift, if `answer` was written by hand, or if the
-  planner or the check can't be found.
+- A run won't begin if another is working on the shift, if `answer` can't be read, or if the planner
+  or the check can't be found.
+- An `answer` that isn't a link to a checked file counts as written by hand, whatever its bytes.
+- If routes were written by hand through the link, and that's then moved or removed, they're renamed
+  to `by-hand.DIGEST`, with a warning, when publishing would otherwise replace or remove their file.
+- Routes whose file is written to during their check aren't published.
 - A log is tried afresh for each command, with a warning each time that it's left out. One that opens
   is still left out if it isn't a regular file, or can't take another byte.
 - A history that's damaged or can't be written only causes a warning. It's added to when a run ends,
@@ -105,5 +113,6 @@
 - If a change is undone, the answer is current again, and keeps its place against lesser routes. That
   holds after the last call too, where the round would otherwise have replaced it.
 - An answer whose record of its inputs is missing, damaged or private is stale.
-- Publishing removes the shift's checked files whose record has other contents for the inputs.
+- Publishing removes the shift's checked files whose record has other contents for the inputs, and
+  those with other routes of the same mode and quality.
 - `plan` takes `--watch` as `run` does, but doesn't stay.

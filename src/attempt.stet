@@ -5,7 +5,7 @@ import ./history { Outcome }
 import ./inputs { Look }
 import ./job { Mode, Name, Quality }
 import ./process { Exit, Invocation }
-import ./shift { Grade, Shift }
+import ./shift { ByHand, Digest, Grade, Shift }
 import ./span { Span }
 import ./watch { Upset, Watch }
 
@@ -73,6 +73,15 @@ pub fn make(
       and identical(grade.basis, basis)
   }
 
+  // They also carry the digest of a file that was as it had been before the check.
+  claim before run_check(_) { Shift.stat_candidate called }
+  claim before offer(_, _, grade) {
+    last Shift.digest_candidate(_, checked) returned digest
+      and grade.digest == digest
+      and (checked is none or last Shift.stat_candidate returned checked)
+      and Shift.stat_candidate.calls.size == 1
+  }
+
   claim never uses Shift.publish except [offer]
 
   claim before Invocation.run_until(_, _, _) { Shift.prepare_candidate returned _ }
@@ -103,7 +112,7 @@ pub fn make(
   claim result.has_passed == (last run_check returned :exited(0))
   claim if result.ending is :outranked(_) { Shift.publish returned _ }
   claim if result.ending is :published(grade) {
-    has_published()
+    has_published(grade.digest)
       and if result.is_stopped_early {
         grade.is_stopped_early and mode.stopped_quality == grade.quality
       } else {
@@ -118,6 +127,7 @@ pub fn make(
   took = Clock.monotonic() - began
   worth = worth_of_routes(mode, exit)
   is_stopped_early = worth is not none and exit is :out_of_time(_)
+  as_checked = shift.stat_candidate() catch _ { none }
   verdict: Exit? = if worth is not none and not watch.has_changed() {
     watch.during(() => run_check(assignment, shift, mode.name, shift.candidate()))
   } else {
@@ -130,13 +140,17 @@ pub fn make(
     _ if watch.upset() is some(upset) => :overtaken(upset)
     none => :unfinished(exit)
     some(:exited(0)) if worth is some(quality) => {
-      grade = Grade { mode: mode.name, quality, is_stopped_early, basis }
-      offer(assignment, shift, grade, watch.latest, has_answer) catch e { :disk_failed("{e}") }
+      digest = shift.digest_candidate(as_checked)
+      grade = Grade { mode: mode.name, quality, is_stopped_early, basis, digest }
+      offer(assignment, shift, grade, watch.latest, has_answer)
+    } catch e {
+      if e is ByHand(_) { :overtaken(:written_by_hand) } else { :disk_failed("{e}") }
     }
     some(other) => :unchecked(other)
   }
 
   if ending is :published(_) | :outranked(_) { watch.note_answer(true) }
+  if ending is :overtaken(:written_by_hand) { watch.halt(:written_by_hand) }
 
   // A partial answer may have filled the disk.
   shift.discard_candidate() catch e { Log.line("warning: {e}") }
@@ -152,9 +166,10 @@ fn worth_of_routes(mode: Mode, exit: Exit) -> Quality? {
   }
 }
 
-// Routes were published, and not turned down for an answer that this run may not have checked.
-pub spec fn has_published() -> Bool {
-  any Shift.publish(_) returned placing { placing.is_new }
+// These routes were published, and not turned down for an answer that this run may not have
+// checked.
+pub spec fn has_published(digest: Digest) -> Bool {
+  any Shift.publish(_, offered) returned placing { placing.is_new and offered.digest == digest }
 }
 
 // Runs today's check on the published answer, which came from `mode`.

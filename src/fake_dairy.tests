@@ -83,6 +83,10 @@ pub fn answer() -> Text? {
   if result.exit_code == 0 { result.stdout } else { none }
 }
 
+pub fn answer_in(folder: Path) -> Text? {
+  main_host().run_function(() => io.read_text("{folder}/answer") catch _ { none })
+}
+
 // The modes that have been started, in order.
 pub fn attempted() -> Text {
   Exec.calls.filter(words => words[0] == "planner").map(words => words[1]).join(" ")

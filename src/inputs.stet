@@ -104,7 +104,7 @@ fn read_input(path: Path) -> Reading {
 }
 
 // `read_with` would fail on a file that shrinks as it's read, and that's only a change.
-fn fingerprint(path: Path) -> Fingerprint {
+pub fn fingerprint(path: Path) -> Fingerprint {
   file = file_details.open_regular_file(path)
   var hash = Sha256.new(), chunk = List.filled(chunk_size, u8(0)), at = 0
   loop {

@@ -4,7 +4,7 @@ import server/scenarios {
   CommandResult, move_clock, read_file, run_command, start_command, wait, write_file,
 }
 import ./fake_dairy {
-  Behavior, answer, attempted, behave, behave_all, give_history, in_dairy, reject,
+  Behavior, answer, answer_in, attempted, behave, behave_all, give_history, in_dairy, reject,
 }
 import ./history { Outcome, PastRun }
 import ./samples { dairy_json, past_runs, spotless }
@@ -169,7 +169,7 @@ test "yesterday's answer doesn't count for today" {
     _ = run_command("run dairy --by 15m")
     move_clock(24h)
     expect run_command("run dairy --by 4m").stdout.contains("Published: rough")
-    expect read_file("dairy/shifts/2027-03-02/checked.rough.40") == "rough routes\n"
+    expect answer_in("dairy/shifts/2027-03-02") == "rough routes\n"
   })
 }
 
@@ -177,7 +177,7 @@ test "a shift is named for the deadline's date, and not the day that the run sta
   in_dairy(() => {
     move_clock(14h + 55m)
     _ = run_command("run dairy --by 00:01")
-    expect read_file("dairy/shifts/2027-03-02/checked.rough.40") == "rough routes\n"
+    expect answer_in("dairy/shifts/2027-03-02") == "rough routes\n"
   })
 }
 

@@ -3,8 +3,8 @@ import file_details
 import io
 import server/scenarios { HostProcess, main_host, run_command, start_command }
 import ./fake_dairy {
-  Behavior, answer, attempted, behave, give_history, give_job, in_dairy, list_inputs, recorded,
-  reject, set_farms,
+  Behavior, answer, answer_in, attempted, behave, give_history, give_job, in_dairy, list_inputs,
+  recorded, reject, set_farms,
 }
 import ./job { Job }
 import ./samples { dairy, past_runs }
@@ -45,10 +45,6 @@ fn copy_tree(from: Path, to: Path) {
       }
     }
   }
-}
-
-fn answer_in(folder: Path) -> Text? {
-  main_host().run_function(() => io.read_text("{folder}/answer") catch _ { none })
 }
 
 type Displacement = moved | copied | emptied | removed

@@ -71,6 +71,10 @@ fn Report.rounds(self) -> List<List<Attempt>> { @earlier_rounds + [@attempts] }
 
 pub fn Report.all_rounds(self) -> List<List<Attempt>> { @outdated_rounds + @rounds() }
 
+pub spec fn Report.names_own_routes(self) -> Bool {
+  if @published is some(grade) { attempt.has_published(grade.digest) } else { true }
+}
+
 pub spec fn Report.has_tried(self, mode: Mode) -> Bool {
   any made in @attempts { made.mode.name == mode.name }
 }

@@ -100,7 +100,7 @@ pub fn play(
       and result.leaves_nothing_in_reach(problem))
 
   claim is_clock_fresh()
-  claim result.recheck is none and (result.published is none or attempt.has_published())
+  claim result.recheck is none and result.names_own_routes()
 
   job = assignment.job
   var now = read_clock()
@@ -116,7 +116,7 @@ pub fn play(
     invariant wording.announce_wait.calls.size == wait_for_next_round.calls.size
     invariant if position.held is not none { has_answer(answer) }
     invariant position.held is not none or answer is none or watch.was_removed
-    invariant report.recheck is none and if report.published is not none { attempt.has_published() }
+    invariant report.recheck is none and report.names_own_routes()
     invariant (position.held is none) == (report.answer is none)
     invariant if position.held is some(held) and report.answer is some(grade) {
       grade.quality >= held

@@ -12,7 +12,7 @@ import ./moves { Problem }
 import ./process { Invocation }
 import ./report { Report }
 import ./rounds
-import ./shift { Grade, Shift, if_current }
+import ./shift { ByHand, Grade, Shift, if_current }
 import ./span { WrittenSpan }
 import ./watch { Watch }
 import ./wording
@@ -55,26 +55,24 @@ pub fn to_the_end(assignment: Assignment) -> u8 {
       and watched.latest.confirms(grade.basis)
   }
 
-  // They also mean that it was in place, by the disk and not by what the run remembers.
-  claim if succeeds and (result == 0 or result == 3) { last Shift.published returned some(_) }
-
-  // Exit code 0 means that this run published the answer, which it only does after the check, or
-  // that the job's check has just passed the answer that's there.
-  claim if succeeds and result == 0 {
-    attempt.has_published()
-      or (last Invocation.run_for(checker, _) returned :exited(0)
-        and checker.words == assignment.job.check
-        and any Shift.open(_, _) returned opened {
-          identical(checker.input, :file(opened.answer(), :read))
-        })
+  // They also mean that the last look found it in place. Either its bytes are those that this run
+  // published, which it only does after the check, or the job's check has just passed it.
+  claim if succeeds and (result == 0 or result == 3) {
+    last Shift.published returned some(seen)
+      and (attempt.has_published(seen.digest)
+        or (last Invocation.run_for(checker, _) returned :exited(0)
+          and checker.words == assignment.job.check
+          and any Shift.open(_, _) returned opened {
+            identical(checker.input, :file(opened.answer(), :read))
+          }))
   }
 
   job = assignment.job
   process.require_program(job.command, assignment.folder)
   process.require_program(job.check, assignment.folder)
   look = inputs.first_look(assignment.folder, job.inputs)
-  shift = Shift.open(assignment.shift_folder(), job.modes())
-  found = shift.published()
+  var shift = Shift.open(assignment.shift_folder(), job.modes())
+  found = shift.first_look()
   Console.print(assignment.title())
   wording.announce_staleness(found, look)
 
@@ -83,7 +81,7 @@ pub fn to_the_end(assignment: Assignment) -> u8 {
     Watch(assignment, shift.site, look, found is not none, problem.last_call(assignment.due))
   var report = rounds.play(assignment, shift, edit problem, if_current(found, look), edit watch)
   loop {
-    invariant report.recheck is none and (report.published is none or attempt.has_published())
+    invariant report.recheck is none and report.names_own_routes()
     invariant rounds.is_drawn_from(problem, job) and is_up_to_date(problem, job)
     invariant watch.last_call == problem.last_call(assignment.due)
     invariant last rounds.play(_, _, _, _, left) returned played
@@ -144,9 +142,7 @@ fn take_stock(
 ) {
   proved require report.recheck is none
   claim if report.exit_code() is 0 | 3 {
-    last Shift.published returned some(_)
-      and report.standing is some(grade)
-      and watch.latest.confirms(grade.basis)
+    report.standing is some(grade) and watch.latest.confirms(grade.basis)
   }
 
   claim if (old watch).has_changed() { watch.has_changed() }
@@ -157,10 +153,12 @@ fn take_stock(
 
   claim report.is_interrupted == old report.is_interrupted
   claim report.published == old report.published
-  claim if report.exit_code() == 0 and report.published is none {
-    last Invocation.run_for(checker, _) returned :exited(0)
-      and checker.words == assignment.job.check
-      and identical(checker.input, :file(shift.answer(), :read))
+  claim if report.exit_code() is 0 | 3 {
+    last Shift.published returned some(seen)
+      and (report.published?.digest == seen.digest
+        or (last Invocation.run_for(checker, _) returned :exited(0)
+          and checker.words == assignment.job.check
+          and identical(checker.input, :file(shift.answer(), :read))))
   }
 
   look_at_answer(shift, found, edit watch, edit report)
@@ -177,16 +175,23 @@ fn take_stock(
   }
 }
 
-// Only the disk can say what's in place, since anyone may remove the answer, and publishing may
+// Only the disk can say what's in place, since anyone may change the answer, and publishing may
 // fail and still take effect.
 fn look_at_answer(shift: Shift, found: Grade?, edit watch: Watch, edit report: Report) {
+  claim if (old watch).has_changed() { watch.has_changed() }
+
   expected = report.published else found
   report.is_unconfirmed = false
   if watch.halted_by is none {
     report.standing = read_answer(shift, expected) catch e {
-      Log.line("warning: can't tell which answer is in place: {e}")
-      report.is_unconfirmed = true
-      expected.map(grade => Grade { ..grade, basis: Basis {} })
+      if e is ByHand(_) {
+        watch.halt(:written_by_hand)
+        none
+      } else {
+        Log.line("warning: can't tell which answer is in place: {e}")
+        report.is_unconfirmed = true
+        expected.map(grade => Grade { ..grade, basis: Basis {} })
+      }
     }
 
     watch.look_at_shift()

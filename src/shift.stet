@@ -1,10 +1,12 @@
 // A shift's folder, and the answer that's published there.
 //
-// `answer` is a link to a file named `checked.MODE.QUALITY`. So one rename publishes an answer and
-// its quality together, and no crash can leave the two disagreeing. If the job has inputs, the name
-// also ends in `.TAG`, and `inputs.TAG` records what they held, so the same goes for that.
+// `answer` is a link to a file named `checked.MODE.QUALITY.DIGEST`. So one rename publishes an
+// answer, its quality and the digest of its bytes together, and no crash can leave them
+// disagreeing. If the job has inputs, the name also ends in `.TAG`, and `inputs.TAG` records what
+// they held, so the same goes for that.
 //
 // Routes that were stopped early have passed the check too, but their name begins with `stopped`.
+// Older versions left out the digest, and had a longer tag.
 import codec
 import error
 import file_details
@@ -14,8 +16,13 @@ import sha256
 import ./inputs { Basis, Look }
 import ./job { Mode, Name, Quality }
 
-// The hex digits in a tag. With the longest name and quality, a file's name just fits in 255 bytes.
-const tag_size = 26
+// The hex digits in a digest or a tag. With the longest name and quality, a file's name just fits
+// in 255 bytes.
+const hash_size = 12
+const older_tag_size = 26
+
+// The start of the SHA-256 of some routes.
+pub type Digest = Int where 0 <= it < 1 << (4 * hash_size)
 
 // Where an answer came from.
 pub data Grade {
@@ -23,6 +30,19 @@ pub data Grade {
   quality: Quality,
   is_stopped_early: Bool = false,
   basis: Basis = Basis {},
+  digest: Digest = 0,
+}
+
+// What a file's name says. Its grade has no basis or digest yet.
+data Label { grade: Grade, digest: Digest?, tag: Text? }
+
+// The answer isn't one that this program published.
+pub data ByHand { answer: Text }
+
+pub ByHand is Shown {
+  fn text(self) -> LogLine {
+    "{@answer} was written by hand, and has an unknown quality, so it won't be replaced"
+  }
 }
 
 // The answer after an offer of routes, and whether it's those.
@@ -38,10 +58,22 @@ pub fn Site.is_displaced(self) -> Bool {
   not found.is_same_file(@identity) or io.real_path(@path) != @real_path
 }
 
-pub fn Site.has_answer(self) -> Bool { io.stat("{@path}/answer") is not none }
+pub fn Site.has_answer(self) -> Bool { is_in_place("{@path}/answer") }
+
+// A link that was made by hand may lead where this program isn't allowed to follow.
+fn is_in_place(answer: Path) -> Bool {
+  found = io.stat(answer) catch io.Error { reason: :denied, .. } { io.stat_no_follow(answer) }
+  found is not none
+}
 
 // It keeps other runs out of the folder. The system releases the lock however this process ends.
-pub type Shift { pub readonly site: Site, modes: List<Mode>, folder: io.Folder, _lock: io.Lock }
+pub type Shift {
+  pub readonly site: Site,
+  modes: List<Mode>,
+  folder: io.Folder,
+  _lock: io.Lock,
+  first_digest: Digest? = none,
+}
 
 pub fn Shift.open(path: Path, take modes: List<Mode>) -> Shift {
   // Whatever answer this run finds will outlast a power cut.
@@ -90,31 +122,67 @@ pub fn Shift.prepare_candidate(self) {
   _ = @folder.create_new("candidate", replacing: none)
 }
 
+pub fn Shift.stat_candidate(self) -> io.Stat? { io.stat(@candidate()) }
+
+// `checked` is from before the check. This fails if anything has written to the file since.
+pub fn Shift.digest_candidate(self, checked: io.Stat?) -> Digest {
+  digest = digest_of(@candidate())
+  if checked is none or @folder.stat("candidate") != checked {
+    fail @folder.error("candidate", :changed)
+  }
+
+  digest
+}
+
 pub fn Shift.discard_candidate(self) { @folder.remove("candidate", durable: false) }
 
 // A second run adds to the file, so that the reasons that the first one gave aren't lost.
 pub fn Shift.add_report(self, lines: Str) { @folder.append_lines("report.txt", lines) }
 
-pub fn Shift.published(self) -> Grade? { published_in(@site.path, @modes) }
+pub fn Shift.published(self) -> Grade? { published_in(@site.path, @modes, @first_digest) }
 
-// Returns none if there's no answer, or if someone has removed the file that it links to.
-pub fn published_in(path: Path, modes: [Mode]) -> Grade? {
+// An answer with no digest in its name is trusted as it's found, but has to stay like that.
+pub fn Shift.first_look(edit self) -> Grade? {
+  found = @published()
+  @first_digest = found?.digest
+  found
+}
+
+// Returns none if there's no answer, or if someone has removed the file that it links to. It reads
+// all of the answer, and fails with ByHand unless that's what was published.
+pub fn published_in(path: Path, modes: [Mode], first_digest: Digest? = none) -> Grade? {
+  claim if succeeds and result is some(found) {
+    last digest_of(_) returned found.digest
+      and last parse_file_name(_) returned some(label)
+      and (label.digest is none or label.digest == found.digest)
+  }
+
   // Stopped routes stay so, and never take on their mode's full quality.
   claim if succeeds and result is some(found) {
     last parse_file_name(_) returned some(parsed)
-      and found.is_stopped_early == parsed.0.is_stopped_early
-      and (not found.is_stopped_early or found.quality == parsed.0.quality or any mode in modes {
-        mode.name == found.mode and mode.stopped_quality == found.quality
-      })
+      and found.is_stopped_early == parsed.grade.is_stopped_early
+      and (not found.is_stopped_early
+        or found.quality == parsed.grade.quality
+        or any mode in modes {
+          mode.name == found.mode and mode.stopped_quality == found.quality
+        })
   }
 
   answer: Path = "{path}/answer"
-  if io.stat(answer) is none { return none }
+  if not is_in_place(answer) { return none }
   target = file_details.link_target(answer) catch io.Error { reason: :invalid, .. } { [] }
-  (named, tag) = parse_file_name(target)
-    else fail error.other("{answer.display()} has an unknown quality, so it won't be replaced")
-  grade = if tag is some(known) { Grade { ..named, basis: read_basis(path, known) } } else { named }
-  Grade { ..grade, quality: grade.worth_today(modes) }
+  label = parse_file_name(target) else fail ByHand { answer: answer.display() }
+  digest = digest_of(answer)
+  if (label.digest else first_digest) is some(expected) and digest != expected {
+    fail ByHand { answer: answer.display() }
+  }
+
+  basis = if label.tag is some(tag) { read_basis(path, tag) } else { Basis {} }
+  Grade { ..label.grade, quality: label.grade.worth_today(modes), basis, digest }
+}
+
+fn digest_of(routes: Path) -> Digest {
+  parse_digest(inputs.fingerprint(routes).first_bytes(hash_size)) else panic("it's in hex")
 }
 
 // job.json may have changed since, and qualities from two versions of it can't be compared. So the
@@ -205,47 +273,70 @@ spec fn may_replace(new: Grade, was: Grade?, look: Look) -> Bool {
 
 fn Shift.replace_answer(self, grade: Grade) {
   if grade.tag() is some(tag) { @folder.save("inputs.{tag}", json.encode(grade.basis)) }
+  @rescue(grade.file_name())
   @folder.rename("candidate", grade.file_name())
   @folder.remove("answer.new", durable: false)
   file_details.make_symlink_below(@folder, "answer.new", grade.file_name())
   @folder.rename("answer.new", "answer")
 }
 
-// Without this, each change to the inputs would leave its routes on the disk.
+// Without this, each change to the inputs or fresh start would leave its routes on the disk.
 fn Shift.remove_outdated(self, answer: Grade) {
-  current = answer.tag() else return
   for name in @folder.list_names() {
-    if tag_in(name) is some(tag) and tag != current { @folder.remove(name, durable: false) }
+    if not answer.supersedes(name) { continue }
+    @rescue(name)
+    @folder.remove(name, durable: false)
   }
+}
+
+// Whether a file is for other inputs, or has other routes of the same grade.
+fn Grade.supersedes(self, name: Str) -> Bool {
+  if @tag() is some(current) and tag_in(name) is some(tag) and tag != current { return true }
+  label = parse_file_name(name) else return false
+  label.grade == Grade { ..self, basis: Basis {}, digest: 0 } and name != @file_name()
+}
+
+// Routes may have been written by hand through a link that has since been moved aside. This gives
+// them a name that's never replaced or removed.
+fn Shift.rescue(self, name: Str) {
+  expected = parse_file_name(name)?.digest else return
+  digest = digest_of("{@site.path}/{name}") catch io.Error { reason: :missing | :denied, .. } {
+    return
+  }
+
+  if digest == expected { return }
+
+  kept = "by-hand.{digest.hex(hash_size)}"
+  @folder.rename(name, kept)
+  Log.line("warning: {name} was written by hand, and has been kept as {kept}")
 }
 
 fn Grade.tag(self) -> Text? {
   if @basis.fingerprints.is_empty() { return none }
-  codec.hex(sha256.sha256(json.encode(@basis))).first_bytes(tag_size)
+  codec.hex(sha256.sha256(json.encode(@basis))).first_bytes(hash_size)
 }
 
 fn Grade.file_name(self) -> Text {
   kind: Str = if @is_stopped_early { "stopped" } else { "checked" }
-  name = "{kind}.{@mode}.{@quality}"
+  name = "{kind}.{@mode}.{@quality}.{@digest.hex(hash_size)}"
   if @tag() is some(tag) { "{name}.{tag}" } else { name }
 }
 
 // The tag of a checked file or a record.
-fn tag_in(name: Str) -> Str? {
-  match name.split('.').list() {
-    ["checked" | "stopped", _, _, tag] | ["inputs", tag] if is_tag(tag) => tag
-    else => none
-  }
+fn tag_in(name: Str) -> Text? {
+  tag = name.strip_prefix("inputs.") else return parse_file_name(name)?.tag
+  if is_hex(tag, hash_size) or is_hex(tag, older_tag_size) { tag } else { none }
 }
 
-fn is_tag(text: Str) -> Bool { text.size == tag_size and codec.from_hex(text) is not none }
+fn is_hex(text: Str, size: Int) -> Bool { text.size == size and codec.from_hex(text) is not none }
 
-// Returns the grade without its basis, and the tag of the record that has that.
-fn parse_file_name(bytes: [u8]) -> (Grade, Str?)? {
-  name = try bytes.utf8()
-  tag = tag_in(name)
-  untagged = if tag is none { name } else { name.cut_last('.').0 }
-  [kind, mode, quality] = untagged.split('.').list() else return none
+fn parse_digest(text: Str) -> Digest? {
+  if is_hex(text, hash_size) { Digest.of(try text.parse_digits(16)) } else { none }
+}
+
+fn parse_file_name(bytes: [u8]) -> Label? {
+  parts = (try bytes.utf8()).split('.').list()
+  [kind, mode, quality, ..] = parts else return none
   if kind is not ("checked" | "stopped") { return none }
   grade = Grade {
     mode: try Name.of(mode),
@@ -253,5 +344,15 @@ fn parse_file_name(bytes: [u8]) -> (Grade, Str?)? {
     is_stopped_early: kind == "stopped",
   }
 
-  (grade, tag)
+  match parts[3..] {
+    [] => Label { grade, digest: none, tag: none }
+    [tag] if is_hex(tag, older_tag_size) => Label { grade, digest: none, tag }
+    [digest] => Label { grade, digest: try parse_digest(digest), tag: none }
+    [digest, tag] if is_hex(tag, hash_size) => Label {
+      grade,
+      digest: try parse_digest(digest),
+      tag,
+    }
+    else => none
+  }
 }

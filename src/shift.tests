@@ -4,12 +4,16 @@ import ./samples { stoppable }
 
 with Fs, Disk, FileInfo, FileControl = FakeDisk.new()
 
+// Publishes some routes as an attempt would.
+fn Shift.offer(self, routes: Str, grade: Grade, look: Look = Look {}) -> Placing {
+  io.save(@candidate(), routes, durable: false)
+  @publish(Grade { ..grade, digest: @digest_candidate(@stat_candidate()) }, look)
+}
+
 // Each offer is a run of its own, whose answer is its quality in digits. These tests list no modes,
 // so an answer keeps the quality that it was published with.
 fn offer(quality: Quality) -> Quality {
-  shift = Shift.open("monday", [])
-  io.save(shift.candidate(), "{quality}", durable: false)
-  shift.publish(Grade { mode: "mode", quality }, Look {}).answer.quality
+  Shift.open("monday", []).offer("{quality}", Grade { mode: "mode", quality }).answer.quality
 }
 
 // Also checks that the answer is the one that its grade says it is.
@@ -54,7 +58,8 @@ test "an answer that someone wrote by hand is left alone" {
 
 test "removing the answer or its file starts the shift afresh" {
   _ = offer(100)
-  io.remove("monday/{each("answer", "checked.mode.100")}")
+  file = published_in("monday", [])?.file_name() else panic("there's an answer")
+  io.remove("monday/{each("answer", file)}")
   expect offer(40) == 40 and standing() == 40
 }
 
@@ -72,33 +77,35 @@ test "an answer that a run has found outlasts a power cut, wherever the last run
 test "an answer that's reported as published outlasts a power cut, even after a disk error" {
   shift = Shift.open("monday", [])
   io.save(shift.candidate(), "100", durable: false)
+  digest = digest_of(shift.candidate())
   Fs.failing_changes = [each(0..8)]
-  _ = shift.publish(Grade { mode: "better", quality: 100 }, Look {}) catch _ {}
+  _ = shift.publish(Grade { mode: "better", quality: 100, digest }, Look {}) catch _ {}
   Fs.failing_changes = []
 
-  io.save(shift.candidate(), "40", durable: false)
-  reported = shift.publish(Grade { mode: "fallback", quality: 40 }, Look {}).answer.quality
+  reported = shift.offer("40", Grade { mode: "fallback", quality: 40 }).answer.quality
   Disk.restart(each(0..8))
   expect standing() == reported
 }
 
 test "a grade reads back from its file's name" (grade: Grade) {
   name = grade.file_name()
-  (named, tag) = parse_file_name(name) else panic("it reads back")
-  expect named == Grade { ..grade, basis: Basis {} } and tag == grade.tag()
+  label = parse_file_name(name) else panic("it reads back")
+  expect label.grade == Grade { ..grade, basis: Basis {}, digest: 0 }
+  expect label.digest == grade.digest and label.tag == grade.tag()
 }
 
 test "the longest name and the highest quality can be published" {
   basis = each(Basis {}, farms_are("Ash").basis())
+  shift = Shift.open("monday", [])
+  shift.prepare_candidate()
   grade = Grade {
     mode: "m".repeat(200),
     quality: Int.max_value(),
     is_stopped_early: each(false, true),
     basis,
+    digest: digest_of(shift.candidate()),
   }
 
-  shift = Shift.open("monday", [])
-  shift.prepare_candidate()
   expect shift.publish(grade, Look {}).answer == grade and shift.published() == grade
 }
 
@@ -124,10 +131,8 @@ fn farms_are(farms: Str) -> Look {
 
 // Offers routes that were planned for some farms, at a time when there may be others.
 fn offer_for(planned_for: Str, quality: Quality, farms_now: Str) {
-  shift = Shift.open("monday", [])
-  io.save(shift.candidate(), "{planned_for} {quality}", durable: false)
   grade = Grade { mode: "mode", quality, basis: farms_are(planned_for).basis() }
-  _ = shift.publish(grade, farms_are(farms_now))
+  _ = Shift.open("monday", []).offer("{planned_for} {quality}", grade, farms_are(farms_now))
 }
 
 // Also checks that the answer was planned for the farms that its record gives.
@@ -180,7 +185,8 @@ test "an answer whose record is lost matches no inputs" {
     else => Fs.denied = [record]
   }
 
-  expect published_in("monday", []) == Grade { mode: "mode", quality: 70 }
+  expect published_in("monday", [])
+    == Grade { mode: "mode", quality: 70, digest: digest_of("monday/answer") }
 }
 
 test "routes for earlier inputs don't pile up" {
@@ -193,9 +199,8 @@ test "routes for earlier inputs don't pile up" {
 
 // Publishes routes that say whether they were stopped early.
 fn offer_from(mode: Name, quality: Quality, is_stopped_early: Bool, look: Look = Look {}) {
-  shift = Shift.open("monday", [])
-  io.save(shift.candidate(), "{is_stopped_early}", durable: false)
-  _ = shift.publish(Grade { mode, quality, is_stopped_early, basis: look.basis() }, look)
+  grade = Grade { mode, quality, is_stopped_early, basis: look.basis() }
+  _ = Shift.open("monday", []).offer("{is_stopped_early}", grade, look)
 }
 
 // What routes that were published at 80 are worth, when exact has this stopped_quality.
@@ -232,4 +237,74 @@ test "stopped routes for earlier inputs don't pile up" {
   for farms in ["Ash", "Elm", "Oak"] { offer_from("exact", 80, true, farms_are(farms)) }
   expect io.list_names("monday").map(name => name.cut('.').0).join(" ") == "answer inputs stopped"
   expect published_in("monday", [])?.basis == farms_are("Oak").basis()
+}
+
+test "any other bytes in the answer were written by hand" (published: Text, written: Text) {
+  grade = Grade { mode: "mode", quality: 40 }
+  _ = Shift.open("monday", []).offer(published, grade)
+  io.save("monday/answer", written)
+  if written == published {
+    expect offer(100) == 100
+  } else {
+    expect offer(100) fails ByHand { .. }
+    expect io.read_text("monday/answer") == written
+  }
+}
+
+test "routes that were written to after their check began aren't published" {
+  shift = Shift.open("monday", [])
+  io.save(shift.candidate(), "routes")
+  checked = shift.stat_candidate()
+  if each(true, false) {
+    io.append_lines(shift.candidate(), "junk\n")
+  } else {
+    io.save(shift.candidate(), "ROUTES")
+  }
+
+  expect shift.digest_candidate(checked) fails io.Error { reason: :changed, .. }
+}
+
+// As an older version would have.
+fn publish_without_digest(name: Str) {
+  folder = io.Folder.open_or_create("monday")
+  folder.save(name, "Ash 70")
+  folder.save("inputs.{"a".repeat(26)}", json.encode(farms_are("Ash").basis()))
+  file_details.make_symlink_below(folder, "answer", name)
+}
+
+test "an answer with no digest is trusted, but not if it changes during a run" {
+  publish_without_digest("checked.mode.70")
+  io.save("monday/answer", "edited before the run")
+  var shift = Shift.open("monday", [])
+  expect shift.first_look()?.quality == 70 and shift.published()?.quality == 70
+  io.save("monday/answer", "edited during it")
+  expect shift.published() fails ByHand { .. }
+}
+
+test "it keeps the record of its inputs, and goes with that when it's replaced" {
+  publish_without_digest("checked.mode.70.{"a".repeat(26)}")
+  offer_for("Ash", 40, "Ash")
+  expect routes() == "Ash 70"
+  offer_for("Elm", 40, "Elm")
+  expect routes() == "Elm 40" and io.list_names("monday").size == 3
+}
+
+test "routes from earlier fresh starts don't pile up" {
+  for text in ["Ash", "Elm", "Oak"] {
+    _ = Shift.open("monday", []).offer(text, Grade { mode: "mode", quality: 40 })
+    io.remove("monday/answer")
+  }
+
+  expect io.list_names("monday").size == 1
+}
+
+test "routes that were written by hand are kept, even once the link has been moved aside" {
+  offer_for("Ash", 70, "Ash")
+  io.save("monday/answer", "my own routes")
+  io.rename("monday/answer", "monday/mine")
+  farms = each("Ash", "Elm")
+  offer_for(farms, 70, farms)
+  [kept] =
+    io.list_names("monday").filter(name => name.starts_with("by-hand.")) else panic("it's kept")
+  expect routes() == "{farms} 70" and io.read_text("monday/{kept}") == "my own routes"
 }

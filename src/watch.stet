@@ -19,6 +19,7 @@ pub table Upset    | text: Str {
   changed_inputs   | "the inputs changed"
   removed_answer   | "the answer was removed"
   displaced_folder | "the shift's folder was moved, replaced or removed"
+  written_by_hand  | "the answer was written by hand"
 }
 
 pub type Watch {
@@ -112,7 +113,7 @@ pub fn Watch.note_answer(edit self, is_in_place: Bool) {
   @has_answer = is_in_place
 }
 
-fn Watch.halt(edit self, upset: Upset) {
+pub fn Watch.halt(edit self, upset: Upset) {
   if @halted_by is not none { return }
   io.print_error("warning: {upset.text}, so the run is ending")
   @halted_by = upset
