@@ -112,3 +112,14 @@ sed -i 's|\["grep".*\]|["sh", "check.sh"]|' helped/job.json
 run_job 0 helped
 [ ! -e helped/survived ] || fail "the helper was still running"
 expect_answer "exact routes so far"
+
+echo "Stopped routes don't keep out their own mode once that's worth less."
+make_job lowered "$working" "$yields"
+run_job 0 lowered
+expect_answer "exact routes so far"
+expect_line "Published: exact, stopped early, quality 80 of 100\."
+sed -i 's/, "stopped_quality": 80//; s/"quality": 100/"quality": 70/' lowered/job.json
+give_planner lowered "$working" 'echo exact routes'
+run_job 0 lowered
+expect_answer "exact routes"
+expect_line "Published: exact, quality 70 of 70\."
