@@ -188,6 +188,11 @@ fn digest_of(routes: Path) -> Digest {
 // job.json may have changed since, and qualities from two versions of it can't be compared. So the
 // answer is worth what `modes` says, and the quality in its name only counts if that has gone.
 fn Grade.worth_today(self, modes: [Mode]) -> Quality {
+  // Stopped routes never keep their own mode from improving on them, unless that's worth just 1.
+  claim if @is_stopped_early and modes.first_where(other => other.name == @mode) is some(mode) {
+    result < mode.quality or result == 1
+  }
+
   mode = modes.first_where(other => other.name == @mode) else return @quality
   if @is_stopped_early { mode.stopped_quality else @quality } else { mode.quality }
 }
