@@ -1,12 +1,6 @@
 # Notes
 
 ## Open questions
-- **Should stopped routes ever outrank their own mode?** If its `stopped_quality` is removed, and its
-  `quality` is lowered to the number that they were published with or less, they keep that number, as
-  the ticket says. They're still reported as stopped early, but the mode isn't tried again that shift.
-- **Is it all right that `stopped_quality` brings a mode's cutoff forward?** Its planner may use all
-  of `stop_grace`, and then its check all of `check_limit`. Rule 1 needs time for both, so the mode
-  loses the shorter of the two (5s by default), and isn't tried if it only fitted with that.
 - **Should routes be kept if the cutoff comes during the wait for helpers?** The helpers haven't had
   their grace, so the routes may not be whole, and the attempt is stopped like any other. A planner
   that leaves a daemon running therefore has to finish `stop_grace` before its cutoff.

@@ -151,6 +151,7 @@ pub fn Shift.first_look(edit self) -> Grade? {
 // Returns none if there's no answer, or if someone has removed the file that it links to. It reads
 // all of the answer, and fails with ByHand unless that's what was published.
 pub fn published_in(path: Path, modes: [Mode], first_digest: Digest? = none) -> Grade? {
+  // The answer has the bytes that its name says.
   claim if succeeds and result is some(found) {
     last digest_of(_) returned found.digest
       and last parse_file_name(_) returned some(label)
@@ -164,7 +165,9 @@ pub fn published_in(path: Path, modes: [Mode], first_digest: Digest? = none) -> 
       and (not found.is_stopped_early
         or found.quality == parsed.grade.quality
         or any mode in modes {
-          mode.name == found.mode and mode.stopped_quality == found.quality
+          worth = mode.stopped_quality else parsed.grade.quality
+          mode.name == found.mode
+            and found.quality == if worth < mode.quality { worth } else { max(mode.quality - 1, 1) }
         })
   }
 
@@ -194,7 +197,8 @@ fn Grade.worth_today(self, modes: [Mode]) -> Quality {
   }
 
   mode = modes.first_where(other => other.name == @mode) else return @quality
-  if @is_stopped_early { mode.stopped_quality else @quality } else { mode.quality }
+  if not @is_stopped_early { return mode.quality }
+  min(mode.stopped_quality else @quality, max(mode.quality - 1, 1))
 }
 
 // A stale answer counts as none.

@@ -216,9 +216,23 @@ test worth_later {
   "exact", true, 50    => 50
   "exact", true, none  => 80
   "renamed", true, 90  => 80
-  "rough", true, 90    => 80
+  "rough", true, 90    => 39
   "exact", false, 90   => 100
   "renamed", false, 90 => 80
+}
+
+// The same, when exact has this quality and no stopped_quality.
+fn worth_once_lowered(quality: Quality) -> Quality? {
+  offer_from("exact", 80, true)
+  published_in("monday", [Mode { ..stoppable().better[1], quality }])?.quality
+}
+
+test worth_once_lowered {
+  81 => 80
+  80 => 79
+  70 => 69
+  2  => 1
+  1  => 1
 }
 
 test "no power cut or disk error turns stopped routes into finished ones, or the reverse" {
