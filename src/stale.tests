@@ -25,7 +25,8 @@ test "an input that isn't a readable file is refused by name, and nothing runs" 
     list_inputs(["farms.csv", "roads"])
     write_file("dairy/roads/north.csv", "B1234")
     result = run_command("{each("run", "plan")} dairy --by 2h")
-    expect result.exit_code == 2 and result.stderr.contains("roads") and attempted() == ""
+    expect result.exit_code == 2 and attempted() == ""
+    expect result.stderr == "best-answer: can't read an input: \"dairy/roads\": it's a folder\n"
   })
 }
 
