@@ -86,7 +86,9 @@ pub fn look(folder: Path, names: [Text]) -> Look {
 pub fn first_look(folder: Path, names: [Text]) -> Look {
   first = look(folder, names)
   for input in first.inputs {
-    if input.reading is :unreadable(cause) { fail error.other("can't read an input: {cause}") }
+    if input.reading is :unreadable(cause) {
+      fail error.other("can't read an input: {system.unquoted_line(cause)}")
+    }
   }
 
   first
