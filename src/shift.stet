@@ -175,7 +175,9 @@ pub fn published_in(path: Path, modes: [Mode], first_digest: Digest? = none) -> 
   if not is_in_place(answer) { return none }
   target = file_details.link_target(answer) catch io.Error { reason: :invalid, .. } { [] }
   label = parse_file_name(target) else fail ByHand { answer: answer.display() }
-  digest = digest_of(answer)
+
+  // `plan` takes no lock, so by now a run may have pointed the link at other routes.
+  digest = digest_of("{path}/{target.utf8_lossy()}")
   if (label.digest else first_digest) is some(expected) and digest != expected {
     fail ByHand { answer: answer.display() }
   }

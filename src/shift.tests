@@ -322,3 +322,11 @@ test "routes that were written by hand are kept, even once the link has been mov
     io.list_names("monday").filter(name => name.starts_with("by-hand.")) else panic("it's kept")
   expect routes() == "{farms} 70" and io.read_text("monday/{kept}") == "my own routes"
 }
+
+test "routes that are published while the answer is being read aren't taken for handwritten ones" {
+  _ = offer(40)
+  earlier = file_details.link_target("monday/answer")
+  _ = offer(100)
+  FileInfo.read_link_in.answer_next(:ok(earlier))
+  expect published_in("monday", [])?.quality == 40
+}
