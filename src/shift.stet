@@ -171,6 +171,13 @@ pub fn published_in(path: Path, modes: [Mode], first_digest: Digest? = none) -> 
         })
   }
 
+  // Nor do they keep that mode from improving on them, unless it's worth just 1.
+  claim if succeeds and result is some(found) and found.is_stopped_early {
+    if modes.first_where(other => other.name == found.mode) is some(mode) {
+      found.quality < mode.quality or found.quality == 1
+    }
+  }
+
   answer: Path = "{path}/answer"
   if not is_in_place(answer) { return none }
   target = file_details.link_target(answer) catch io.Error { reason: :invalid, .. } { [] }
@@ -193,11 +200,6 @@ fn digest_of(routes: Path) -> Digest {
 // job.json may have changed since, and qualities from two versions of it can't be compared. So the
 // answer is worth what `modes` says, and the quality in its name only counts if that has gone.
 fn Grade.worth_today(self, modes: [Mode]) -> Quality {
-  // Stopped routes never keep their own mode from improving on them, unless that's worth just 1.
-  claim if @is_stopped_early and modes.first_where(other => other.name == @mode) is some(mode) {
-    result < mode.quality or result == 1
-  }
-
   mode = modes.first_where(other => other.name == @mode) else return @quality
   if not @is_stopped_early { return mode.quality }
   min(mode.stopped_quality else @quality, max(mode.quality - 1, 1))
