@@ -1,9 +1,9 @@
 // How a run went, and why its answer isn't better.
-import ./attempt { Attempt }
+import ./attempt
 import ./inputs { Look }
-import ./job { Mode }
 import ./moves { Contender, Problem }
 import ./process { Exit }
+import ./record { Record, Stint }
 import ./shift { Grade }
 import ./span { Span }
 import ./watch { Upset }
@@ -13,19 +13,10 @@ import ./wording
 const tries_to_list = 3
 
 pub data Report {
-  answer: Grade?,  // The one that the rounds count on. A stale one that they began with is none.
-  late_by: Span? = none,
+  record: Record,
   changes: Int = 0,           // How many to the inputs the run has acted on.
   was_removed: Bool = false,  // An answer was, at any time in the run.
-  // Those from before planning last began again. The other rounds and the times are since then.
-  outdated_rounds: List<List<Attempt>> = [],
-  earlier_rounds: List<List<Attempt>> = [],
-  attempts: List<Attempt> = [],  // Those of the latest round.
-  left_at_start: Duration,
-  left_at_end: Duration,
-  is_interrupted: Bool = false,
   halted_by: Upset? = none,
-  published: Grade? = none,      // The last answer that this run published.
   standing: Grade? = none,       // The one that's in place at the end.
   is_unconfirmed: Bool = false,  // The last look didn't show that it still is.
   is_from_earlier_run: Bool = false,
@@ -42,58 +33,15 @@ type Obstacle =
   | reserve_at_end
   | out_of_tries
 
-// Adds an attempt that ended with `left` to go.
-pub fn Report.add(edit self, take made: Attempt, left: Duration) {
-  if made.ending is :published(grade) {
-    if @answer is none and left < 0s { @late_by = -left }
-    @answer = grade
-    @published = grade
-    @standing = grade
-  }
-
-  // A change that's undone can make an answer current again, and publishing may fail and still take
-  // effect.
-  if made.ending is :outranked(grade) { @answer = grade }
-
-  @attempts.push(made)
-}
-
-pub fn Report.start_round(edit self) { @earlier_rounds.push(replace(edit @attempts, [])) }
-
-// Carries over what matters from the rounds that a change put an end to.
-pub fn Report.follow(edit self, previous: Report, has_new_inputs: Bool) {
-  @changes = previous.changes + if has_new_inputs { 1 } else { 0 }
-  @outdated_rounds = previous.all_rounds()
-  @published = @published else previous.published
-}
-
-fn Report.rounds(self) -> List<List<Attempt>> { @earlier_rounds + [@attempts] }
-
-pub fn Report.all_rounds(self) -> List<List<Attempt>> { @outdated_rounds + @rounds() }
-
-pub spec fn Report.names_own_routes(self) -> Bool {
-  if @published is some(grade) { attempt.has_published(grade.digest) } else { true }
-}
-
-pub spec fn Report.has_tried(self, mode: Mode) -> Bool {
-  any made in @attempts { made.mode.name == mode.name }
-}
-
-pub spec fn Report.leaves_nothing_in_reach(self, problem: Problem) -> Bool {
-  every contender in problem.better {
-    if @answer is some(grade) and contender.mode.quality > grade.quality {
-      @has_tried(contender.mode) or @left_at_end.micros() < problem.least_micros(contender)
-    }
-  }
-}
-
 pub fn Report.judge_inputs(edit self, look: Look) {
   @stale_inputs = if @standing is some(grade) { look.mismatches(grade.basis) } else { [] }
 }
 
 fn Report.is_stale(self) -> Bool { not @stale_inputs.is_empty() }
 
-fn Report.has_published(self) -> Bool { @published is not none and @standing == @published }
+fn Report.has_published(self) -> Bool {
+  @standing is not none and @standing == @record.last_published()
+}
 
 pub fn Report.needs_recheck(self) -> Bool { @is_stale() or @is_unconfirmed or not @has_published() }
 
@@ -101,7 +49,15 @@ pub fn Report.exit_code(self) -> u8 {
   if @halted_by is not none { return 1 }
   is_checked = if @recheck is some(verdict) { verdict is :exited(0) } else { not @needs_recheck() }
   if not is_checked { return 1 }
-  if @is_stale() { 4 } else if @is_unconfirmed { 1 } else if @late_by is none { 0 } else { 3 }
+  if @is_stale() {
+    4
+  } else if @is_unconfirmed {
+    1
+  } else if @record.latest.late_by is none {
+    0
+  } else {
+    3
+  }
 }
 
 // What to say of an answer that's stale or unconfirmed, or that today's check didn't pass.
@@ -129,7 +85,10 @@ pub fn Report.explain(self, problem: Problem) -> Text {
   contenders = problem.best_first()
   var lines: List<Text> = [@headline(contenders[0].mode.quality)]
   for contender in contenders {
-    if @answer is some(grade) and grade.quality >= contender.mode.quality { break }
+    if @record.latest.counted_on is some(grade) and grade.quality >= contender.mode.quality {
+      break
+    }
+
     if @standing is some(grade) and grade.quality >= contender.mode.quality and not @is_stale() {
       break
     }
@@ -149,28 +108,30 @@ fn Report.upsets(self, has_fates: Bool) -> Text? {
 
   if @was_removed { sentences.push("An answer was removed during the run.") }
   if sentences.is_empty() { return none }
-  if has_fates and @has_begun_again() {
+  if has_fates and @record.has_begun_again() {
     sentences.push(if @was_removed { "Since planning began again:" } else { "Since the last:" })
   }
 
   sentences.join(" ")
 }
 
-fn Report.has_begun_again(self) -> Bool { not @outdated_rounds.is_empty() }
-
 fn Report.headline(self, top_quality: Int) -> Text {
   if @halted_by is some(upset) { return "The run was cut short: {upset.text}." }
   grade = @standing else return "No answer was published."
   early: Str = if grade.is_stopped_early { ", stopped early" } else { "" }
   var line: Text = "Published: {grade.mode}{early}, quality {grade.quality} of {top_quality}"
-  if @late_by is some(delay) { line.add(", {span.describe(delay)} after the deadline") }
+  if @record.latest.late_by is some(delay) {
+    line.add(", {span.describe(delay)} after the deadline")
+  }
+
   if @is_from_earlier_run { line.add(", from an earlier run") }
   if @doubt() is some(doubt) { line.add(", but {doubt}") }
   "{line}."
 }
 
 fn Report.fate(self, problem: Problem, contender: Contender) -> Text {
-  tries = @rounds().flat_map(round => round.filter(made => made.mode.name == contender.mode.name))
+  stint = @record.latest
+  tries = stint.tries_of(contender.mode)
 
   // Lesser routes can only follow better ones after a removal, or as stopped routes after a change.
   if tries.last() is some(made) and made.outcome() is :succeeded {
@@ -186,55 +147,69 @@ fn Report.fate(self, problem: Problem, contender: Contender) -> Text {
 
   need = contender.forecast.quickest() + problem.wrap_up_for(contender.mode)
   needs = "wasn't tried: it needs at least {span.describe(need)}"
-  start: Str = if @has_begun_again() { "planning began again" } else { "the run began" }
-  match @obstacle(problem, contender) {
+  start: Str = if @record.has_begun_again() { "planning began again" } else { "the run began" }
+  match find_obstacle(stint, problem, contender) {
     :interrupted => "wasn't tried before the run was interrupted"
     :already_answered => "wasn't tried: the fallback only runs while there's no answer"
-    :time_at_start => "{needs}, and {start} with {time_left(@left_at_start, need)}"
+    :time_at_start => "{needs}, and {start} with {time_left(stint.left_at_start, need)}"
     :reserve_at_start => "{needs}, and that didn't fit before the fallback's reserve"
-    :time_at_end => "{needs}, and the other attempts ended with {time_left(@left_at_end, need)}"
+    :time_at_end =>
+      "{needs}, and the other attempts ended with {time_left(stint.left_at_end, need)}"
     :reserve_at_end => "{needs}, and the other attempts left less before the fallback's reserve"
     :out_of_tries => "wasn't tried: the fallback ran out of tries first"
   }
 }
 
 // Why a mode that would have improved the answer wasn't tried.
-fn Report.obstacle(self, problem: Problem, contender: Contender) -> Obstacle {
-  claim @bears_out(result, problem, contender)
+fn find_obstacle(stint: Stint, problem: Problem, contender: Contender) -> Obstacle {
+  claim bears_out(stint, result, problem, contender)
 
-  if @is_interrupted { return :interrupted }
+  if stint.is_interrupted { return :interrupted }
 
   // An earlier run's answer can rank below the fallback if its mode has since left the job.
   mode = contender.mode
   if mode.name == problem.fallback.mode.name { return :already_answered }
 
   quickest = contender.forecast.quickest()
-  has_answer = @answer is not none
-  if problem.longest_limit(mode, @left_at_start, has_answer: true) < quickest {
+  has_answer = stint.counted_on is not none
+  if problem.longest_limit(mode, stint.left_at_start, has_answer: true) < quickest {
     return :time_at_start
   }
 
-  if problem.longest_limit(mode, @left_at_start, has_answer) < quickest { return :reserve_at_start }
-  if problem.longest_limit(mode, @left_at_end, has_answer: true) < quickest { return :time_at_end }
-  if problem.longest_limit(mode, @left_at_end, has_answer) < quickest { return :reserve_at_end }
+  if problem.longest_limit(mode, stint.left_at_start, has_answer) < quickest {
+    return :reserve_at_start
+  }
+
+  if problem.longest_limit(mode, stint.left_at_end, has_answer: true) < quickest {
+    return :time_at_end
+  }
+
+  if problem.longest_limit(mode, stint.left_at_end, has_answer) < quickest {
+    return :reserve_at_end
+  }
 
   // The fallback's last try waits until nothing else fits, so the clock has been set back since.
   :out_of_tries
 }
 
 // What has to be so for each reason to be true.
-spec fn Report.bears_out(self, obstacle: Obstacle, problem: Problem, contender: Contender) -> Bool {
+spec fn bears_out(
+  stint: Stint,
+  obstacle: Obstacle,
+  problem: Problem,
+  contender: Contender,
+) -> Bool {
   need = problem.least_micros(contender)
   reserve = problem.fallback.forecast.allowance.micros() + problem.wrap_up.micros()
-  at_start = @left_at_start.micros()
-  at_end = @left_at_end.micros()
+  at_start = stint.left_at_start.micros()
+  at_end = stint.left_at_end.micros()
   match obstacle {
-    :interrupted => @is_interrupted
+    :interrupted => stint.is_interrupted
     :already_answered => contender.mode.name == problem.fallback.mode.name
     :time_at_start => at_start < need
-    :reserve_at_start => @answer is none and at_start - reserve < need
+    :reserve_at_start => stint.counted_on is none and at_start - reserve < need
     :time_at_end => at_end < need <= at_start
-    :reserve_at_end => @answer is none and at_end - reserve < need <= at_start
+    :reserve_at_end => stint.counted_on is none and at_end - reserve < need <= at_start
     :out_of_tries => at_end >= need
   }
 }

@@ -1,6 +1,6 @@
 // What the report says, compared with what happened on the simulated machine.
 import server/scenarios { run_command, write_file }
-import ./attempt { Ending }
+import ./attempt { Attempt, Ending }
 import ./fake_dairy { Behavior, answer, attempted, behave, give_history, in_dairy }
 import ./job { Quality }
 import ./samples { dairy, dairy_json, past_runs, spotless, stoppable }
@@ -101,9 +101,13 @@ test "a new fallback that's rated above the published answer isn't said to be sh
   })
 }
 
+fn report_on(take stint: Stint) -> Report {
+  Report { record: Record { latest: stint }, standing: stint.counted_on }
+}
+
 // The exact mode's fate in a run that found no answer.
 fn exact_fate(left_at_start: Duration, left_at_end: Duration) -> Text {
-  report = Report { answer: none, left_at_start, left_at_end }
+  report = report_on(Stint { counted_on: none, left_at_start, left_at_end })
   fate_in(report.explain(Problem(dairy(), [])), "exact")
     .replace("wasn't tried: ", "")
     .replace("it needs at least 20m14s, and ", "")
@@ -119,7 +123,7 @@ test exact_fate {
 }
 
 test "a mode with a stopped_quality is said to need time for both the stop and the check" {
-  report = Report { answer: none, left_at_start: 1218s, left_at_end: 0s }
+  report = report_on(Stint { counted_on: none, left_at_start: 1218s, left_at_end: 0s })
   expect fate_in(report.explain(Problem(stoppable(exact: 80), [])), "exact")
     == "wasn't tried: it needs at least 20m19s, and the run began with 20m18s left."
 }
@@ -133,19 +137,15 @@ test "every mode above the answer gets a line, best first, and no other does" {
     (99, "exact"),
     (100, ""),
   )
-  report = Report {
-    answer: Grade { mode: "earlier", quality: Quality(quality) },
-    left_at_start: 0s,
-    left_at_end: 0s,
-  }
-
-  explanation = report.explain(Problem(dairy(), []))
+  grade = Grade { mode: "earlier", quality: Quality(quality) }
+  stint = Stint { counted_on: grade, left_at_start: 0s, left_at_end: 0s }
+  explanation = Report { record: Record { latest: stint } }.explain(Problem(dairy(), []))
   expect explanation.lines()[1..].map(line => line.trim().cut(' ').0).join(" ") == modes
 }
 
 test "stopped routes are reported as such, and their own mode still gets a line" {
   grade = Grade { mode: "exact", quality: 80, is_stopped_early: true }
-  report = Report { answer: grade, standing: grade, left_at_start: 0s, left_at_end: 0s }
+  report = report_on(Stint { counted_on: grade, left_at_start: 0s, left_at_end: 0s })
   [headline, line] = report.explain(Problem(dairy(), [])).lines() else panic("it has two lines")
   expect headline == "Published: exact, stopped early, quality 80 of 100."
   expect line.starts_with("  exact (100) ")
@@ -154,10 +154,10 @@ test "stopped routes are reported as such, and their own mode still gets a line"
 // The exit code after publishing an answer with `left` to go.
 fn exit_code_after(had_answer: Bool, left: Duration) -> u8 {
   earlier: Grade? = if had_answer { Grade { mode: "rough", quality: 40 } } else { none }
-  var report = Report { answer: earlier, left_at_start: 1h, left_at_end: left }
+  var stint = Stint { counted_on: earlier, left_at_start: 1h, left_at_end: left }
   ending: Ending = :published(Grade { mode: "tuned", quality: 70 })
-  report.add(Attempt { mode: dairy().better[0], started: Moment.epoch(), took: 10m, ending }, left)
-  report.exit_code()
+  stint.add(Attempt { mode: dairy().better[0], started: Moment.epoch(), took: 10m, ending }, left)
+  report_on(stint).exit_code()
 }
 
 test exit_code_after {

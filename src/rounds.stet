@@ -8,7 +8,7 @@ import ./job { Job, Mode }
 import ./moves { Position, Problem }
 import ./plan
 import ./process
-import ./report { Report }
+import ./record { Stint }
 import ./shift { Grade, Shift }
 import ./span { Span }
 import ./watch { Watch }
@@ -26,7 +26,7 @@ pub fn play(
   edit problem: Problem,
   answer: Grade?,
   edit watch: Watch,
-) -> Report {
+) -> Stint {
   proved require is_drawn_from(problem, assignment.job)
   proved require watch.last_call == problem.last_call(assignment.due)
   claim is_drawn_from(problem, assignment.job) and has_learned(problem, old problem, assignment.job)
@@ -70,13 +70,13 @@ pub fn play(
   // It only ends with no answer if it's interrupted, or if the fallback had the last word.
   claim result.is_interrupted
     or watch.has_changed()
-    or result.answer is not none
+    or result.counted_on is not none
     or (last attempt.make(_, _, mode, _) returned _ and mode == assignment.job.fallback)
 
   // Nor does it give up while there's time for another round.
   claim result.is_interrupted
     or watch.has_changed()
-    or result.answer is not none
+    or result.counted_on is not none
     or (last read_clock returned now
       and spare_micros(assignment, problem.fallback.forecast.allowance, now) <= 0)
 
@@ -100,12 +100,12 @@ pub fn play(
       and result.leaves_nothing_in_reach(problem))
 
   claim is_clock_fresh()
-  claim result.recheck is none and result.names_own_routes()
+  claim result.names_own_routes()
 
   job = assignment.job
   var now = read_clock()
   var position = Position.start(job, assignment.due - now, answer?.quality)
-  var report = Report { answer, left_at_start: position.left, left_at_end: position.left }
+  var stint = Stint { counted_on: answer, left_at_start: position.left, left_at_end: position.left }
   var next_wait: Span = first_wait
   loop {
     invariant position.left == assignment.due - now and last read_clock returned now
@@ -116,14 +116,14 @@ pub fn play(
     invariant wording.announce_wait.calls.size == wait_for_next_round.calls.size
     invariant if position.held is not none { has_answer(answer) }
     invariant position.held is not none or answer is none or watch.was_removed
-    invariant report.recheck is none and report.names_own_routes()
-    invariant (position.held is none) == (report.answer is none)
-    invariant if position.held is some(held) and report.answer is some(grade) {
+    invariant stint.names_own_routes()
+    invariant (position.held is none) == (stint.counted_on is none)
+    invariant if position.held is some(held) and stint.counted_on is some(grade) {
       grade.quality >= held
     }
 
     invariant every index in 0..problem.better.size {
-      position.untried.has(index) or report.has_tried(problem.better[index].mode)
+      position.untried.has(index) or stint.has_tried_in_last_round(problem.better[index].mode)
     }
 
     invariant if position.held is none and position.fallback_tries == 0 {
@@ -131,12 +131,12 @@ pub fn play(
     }
 
     if position.held is not none and watch.has_lost_answer() {
-      report.answer = none
+      stint.counted_on = none
       position.lose_answer()
     }
 
-    report.is_interrupted = tasks.is_canceled() or watch.halted_by is not none
-    if report.is_interrupted or watch.has_changed() { break }
+    stint.is_interrupted = tasks.is_canceled() or watch.halted_by is not none
+    if stint.is_interrupted or watch.has_changed() { break }
     if plan.next(problem, position) is some(next) {
       wording.announce(assignment, problem, next, now)
 
@@ -157,16 +157,16 @@ pub fn play(
         watch.bring_last_call_forward(problem.last_call(assignment.due))
       }
 
-      report.add(made, assignment.due - ended)
+      stint.add(made, assignment.due - ended)
       position = problem.after(position, next.move, made.outcome())
-      position.held = report.answer?.quality
+      position.held = stint.counted_on?.quality
     } else {
       spare = problem.longest_limit(job.fallback, position.left, has_answer: false)
       if position.held is not none or spare <= 0s { break }
       wording.announce_wait(assignment, min(next_wait, spare), now)
       watch.during(() => wait_for_next_round(next_wait, now + spare))
       next_wait = min(next_wait * 2, longest_wait)
-      report.start_round()
+      stint.start_round()
       position = Position.start(job, position.left, none)
     }
 
@@ -175,8 +175,8 @@ pub fn play(
     position.left = assignment.due - now
   }
 
-  report.left_at_end = position.left
-  report
+  stint.left_at_end = position.left
+  stint
 }
 
 // The watch reads the clock too, in another task. This lets the claims name the plans' readings.

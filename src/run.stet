@@ -3,13 +3,14 @@
 import io
 import tasks
 import ./assignment { Assignment }
-import ./attempt { Attempt }
+import ./attempt
 import ./forecast { Forecast }
 import ./history { PastRun }
 import ./inputs { Basis }
 import ./job { Job }
 import ./moves { Problem }
 import ./process { Invocation }
+import ./record { Record, Round }
 import ./report { Report }
 import ./rounds
 import ./shift { ByHand, Grade, Shift, if_current }
@@ -79,27 +80,32 @@ pub fn to_the_end(assignment: Assignment) -> u8 {
   var problem = Problem(job, history.load(assignment.history_file()))
   var watch =
     Watch(assignment, shift.site, look, found is not none, problem.last_call(assignment.due))
-  var report = rounds.play(assignment, shift, edit problem, if_current(found, look), edit watch)
+  first = rounds.play(assignment, shift, edit problem, if_current(found, look), edit watch)
+  var report = Report { record: Record { latest: first }, standing: first.last_published }
   loop {
-    invariant report.recheck is none and report.names_own_routes()
+    invariant report.recheck is none and report.record.names_own_routes()
     invariant rounds.is_drawn_from(problem, job) and is_up_to_date(problem, job)
     invariant watch.last_call == problem.last_call(assignment.due)
     invariant last rounds.play(_, _, _, _, left) returned played
-      and played.is_interrupted == report.is_interrupted
+      and played.is_interrupted == report.record.latest.is_interrupted
       and left.has_changed() == watch.has_changed()
 
     if assignment.stays_to_watch { keep_watching(assignment, edit watch) }
     take_stock(assignment, shift, found, edit watch, edit report)
-    if report.is_interrupted or report.halted_by is not none { break }
+    if report.record.latest.is_interrupted or report.halted_by is not none { break }
 
     // Even after the last call, the rounds have to make up for an answer that they counted on.
-    if not watch.has_changed() and (report.answer is none or not watch.has_lost_answer()) { break }
+    if not watch.has_changed()
+        and (report.record.latest.counted_on is none or not watch.has_lost_answer()) {
+      break
+    }
 
     has_new_inputs = watch.settle()
     answer = if_current(report.standing, watch.assumed)
-    previous =
-      replace(edit report, rounds.play(assignment, shift, edit problem, answer, edit watch))
-    report.follow(previous, has_new_inputs)
+    report.record.add(rounds.play(assignment, shift, edit problem, answer, edit watch))
+    if has_new_inputs { report.changes += 1 }
+    report.standing = report.record.latest.last_published
+    report.recheck = none
   }
 
   if report.warning() is some(warning) { io.print_error("warning: {warning}") }
@@ -108,7 +114,7 @@ pub fn to_the_end(assignment: Assignment) -> u8 {
     conclude(assignment, shift, report.explain(problem))
 
     // This comes last because it may have to wait for other runs.
-    remember(assignment, report.all_rounds())
+    remember(assignment, report.record.rounds())
   })
 
   report.exit_code()
@@ -148,14 +154,16 @@ fn take_stock(
   claim if (old watch).has_changed() { watch.has_changed() }
   claim watch.last_call == old watch.last_call
   claim if report.standing is not none and report.halted_by is none {
-    Shift.published returned some(_) or found is not none or report.published is not none
+    Shift.published returned some(_)
+      or found is not none
+      or report.record.last_published() is not none
   }
 
-  claim report.is_interrupted == old report.is_interrupted
-  claim report.published == old report.published
+  claim report.record.latest.is_interrupted == old report.record.latest.is_interrupted
+  claim report.record.last_published() == old report.record.last_published()
   claim if report.exit_code() is 0 | 3 {
     last Shift.published returned some(seen)
-      and (report.published?.digest == seen.digest
+      and (report.record.last_published()?.digest == seen.digest
         or (last Invocation.run_for(checker, _) returned :exited(0)
           and checker.words == assignment.job.check
           and identical(checker.input, :file(shift.answer(), :read))))
@@ -180,7 +188,7 @@ fn take_stock(
 fn look_at_answer(shift: Shift, found: Grade?, edit watch: Watch, edit report: Report) {
   claim if (old watch).has_changed() { watch.has_changed() }
 
-  expected = report.published else found
+  expected = report.record.last_published() else found
   report.is_unconfirmed = false
   if watch.halted_by is none {
     report.standing = read_answer(shift, expected) catch e {
@@ -200,7 +208,7 @@ fn look_at_answer(shift: Shift, found: Grade?, edit watch: Watch, edit report: R
   if watch.has_lost_answer() { report.standing = none }
   report.was_removed = watch.was_removed
   report.halted_by = watch.halted_by
-  report.is_from_earlier_run = report.published is none and report.standing == found
+  report.is_from_earlier_run = report.record.last_published() is none and report.standing == found
   report.judge_inputs(watch.latest)
 }
 
@@ -220,7 +228,7 @@ fn conclude(assignment: Assignment, shift: Shift, explanation: Str) {
   Console.print(explanation)
 }
 
-fn remember(assignment: Assignment, played: [List<Attempt>]) {
+fn remember(assignment: Assignment, played: [Round]) {
   // One outage mustn't push out the successes that the allowance rests on.
   later = played[1..].flat_map(round => round.filter(made => made.outcome() is not :failed))
   runs = (played[0] + later).filter(made => made.belongs_in_history()).map(made => PastRun {
