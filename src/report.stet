@@ -1,28 +1,17 @@
 // How a run went, and why its answer isn't better.
 import ./attempt
-import ./inputs { Look }
+import ./finding { Finding, Status }
+import ./job { Mode }
 import ./moves { Contender, Problem }
-import ./process { Exit }
 import ./record { Record, Stint }
-import ./shift { Grade }
 import ./span { Span }
-import ./watch { Upset }
+import ./watch { Disruptions }
 import ./wording
 
 // A mode with more tries than this only has its last one described.
 const tries_to_list = 3
 
-pub data Report {
-  record: Record,
-  changes: Int = 0,           // How many to the inputs the run has acted on.
-  was_removed: Bool = false,  // An answer was, at any time in the run.
-  halted_by: Upset? = none,
-  standing: Grade? = none,       // The one that's in place at the end.
-  is_unconfirmed: Bool = false,  // The last look didn't show that it still is.
-  is_from_earlier_run: Bool = false,
-  stale_inputs: List<Text> = [],
-  recheck: Exit? = none,  // How today's check ended, on a stale answer or an earlier run's.
-}
+pub data Report { record: Record, finding: Finding?, disruptions: Disruptions }
 
 type Obstacle =
   | interrupted
@@ -33,51 +22,48 @@ type Obstacle =
   | reserve_at_end
   | out_of_tries
 
-pub fn Report.judge_inputs(edit self, look: Look) {
-  @stale_inputs = if @standing is some(grade) { look.mismatches(grade.basis) } else { [] }
-}
-
-fn Report.is_stale(self) -> Bool { not @stale_inputs.is_empty() }
-
-fn Report.has_published(self) -> Bool {
-  @standing is not none and @standing == @record.last_published()
-}
-
-pub fn Report.needs_recheck(self) -> Bool { @is_stale() or @is_unconfirmed or not @has_published() }
-
 pub fn Report.exit_code(self) -> u8 {
-  if @halted_by is not none { return 1 }
-  is_checked = if @recheck is some(verdict) { verdict is :exited(0) } else { not @needs_recheck() }
-  if not is_checked { return 1 }
-  if @is_stale() {
-    4
-  } else if @is_unconfirmed {
-    1
-  } else if @record.latest.late_by is none {
-    0
-  } else {
-    3
+  if @disruptions.halted_by is not none { return 1 }
+  finding = @finding else return 1
+  match finding.status {
+    :checked => if @record.latest.late_by is none { 0 } else { 3 }
+    :stale(_, some(:exited(0))) => 4
+    :stale(_, _) | :unchecked | :rejected(_) | :unconfirmed => 1
   }
 }
 
-// What to say of an answer that's stale or unconfirmed, or that today's check didn't pass.
-fn Report.doubt(self) -> Text? {
-  if @is_stale() {
-    stale = "it's {wording.staleness(@stale_inputs)}"
-    verdict = @recheck else return stale
-    return "{stale}. Today's check {attempt.describe_verdict(verdict)}"
+// An answer is only left unchecked by an interrupted run, which doesn't mention the check.
+fn doubt(status: Status) -> Text? {
+  match status {
+    :checked | :unchecked => none
+    :rejected(verdict) => {
+      "today's check {attempt.describe_verdict(verdict)}. Removing `answer` plans the shift afresh"
+    }
+    :unconfirmed => "the run's last look couldn't confirm that"
+    :stale(inputs, none) => "it's {wording.staleness(inputs)}"
+    :stale(inputs, some(verdict)) => {
+      "it's {wording.staleness(inputs)}. Today's check {attempt.describe_verdict(verdict)}"
+    }
   }
-
-  if @is_unconfirmed { return "the run's last look couldn't confirm that" }
-  verdict = try @recheck
-  if verdict is :exited(0) { return none }
-  "today's check {attempt.describe_verdict(verdict)}. Removing `answer` plans the shift afresh"
 }
 
 pub fn Report.warning(self) -> Text? {
-  if @halted_by is not none or @standing is none { return none }
-  origin: Str = if @is_from_earlier_run { "from an earlier run, and" } else { "in place, but" }
-  "the answer is {origin} {try @doubt()}"
+  if @disruptions.halted_by is not none { return none }
+  finding = try @finding
+  origin: Str = if finding.is_from_earlier_run {
+    "from an earlier run, and"
+  } else {
+    "in place, but"
+  }
+
+  "the answer is {origin} {try doubt(finding.status)}"
+}
+
+// Whether the run has an answer that's as good as this mode's would be.
+fn Report.has_matched(self, mode: Mode) -> Bool {
+  if @record.latest.counted_on is some(grade) and grade.quality >= mode.quality { return true }
+  finding = @finding else return false
+  finding.status is not :stale(_, _) and finding.answer.quality >= mode.quality
 }
 
 // A line about the answer, and then one for each mode that could have given a better one.
@@ -85,14 +71,7 @@ pub fn Report.explain(self, problem: Problem) -> Text {
   contenders = problem.best_first()
   var lines: List<Text> = [@headline(contenders[0].mode.quality)]
   for contender in contenders {
-    if @record.latest.counted_on is some(grade) and grade.quality >= contender.mode.quality {
-      break
-    }
-
-    if @standing is some(grade) and grade.quality >= contender.mode.quality and not @is_stale() {
-      break
-    }
-
+    if @has_matched(contender.mode) { break }
     lines.push("  {contender.mode.name} ({contender.mode.quality}) {@fate(problem, contender)}.")
   }
 
@@ -102,30 +81,39 @@ pub fn Report.explain(self, problem: Problem) -> Text {
 
 fn Report.upsets(self, has_fates: Bool) -> Text? {
   var sentences = List<Text>()
-  if @changes > 0 {
-    sentences.push("The run acted on {@changes.with_noun("change", "changes")} to its inputs.")
+  if @disruptions.input_changes > 0 {
+    sentences.push(
+      "The run acted on {@disruptions.input_changes.with_noun("change", "changes")} to its inputs."
+    )
   }
 
-  if @was_removed { sentences.push("An answer was removed during the run.") }
+  if @disruptions.was_answer_removed { sentences.push("An answer was removed during the run.") }
   if sentences.is_empty() { return none }
   if has_fates and @record.has_begun_again() {
-    sentences.push(if @was_removed { "Since planning began again:" } else { "Since the last:" })
+    sentences.push(
+      if @disruptions.was_answer_removed {
+        "Since planning began again:"
+      } else {
+        "Since the last:"
+      }
+    )
   }
 
   sentences.join(" ")
 }
 
 fn Report.headline(self, top_quality: Int) -> Text {
-  if @halted_by is some(upset) { return "The run was cut short: {upset.text}." }
-  grade = @standing else return "No answer was published."
+  if @disruptions.halted_by is some(upset) { return "The run was cut short: {upset.text}." }
+  finding = @finding else return "No answer was published."
+  grade = finding.answer
   early: Str = if grade.is_stopped_early { ", stopped early" } else { "" }
   var line: Text = "Published: {grade.mode}{early}, quality {grade.quality} of {top_quality}"
   if @record.latest.late_by is some(delay) {
     line.add(", {span.describe(delay)} after the deadline")
   }
 
-  if @is_from_earlier_run { line.add(", from an earlier run") }
-  if @doubt() is some(doubt) { line.add(", but {doubt}") }
+  if finding.is_from_earlier_run { line.add(", from an earlier run") }
+  if doubt(finding.status) is some(reason) { line.add(", but {reason}") }
   "{line}."
 }
 
@@ -135,7 +123,12 @@ fn Report.fate(self, problem: Problem, contender: Contender) -> Text {
 
   // Lesser routes can only follow better ones after a removal, or as stopped routes after a change.
   if tries.last() is some(made) and made.outcome() is :succeeded {
-    loss: Str = if @was_removed { "are no longer in place" } else { "went stale and were replaced" }
+    loss: Str = if @disruptions.was_answer_removed {
+      "are no longer in place"
+    } else {
+      "went stale and were replaced"
+    }
+
     return "{made.describe()}, but its routes {loss}"
   }
 

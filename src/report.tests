@@ -4,6 +4,7 @@ import ./attempt { Attempt, Ending }
 import ./fake_dairy { Behavior, answer, attempted, behave, give_history, in_dairy }
 import ./job { Quality }
 import ./samples { dairy, dairy_json, past_runs, spotless, stoppable }
+import ./shift { Grade }
 
 with scenarios
 
@@ -101,8 +102,15 @@ test "a new fallback that's rated above the published answer isn't said to be sh
   })
 }
 
+// For a run whose last look found the answer that it counted on.
 fn report_on(take stint: Stint) -> Report {
-  Report { record: Record { latest: stint }, standing: stint.counted_on }
+  finding = stint.counted_on.map(grade => Finding {
+    answer: grade,
+    is_from_earlier_run: false,
+    status: :checked,
+  })
+
+  Report { record: Record { latest: stint }, finding, disruptions: Disruptions {} }
 }
 
 // The exact mode's fate in a run that found no answer.
@@ -139,7 +147,8 @@ test "every mode above the answer gets a line, best first, and no other does" {
   )
   grade = Grade { mode: "earlier", quality: Quality(quality) }
   stint = Stint { counted_on: grade, left_at_start: 0s, left_at_end: 0s }
-  explanation = Report { record: Record { latest: stint } }.explain(Problem(dairy(), []))
+  report = Report { ..report_on(stint), finding: none }
+  explanation = report.explain(Problem(dairy(), []))
   expect explanation.lines()[1..].map(line => line.trim().cut(' ').0).join(" ") == modes
 }
 

@@ -51,7 +51,8 @@ pub fn play(
   // Each attempt knows of the first answer unless that was removed, and none starts while a change
   // is pending.
   claim before attempt.make(_, _, _, _, is_answered, watching) {
-    (is_answered or answer is none or watching.was_removed) and not watching.has_changed()
+    (is_answered or answer is none or watching.disruptions.was_answer_removed)
+      and not watching.has_changed()
   }
 
   // Each attempt is announced first, and one that starts without the reserve comes with a warning.
@@ -115,7 +116,7 @@ pub fn play(
     invariant wording.announce.calls.size == attempt.make.calls.size
     invariant wording.announce_wait.calls.size == wait_for_next_round.calls.size
     invariant if position.held is not none { has_answer(answer) }
-    invariant position.held is not none or answer is none or watch.was_removed
+    invariant position.held is not none or answer is none or watch.disruptions.was_answer_removed
     invariant stint.names_own_routes()
     invariant (position.held is none) == (stint.counted_on is none)
     invariant if position.held is some(held) and stint.counted_on is some(grade) {
@@ -135,7 +136,7 @@ pub fn play(
       position.lose_answer()
     }
 
-    stint.is_interrupted = tasks.is_canceled() or watch.halted_by is not none
+    stint.is_interrupted = tasks.is_canceled() or watch.is_halted()
     if stint.is_interrupted or watch.has_changed() { break }
     if plan.next(problem, position) is some(next) {
       wording.announce(assignment, problem, next, now)

@@ -4,13 +4,14 @@ import io
 import tasks
 import ./assignment { Assignment }
 import ./attempt
+import ./finding { Finding }
 import ./forecast { Forecast }
 import ./history { PastRun }
 import ./inputs { Basis }
 import ./job { Job }
 import ./moves { Problem }
 import ./process { Invocation }
-import ./record { Record, Round }
+import ./record { Record, Round, Stint }
 import ./report { Report }
 import ./rounds
 import ./shift { ByHand, Grade, Shift, if_current }
@@ -46,14 +47,15 @@ pub fn to_the_end(assignment: Assignment) -> u8 {
   // Unless it's interrupted, it doesn't end with rounds that a change cut short.
   claim before Report.explain(ended, _) {
     last rounds.play(_, _, _, _, left) returned played
-      and (played.is_interrupted or ended.halted_by is not none or not left.has_changed())
+      and (played.is_interrupted
+        or ended.disruptions.halted_by is not none
+        or not left.has_changed())
   }
 
   // Exit codes 0 and 3 mean that the answer was current at the last look.
   claim if succeeds and (result == 0 or result == 3) {
-    last take_stock(_, _, _, watched, stock) returned _
-      and stock.standing is some(grade)
-      and watched.latest.confirms(grade.basis)
+    last take_stock(watch: watched) returned some(stock)
+      and watched.latest.confirms(stock.answer.basis)
   }
 
   // They also mean that the last look found it in place. Either its bytes are those that this run
@@ -80,34 +82,29 @@ pub fn to_the_end(assignment: Assignment) -> u8 {
   var problem = Problem(job, history.load(assignment.history_file()))
   var watch =
     Watch(assignment, shift.site, look, found is not none, problem.last_call(assignment.due))
-  first = rounds.play(assignment, shift, edit problem, if_current(found, look), edit watch)
-  var report = Report { record: Record { latest: first }, standing: first.last_published }
+  var record = Record {
+    latest: rounds.play(assignment, shift, edit problem, if_current(found, look), edit watch),
+  }
+
+  var finding: Finding? = none
   loop {
-    invariant report.recheck is none and report.record.names_own_routes()
+    invariant record.names_own_routes()
     invariant rounds.is_drawn_from(problem, job) and is_up_to_date(problem, job)
     invariant watch.last_call == problem.last_call(assignment.due)
     invariant last rounds.play(_, _, _, _, left) returned played
-      and played.is_interrupted == report.record.latest.is_interrupted
+      and played.is_interrupted == record.latest.is_interrupted
       and left.has_changed() == watch.has_changed()
 
     if assignment.stays_to_watch { keep_watching(assignment, edit watch) }
-    take_stock(assignment, shift, found, edit watch, edit report)
-    if report.record.latest.is_interrupted or report.halted_by is not none { break }
+    finding = take_stock(assignment, shift, found, record, edit watch)
+    if not calls_for_more(record.latest, watch) { break }
 
-    // Even after the last call, the rounds have to make up for an answer that they counted on.
-    if not watch.has_changed()
-        and (report.record.latest.counted_on is none or not watch.has_lost_answer()) {
-      break
-    }
-
-    has_new_inputs = watch.settle()
-    answer = if_current(report.standing, watch.assumed)
-    report.record.add(rounds.play(assignment, shift, edit problem, answer, edit watch))
-    if has_new_inputs { report.changes += 1 }
-    report.standing = report.record.latest.last_published
-    report.recheck = none
+    watch.settle()
+    answer = if_current(finding?.answer, watch.assumed)
+    record.add(rounds.play(assignment, shift, edit problem, answer, edit watch))
   }
 
+  report = Report { record, finding, disruptions: watch.disruptions }
   if report.warning() is some(warning) { io.print_error("warning: {warning}") }
 
   tasks.uncanceled(forever, () => {
@@ -118,6 +115,13 @@ pub fn to_the_end(assignment: Assignment) -> u8 {
   })
 
   report.exit_code()
+}
+
+fn calls_for_more(stint: Stint, watch: Watch) -> Bool {
+  if stint.is_interrupted or watch.is_halted() { return false }
+
+  // Even after the last call, the rounds have to make up for an answer that they counted on.
+  watch.has_changed() or (stint.counted_on is not none and watch.has_lost_answer())
 }
 
 spec fn is_up_to_date(problem: Problem, job: Job) -> Bool {
@@ -143,74 +147,68 @@ fn take_stock(
   assignment: Assignment,
   shift: Shift,
   found: Grade?,
+  record: Record,
   edit watch: Watch,
-  edit report: Report,
-) {
-  proved require report.recheck is none
-  claim if report.exit_code() is 0 | 3 {
-    report.standing is some(grade) and watch.latest.confirms(grade.basis)
-  }
-
-  claim if (old watch).has_changed() { watch.has_changed() }
-  claim watch.last_call == old watch.last_call
-  claim if report.standing is not none and report.halted_by is none {
-    Shift.published returned some(_)
-      or found is not none
-      or report.record.last_published() is not none
-  }
-
-  claim report.record.latest.is_interrupted == old report.record.latest.is_interrupted
-  claim report.record.last_published() == old report.record.last_published()
-  claim if report.exit_code() is 0 | 3 {
-    last Shift.published returned some(seen)
-      and (report.record.last_published()?.digest == seen.digest
+) -> Finding? {
+  claim if result is some(finding) and finding.status is :checked {
+    watch.latest.confirms(finding.answer.basis)
+      and last Shift.published returned some(seen)
+      and (record.last_published()?.digest == seen.digest
         or (last Invocation.run_for(checker, _) returned :exited(0)
           and checker.words == assignment.job.check
           and identical(checker.input, :file(shift.answer(), :read))))
   }
 
-  look_at_answer(shift, found, edit watch, edit report)
-  if tasks.is_canceled() or watch.has_changed() { return }
-
-  standing = report.standing
-  if standing is some(grade) and report.needs_recheck() {
-    verdict = watch.during(() => attempt.recheck(assignment, shift, grade.mode))
-    watch.look()
-    look_at_answer(shift, found, edit watch, edit report)
-
-    // The check says nothing of an answer that has taken this one's place.
-    if report.standing == grade { report.recheck = verdict } else { report.is_unconfirmed = true }
+  claim if (old watch).has_changed() { watch.has_changed() }
+  claim watch.last_call == old watch.last_call
+  claim if result is not none and not watch.is_halted() {
+    Shift.published returned some(_) or found is not none or record.last_published() is not none
   }
+
+  published = record.last_published()
+  first = try look_at_answer(shift, found, published, record.latest.last_published, edit watch)
+  if first.status is :checked or tasks.is_canceled() or watch.has_changed() { return first }
+
+  verdict = watch.during(() => attempt.recheck(assignment, shift, first.answer.mode))
+  watch.look()
+  var second = try look_at_answer(shift, found, published, first.answer, edit watch)
+  second.add_recheck(first.answer, verdict)
+  second
 }
 
 // Only the disk can say what's in place, since anyone may change the answer, and publishing may
-// fail and still take effect.
-fn look_at_answer(shift: Shift, found: Grade?, edit watch: Watch, edit report: Report) {
+// fail and still take effect. But a halted run has lost its shift, and has to go by `last_known`.
+fn look_at_answer(
+  shift: Shift,
+  found: Grade?,
+  published: Grade?,
+  last_known: Grade?,
+  edit watch: Watch,
+) -> Finding? {
   claim if (old watch).has_changed() { watch.has_changed() }
 
-  expected = report.record.last_published() else found
-  report.is_unconfirmed = false
-  if watch.halted_by is none {
-    report.standing = read_answer(shift, expected) catch e {
+  var answer = last_known, is_seen = false
+  if not watch.is_halted() {
+    expected = published else found
+    (answer, is_seen) = (read_answer(shift, expected), true) catch e {
       if e is ByHand(_) {
         watch.halt(:written_by_hand)
-        none
+        (none, false)
       } else {
         Log.line("warning: can't tell which answer is in place: {e}")
-        report.is_unconfirmed = true
-        expected.map(grade => Grade { ..grade, basis: Basis {} })
+        (expected.map(grade => with_unknown_basis(grade)), false)
       }
     }
 
     watch.look_at_shift()
   }
 
-  if watch.has_lost_answer() { report.standing = none }
-  report.was_removed = watch.was_removed
-  report.halted_by = watch.halted_by
-  report.is_from_earlier_run = report.record.last_published() is none and report.standing == found
-  report.judge_inputs(watch.latest)
+  if watch.has_lost_answer() { return none }
+  Finding(try answer, is_seen, watch.latest, found, published)
 }
+
+// An answer that can't be read may not be the expected one, so it isn't known to match any input.
+fn with_unknown_basis(expected: Grade) -> Grade { Grade { ..expected, basis: Basis {} } }
 
 fn read_answer(shift: Shift, expected: Grade?) -> Grade? {
   tasks.uncanceled(forever, () => {

@@ -22,6 +22,13 @@ pub table Upset    | text: Str {
   written_by_hand  | "the answer was written by hand"
 }
 
+// What has been done to a run from outside, at any time since it began.
+pub data Disruptions {
+  input_changes: Int = 0,  // Those that it has acted on.
+  was_answer_removed: Bool = false,
+  halted_by: Upset? = none,  // It ends the run, as a signal would.
+}
+
 pub type Watch {
   folder: Path,
   names: List<Text>,
@@ -32,13 +39,14 @@ pub type Watch {
   pub readonly assumed: Look,
   changed: List<Text> = [],  // The inputs that call for a new round.
   changed_at: MonotonicTime,
-  has_answer: Bool,                        // Any answer counts, even a stale one.
-  pub readonly was_removed: Bool = false,  // An answer was, at any time in the run.
-  is_removal_pending: Bool = false,        // That calls for a new round.
-  pub readonly halted_by: Upset? = none,   // It ends the run, as a signal would.
+  has_answer: Bool,                  // Any answer counts, even a stale one.
+  is_removal_pending: Bool = false,  // The answer's removal calls for a new round.
+  pub readonly disruptions: Disruptions = Disruptions {},
 }
   claim every method { @last_call <= old @last_call }
-  claim every method { @was_removed or not old @was_removed }
+  claim every method {
+    @disruptions.was_answer_removed or not old @disruptions.was_answer_removed
+  }
 
 pub fn Watch.new(
   assignment: Assignment,
@@ -65,14 +73,16 @@ pub fn Watch.bring_last_call_forward(edit self, to: Moment) { @last_call = min(@
 
 // The change to act on. It stays until `settle`, or for good if it has halted the run.
 pub fn Watch.upset(self) -> Upset? {
-  if @halted_by is not none { return @halted_by }
+  if @disruptions.halted_by is some(halt) { return halt }
   if not @changed.is_empty() { return :changed_inputs }
   if @is_removal_pending { :removed_answer } else { none }
 }
 
 pub fn Watch.has_changed(self) -> Bool { @upset() is not none }
 
-pub fn Watch.has_lost_answer(self) -> Bool { @was_removed and not @has_answer }
+pub fn Watch.is_halted(self) -> Bool { @disruptions.halted_by is not none }
+
+pub fn Watch.has_lost_answer(self) -> Bool { @disruptions.was_answer_removed and not @has_answer }
 
 // A signal doesn't cut it short, since the report rests on it.
 pub fn Watch.look(edit self) {
@@ -94,7 +104,7 @@ pub fn Watch.look_at_shift(edit self) {
   }
 
   if is_displaced { @halt(:displaced_folder) }
-  if @halted_by is none { @note_answer(has_answer) }
+  if not @is_halted() { @note_answer(has_answer) }
 }
 
 // Publishing has to call this too, or an answer could come and go between two looks.
@@ -105,7 +115,7 @@ pub fn Watch.note_answer(edit self, is_in_place: Bool) {
 
   if @has_answer and not is_in_place {
     io.print_error("warning: {Upset.removed_answer.text}")
-    @was_removed = true
+    @disruptions.was_answer_removed = true
     @changed_at = Clock.monotonic()
     if Clock.now() < @last_call { @is_removal_pending = true }
   }
@@ -114,9 +124,9 @@ pub fn Watch.note_answer(edit self, is_in_place: Bool) {
 }
 
 pub fn Watch.halt(edit self, upset: Upset) {
-  if @halted_by is not none { return }
+  if @is_halted() { return }
   io.print_error("warning: {upset.text}, so the run is ending")
-  @halted_by = upset
+  @disruptions.halted_by = upset
 }
 
 // Routes that are planned while an input is unreadable can never be current. So whatever that holds
@@ -144,8 +154,7 @@ pub fn Watch.stay(edit self) {
 }
 
 // Waits until the inputs are quiet, or until the last call, and then accepts them as they are.
-// Returns whether they had changed, and not just the answer.
-pub fn Watch.settle(edit self) -> Bool {
+pub fn Watch.settle(edit self) {
   claim before clock.sleep_until(until, _) { until == old @last_call }
   claim @last_call == old @last_call
 
@@ -154,14 +163,15 @@ pub fn Watch.settle(edit self) -> Bool {
     edit self,
     () => wait_until(last_call),
     watch => watch.look_until(now => {
-      now.halted_by is not none or Clock.monotonic() - now.changed_at >= quiet_time
+      now.is_halted() or Clock.monotonic() - now.changed_at >= quiet_time
     }),
   )
 
   if Clock.now() >= last_call or tasks.is_canceled() { @look() }
   @assume_latest()
   @is_removal_pending = false
-  not replace(edit @changed, []).is_empty()
+  if not @changed.is_empty() { @disruptions.input_changes += 1 }
+  @changed.clear()
 }
 
 fn wait_until(moment: Moment) { _ = clock.sleep_until(moment, process.clock_check_interval) }
@@ -183,7 +193,7 @@ fn Watch.take_in(edit self, take seen: Look) {
   claim @changed == old @changed or (last Clock.now returned now and now < @last_call)
 
   // The inputs may only seem to have changed because they went with the folder.
-  if @halted_by is not none {
+  if @is_halted() {
     @latest = seen
     return
   }
