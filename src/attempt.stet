@@ -7,7 +7,8 @@ import ./job { Mode, Name, Quality }
 import ./process { Exit, Invocation }
 import ./shift { ByHand, Digest, Grade, Shift }
 import ./span { Span }
-import ./watch { Upset, Watch }
+import ./upset { Upset }
+import ./watch { Watch }
 
 pub type Ending =
   | published(Grade)
@@ -27,13 +28,13 @@ pub data Attempt {
   ending: Ending,
 }
 
-// `watch` has just looked at the inputs. `has_answer` is whether the round counts on an answer.
+// `watch` has just looked at the inputs.
 pub fn make(
   assignment: Assignment,
   shift: Shift,
   mode: Mode,
   cutoff: Moment,
-  has_answer: Bool,
+  counts_on_answer: Bool,
   edit watch: Watch,
 ) -> Attempt {
   claim before Shift.publish(_, _) {
@@ -61,13 +62,13 @@ pub fn make(
   // after the check left no change to act on, and they're judged by that look.
   claim before Invocation.run_until(_, _, _) { Watch.begin_attempt returned _ }
   claim Watch.begin_attempt.calls.size == 1
-  claim before offer(given, _, grade, look, is_answered) {
+  claim before offer(given, _, grade, look, counted) {
     given.due == assignment.due
-      and is_answered == has_answer
+      and counted == counts_on_answer
       and last run_check returned :exited(0)
       and after run_check(_) returned _ { Watch.look returned _ }
       and last Watch.look(looked) returned _
-      and not looked.has_changed()
+      and not looked.is_upset()
       and identical(look, looked.latest)
       and last Watch.begin_attempt returned basis
       and identical(grade.basis, basis)
@@ -112,7 +113,7 @@ pub fn make(
   claim result.has_passed == (last run_check returned :exited(0))
   claim if result.ending is :outranked(_) { Shift.publish returned _ }
   claim if result.ending is :published(grade) {
-    has_published(grade.digest)
+    was_published(grade.digest)
       and if result.is_stopped_early {
         grade.is_stopped_early and mode.stopped_quality == grade.quality
       } else {
@@ -128,29 +129,29 @@ pub fn make(
   worth = worth_of_routes(mode, exit)
   is_stopped_early = worth is not none and exit is :out_of_time(_)
   as_checked = shift.stat_candidate() catch _ { none }
-  verdict: Exit? = if worth is not none and not watch.has_changed() {
+  verdict: Exit? = if worth is not none and not watch.is_upset() {
     watch.during(() => run_check(assignment, shift, mode.name, shift.candidate()))
   } else {
     none
   }
 
   // A failure gets this look too, since a change may have caused it.
-  if not watch.has_changed() { watch.look() }
+  if not watch.is_upset() { watch.look() }
   ending: Ending = match verdict {
     _ if watch.upset() is some(upset) => :overtaken(upset)
     none => :unfinished(exit)
     some(:exited(0)) if worth is some(quality) => {
       digest = shift.digest_candidate(as_checked)
       grade = Grade { mode: mode.name, quality, is_stopped_early, basis, digest }
-      offer(assignment, shift, grade, watch.latest, has_answer)
+      offer(assignment, shift, grade, watch.latest, counts_on_answer)
     } catch e {
-      if e is ByHand(_) { :overtaken(:written_by_hand) } else { :disk_failed("{e}") }
+      if e is ByHand(_) { :overtaken(:halted(:written_by_hand)) } else { :disk_failed("{e}") }
     }
     some(other) => :unchecked(other)
   }
 
   if ending is :published(_) | :outranked(_) { watch.note_answer(true) }
-  if ending is :overtaken(:written_by_hand) { watch.halt(:written_by_hand) }
+  if ending is :overtaken(:halted(:written_by_hand)) { watch.halt(:written_by_hand) }
 
   // A partial answer may have filled the disk.
   shift.discard_candidate() catch e { Log.line("warning: {e}") }
@@ -168,7 +169,7 @@ fn worth_of_routes(mode: Mode, exit: Exit) -> Quality? {
 
 // These routes were published, and not turned down for an answer that this run may not have
 // checked.
-pub spec fn has_published(digest: Digest) -> Bool {
+pub spec fn was_published(digest: Digest) -> Bool {
   any Shift.publish(_, offered) returned placing { placing.is_new and offered.digest == digest }
 }
 
@@ -219,7 +220,7 @@ fn offer(
   shift: Shift,
   grade: Grade,
   look: Look,
-  has_answer: Bool,
+  counts_on_answer: Bool,
 ) -> Ending {
   claim before Shift.publish(_, offered, judged) {
     identical(offered, grade) and identical(judged, look)
@@ -228,14 +229,14 @@ fn offer(
   // After the deadline, only a stale answer that the round counts as none is replaced.
   claim before Shift.publish(_) {
     Shift.published returned none
-      or (not has_answer
+      or (not counts_on_answer
         and any Shift.published returned some(was) { not look.confirms(was.basis) })
       or any Clock.now returned now { now <= assignment.due }
   }
 
   // The trucks may already have left with the published answer.
   if Clock.now() > assignment.due and shift.published() is some(standing) {
-    if has_answer or look.matches(standing.basis) { return :too_late }
+    if counts_on_answer or look.matches(standing.basis) { return :too_late }
   }
 
   placing = shift.publish(grade, look)
@@ -280,7 +281,7 @@ pub fn Attempt.describe(self) -> Text {
     :unfinished(:not_started(cause)) => "couldn't start: {cause}"
     :unfinished(exit) => "{describe_exit(exit)} after {took}"
     :unchecked(exit) => "finished in {took}, but the check {describe_verdict(exit)}"
-    :overtaken(upset) => "was discarded after {took}, because {upset.text}"
+    :overtaken(upset) => "was discarded after {took}, because {upset.describe()}"
     :too_late => "finished in {took}, but too late to replace the published answer"
     :outranked(_) => "finished in {took}, but its routes weren't both current and better"
     :disk_failed(cause) => "finished in {took}, but couldn't be published: {cause}"
@@ -293,7 +294,7 @@ fn describe_stopped_routes(ending: Ending) -> Text {
     :unfinished(_) => panic("a planner that gave routes has them checked")
     :unchecked(:exited(code)) => "but the check rejected what it printed, with code {code}"
     :unchecked(exit) => "but its routes were discarded: the check {describe_exit(exit)}"
-    :overtaken(upset) => "but its routes were discarded: {upset.text}"
+    :overtaken(upset) => "but its routes were discarded: {upset.describe()}"
     :too_late => "but its routes came too late to replace the published answer"
     :outranked(_) => "but its routes didn't improve on the published answer"
     :disk_failed(cause) => "but its routes couldn't be published: {cause}"

@@ -29,7 +29,7 @@ pub type Choice = fallback | better(Size)
 // How far a run has got.
 pub data Position {
   left: Duration,  // It's negative after the deadline.
-  held: Quality?,  // The quality of the published answer.
+  held: Quality?,  // The quality of the answer that the round counts on.
   untried: List<Size>,
   fallback_tries: Size,
 }
@@ -70,8 +70,8 @@ pub fn Problem.wrap_up_for(self, mode: Mode) -> Span {
 }
 
 // How long an attempt that starts now may run, unless it's the last resort.
-pub fn Problem.longest_limit(self, mode: Mode, left: Duration, has_answer: Bool) -> Duration {
-  if has_answer { left - @wrap_up_for(mode) } else { left - @wrap_up_for(mode) - @reserve() }
+pub fn Problem.longest_limit(self, mode: Mode, left: Duration, keeps_reserve: Bool) -> Duration {
+  if keeps_reserve { left - @wrap_up_for(mode) - @reserve() } else { left - @wrap_up_for(mode) }
 }
 
 // The last moment to start afresh, which is one wrap-up before the reserve.
@@ -96,21 +96,23 @@ pub fn Move.is_last_resort(self, position: Position) -> Bool {
   @choice is :fallback and @limit >= position.left
 }
 
-// Where an attempt leaves the run, apart from the time that it took.
+// Counts an attempt against its mode's tries.
+pub fn Position.spend_try(edit self, move: Move, outcome: Outcome) {
+  match move.choice {
+    :better(index) => @untried.retain(other => other != index)
+    :fallback if outcome is not :abandoned => @fallback_tries -= 1
+    // A fallback that has hung may well hang again, so it keeps only its last try.
+    :fallback => @fallback_tries = if move.is_last_resort(self) { 0 } else { 1 }
+  }
+
+  if outcome is :succeeded { @fallback_tries = 0 }
+}
+
+// Where a plan expects an attempt to leave the run, apart from the time that it takes.
 pub fn Problem.after(self, position: Position, move: Move, outcome: Outcome) -> Position {
   var next = position
-  match move.choice {
-    :better(index) => next.untried.retain(other => other != index)
-    :fallback if outcome is not :abandoned => next.fallback_tries -= 1
-    // A fallback that has hung may well hang again, so it keeps only its last try.
-    :fallback => next.fallback_tries = if move.is_last_resort(position) { 0 } else { 1 }
-  }
-
-  if outcome is :succeeded {
-    next.held = @contender(move.choice).mode.quality
-    next.fallback_tries = 0
-  }
-
+  next.spend_try(move, outcome)
+  if outcome is :succeeded { next.held = @contender(move.choice).mode.quality }
   next
 }
 
@@ -196,7 +198,8 @@ fn Problem.better_moves(self, position: Position) -> List<Move> {
 
 // An attempt is abandoned as late as it can be, or at the last moment when another mode still fits.
 fn Problem.moves_for(self, choice: Choice, position: Position, shortest: Span) -> List<Move> {
-  longest = @longest_limit(@contender(choice).mode, position.left, position.held is not none)
+  keeps_reserve = position.held is none
+  longest = @longest_limit(@contender(choice).mode, position.left, keeps_reserve)
   if longest < shortest { return [] }
 
   var found: List<Move> = [Move { choice, limit: longest }]

@@ -41,7 +41,7 @@ pub fn Stint.tries_of(self, mode: Mode) -> List<Attempt> {
 }
 
 pub spec fn Stint.names_own_routes(self) -> Bool {
-  if @last_published is some(grade) { attempt.has_published(grade.digest) } else { true }
+  if @last_published is some(grade) { attempt.was_published(grade.digest) } else { true }
 }
 
 pub spec fn Stint.has_tried_in_last_round(self, mode: Mode) -> Bool {

@@ -5,7 +5,7 @@ import ./job { Mode }
 import ./moves { Contender, Problem }
 import ./record { Record, Stint }
 import ./span { Span }
-import ./watch { Disruptions }
+import ./upset { Disruptions, Upset }
 import ./wording
 
 // A mode with more tries than this only has its last one described.
@@ -103,7 +103,10 @@ fn Report.upsets(self, has_fates: Bool) -> Text? {
 }
 
 fn Report.headline(self, top_quality: Int) -> Text {
-  if @disruptions.halted_by is some(upset) { return "The run was cut short: {upset.text}." }
+  if @disruptions.halted_by is some(cause) {
+    return "The run was cut short: {Upset.halted(cause).describe()}."
+  }
+
   finding = @finding else return "No answer was published."
   grade = finding.answer
   early: Str = if grade.is_stopped_early { ", stopped early" } else { "" }
@@ -164,20 +167,20 @@ fn find_obstacle(stint: Stint, problem: Problem, contender: Contender) -> Obstac
   if mode.name == problem.fallback.mode.name { return :already_answered }
 
   quickest = contender.forecast.quickest()
-  has_answer = stint.counted_on is not none
-  if problem.longest_limit(mode, stint.left_at_start, has_answer: true) < quickest {
+  keeps_reserve = stint.counted_on is none
+  if problem.longest_limit(mode, stint.left_at_start, keeps_reserve: false) < quickest {
     return :time_at_start
   }
 
-  if problem.longest_limit(mode, stint.left_at_start, has_answer) < quickest {
+  if problem.longest_limit(mode, stint.left_at_start, keeps_reserve) < quickest {
     return :reserve_at_start
   }
 
-  if problem.longest_limit(mode, stint.left_at_end, has_answer: true) < quickest {
+  if problem.longest_limit(mode, stint.left_at_end, keeps_reserve: false) < quickest {
     return :time_at_end
   }
 
-  if problem.longest_limit(mode, stint.left_at_end, has_answer) < quickest {
+  if problem.longest_limit(mode, stint.left_at_end, keeps_reserve) < quickest {
     return :reserve_at_end
   }
 

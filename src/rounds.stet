@@ -41,7 +41,7 @@ pub fn play(
 
   // Until there's an answer, each attempt is cut off in time to stop it and then run the fallback.
   claim before attempt.make(given, _, mode, cutoff, _, watching) {
-    is_answered = has_answer(answer) and not watching.has_lost_answer()
+    is_answered = has_had_answer(answer) and not watching.has_lost_answer()
     given.due == assignment.due
       and given.job == assignment.job
       and last wording.announce(_, planned, _, _) returned _
@@ -52,12 +52,12 @@ pub fn play(
   // is pending.
   claim before attempt.make(_, _, _, _, is_answered, watching) {
     (is_answered or answer is none or watching.disruptions.was_answer_removed)
-      and not watching.has_changed()
+      and not watching.is_upset()
   }
 
   // Each attempt is announced first, and one that starts without the reserve comes with a warning.
   claim before attempt.make(_, _, mode, _, _, watching) {
-    is_answered = has_answer(answer) and not watching.has_lost_answer()
+    is_answered = has_had_answer(answer) and not watching.has_lost_answer()
     last wording.announce(_, planned, announced, now) returned _
       and wording.announce.calls.size == attempt.make.calls.size + 1
       and last read_clock returned latest
@@ -70,13 +70,13 @@ pub fn play(
 
   // It only ends with no answer if it's interrupted, or if the fallback had the last word.
   claim result.is_interrupted
-    or watch.has_changed()
+    or watch.is_upset()
     or result.counted_on is not none
     or (last attempt.make(_, _, mode, _) returned _ and mode == assignment.job.fallback)
 
   // Nor does it give up while there's time for another round.
   claim result.is_interrupted
-    or watch.has_changed()
+    or watch.is_upset()
     or result.counted_on is not none
     or (last read_clock returned now
       and spare_micros(assignment, problem.fallback.forecast.allowance, now) <= 0)
@@ -95,7 +95,7 @@ pub fn play(
   // It only ends with an answer once each better mode has been tried in the last round, or has run
   // out of time.
   claim result.is_interrupted
-    or watch.has_changed()
+    or watch.is_upset()
     or (last read_clock returned now
       and result.left_at_end == assignment.due - now
       and result.leaves_nothing_in_reach(problem))
@@ -115,7 +115,7 @@ pub fn play(
     invariant watch.last_call == problem.last_call(assignment.due)
     invariant wording.announce.calls.size == attempt.make.calls.size
     invariant wording.announce_wait.calls.size == wait_for_next_round.calls.size
-    invariant if position.held is not none { has_answer(answer) }
+    invariant if position.held is not none { has_had_answer(answer) }
     invariant position.held is not none or answer is none or watch.disruptions.was_answer_removed
     invariant stint.names_own_routes()
     invariant (position.held is none) == (stint.counted_on is none)
@@ -137,7 +137,7 @@ pub fn play(
     }
 
     stint.is_interrupted = tasks.is_canceled() or watch.is_halted()
-    if stint.is_interrupted or watch.has_changed() { break }
+    if stint.is_interrupted or watch.is_upset() { break }
     if plan.next(problem, position) is some(next) {
       wording.announce(assignment, problem, next, now)
 
@@ -159,10 +159,12 @@ pub fn play(
       }
 
       stint.add(made, assignment.due - ended)
-      position = problem.after(position, next.move, made.outcome())
+      position.spend_try(next.move, made.outcome())
+
+      // It's not only a success that leaves an answer: routes may be stopped early, or outranked.
       position.held = stint.counted_on?.quality
     } else {
-      spare = problem.longest_limit(job.fallback, position.left, has_answer: false)
+      spare = problem.longest_limit(job.fallback, position.left, keeps_reserve: true)
       if position.held is not none or spare <= 0s { break }
       wording.announce_wait(assignment, min(next_wait, spare), now)
       watch.during(() => wait_for_next_round(next_wait, now + spare))
@@ -226,7 +228,7 @@ spec fn is_success(made: Attempt, job: Job) -> Bool {
 }
 
 // There was an answer to begin with, or one has been published.
-spec fn has_answer(first: Grade?) -> Bool { first is not none or Shift.publish returned _ }
+spec fn has_had_answer(first: Grade?) -> Bool { first is not none or Shift.publish returned _ }
 
 // It counts back from the deadline, so it holds however long the planning took. It takes the
 // wrap-up from the job, and shares no sums with the plan.

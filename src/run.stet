@@ -47,9 +47,7 @@ pub fn to_the_end(assignment: Assignment) -> u8 {
   // Unless it's interrupted, it doesn't end with rounds that a change cut short.
   claim before Report.explain(ended, _) {
     last rounds.play(_, _, _, _, left) returned played
-      and (played.is_interrupted
-        or ended.disruptions.halted_by is not none
-        or not left.has_changed())
+      and (played.is_interrupted or ended.disruptions.halted_by is not none or not left.is_upset())
   }
 
   // Exit codes 0 and 3 mean that the answer was current at the last look.
@@ -62,7 +60,7 @@ pub fn to_the_end(assignment: Assignment) -> u8 {
   // published, which it only does after the check, or the job's check has just passed it.
   claim if succeeds and (result == 0 or result == 3) {
     last Shift.published returned some(seen)
-      and (attempt.has_published(seen.digest)
+      and (attempt.was_published(seen.digest)
         or (last Invocation.run_for(checker, _) returned :exited(0)
           and checker.words == assignment.job.check
           and any Shift.open(_, _) returned opened {
@@ -93,7 +91,7 @@ pub fn to_the_end(assignment: Assignment) -> u8 {
     invariant watch.last_call == problem.last_call(assignment.due)
     invariant last rounds.play(_, _, _, _, left) returned played
       and played.is_interrupted == record.latest.is_interrupted
-      and left.has_changed() == watch.has_changed()
+      and left.is_upset() == watch.is_upset()
 
     if assignment.stays_to_watch { keep_watching(assignment, edit watch) }
     finding = take_stock(assignment, shift, found, record, edit watch)
@@ -121,7 +119,7 @@ fn calls_for_more(stint: Stint, watch: Watch) -> Bool {
   if stint.is_interrupted or watch.is_halted() { return false }
 
   // Even after the last call, the rounds have to make up for an answer that they counted on.
-  watch.has_changed() or (stint.counted_on is not none and watch.has_lost_answer())
+  watch.is_upset() or (stint.counted_on is not none and watch.has_lost_answer())
 }
 
 spec fn is_up_to_date(problem: Problem, job: Job) -> Bool {
@@ -133,11 +131,11 @@ spec fn is_up_to_date(problem: Problem, job: Job) -> Bool {
 }
 
 fn keep_watching(assignment: Assignment, edit watch: Watch) {
-  claim if (old watch).has_changed() { watch.has_changed() }
+  claim if (old watch).is_upset() { watch.is_upset() }
   claim watch.last_call == old watch.last_call
 
   now = Clock.now()
-  if now >= watch.last_call or watch.has_changed() or tasks.is_canceled() { return }
+  if now >= watch.last_call or watch.is_upset() or tasks.is_canceled() { return }
   wording.announce_watch(assignment, watch.last_call, now)
   watch.stay()
 }
@@ -159,7 +157,7 @@ fn take_stock(
           and identical(checker.input, :file(shift.answer(), :read))))
   }
 
-  claim if (old watch).has_changed() { watch.has_changed() }
+  claim if (old watch).is_upset() { watch.is_upset() }
   claim watch.last_call == old watch.last_call
   claim if result is not none and not watch.is_halted() {
     Shift.published returned some(_) or found is not none or record.last_published() is not none
@@ -167,7 +165,7 @@ fn take_stock(
 
   published = record.last_published()
   first = try look_at_answer(shift, found, published, record.latest.last_published, edit watch)
-  if first.status is :checked or tasks.is_canceled() or watch.has_changed() { return first }
+  if first.status is :checked or tasks.is_canceled() or watch.is_upset() { return first }
 
   verdict = watch.during(() => attempt.recheck(assignment, shift, first.answer.mode))
   watch.look()
@@ -185,7 +183,7 @@ fn look_at_answer(
   last_known: Grade?,
   edit watch: Watch,
 ) -> Finding? {
-  claim if (old watch).has_changed() { watch.has_changed() }
+  claim if (old watch).is_upset() { watch.is_upset() }
 
   var answer = last_known, is_seen = false
   if not watch.is_halted() {

@@ -28,10 +28,10 @@ pub fn shortlist(problem: Problem, position: Position) -> Position {
   }
 
   // Unless the fallback is down to its last try, it can go first and so free the reserve.
-  has_answer = position.held is not none or position.fallback_tries != 1
+  keeps_reserve = position.held is none and position.fallback_tries == 1
   ranked = position.untried.sorted_by(index => {
     contender = problem.better[index]
-    limit = problem.longest_limit(contender.mode, position.left, has_answer)
+    limit = problem.longest_limit(contender.mode, position.left, keeps_reserve)
     gain = F64(contender.mode.quality - (position.held else 0))
     -gain * contender.forecast.chance_within(limit)
   })
@@ -39,7 +39,7 @@ pub fn shortlist(problem: Problem, position: Position) -> Position {
   // Those that can't help go last, whatever the arithmetic on their chances gave.
   hopeful_first = ranked.sorted_by(index => {
     contender = problem.better[index]
-    limit = problem.longest_limit(contender.mode, position.left, has_answer)
+    limit = problem.longest_limit(contender.mode, position.left, keeps_reserve)
     not position.is_improved_by(contender.mode) or contender.forecast.quickest() > limit
   })
 

@@ -58,7 +58,7 @@ pub fn Site.is_displaced(self) -> Bool {
   not found.is_same_file(@identity) or io.real_path(@path) != @real_path
 }
 
-pub fn Site.has_answer(self) -> Bool { is_in_place("{@path}/answer") }
+pub fn Site.is_answer_in_place(self) -> Bool { is_in_place("{@path}/answer") }
 
 // A link that was made by hand may lead where this program isn't allowed to follow.
 fn is_in_place(answer: Path) -> Bool {

@@ -6,6 +6,7 @@ import ./assignment { Assignment }
 import ./inputs { Basis, Look }
 import ./process
 import ./shift { Site }
+import ./upset { Disruptions, Halt, Upset }
 
 // The pause between looks. After a look that took longer, it's that long, to leave the planner some
 // of the machine.
@@ -13,21 +14,6 @@ const look_interval = 500ms
 
 // How long the inputs have to stay the same before a new round.
 const quiet_time = 1s
-
-// What can cut an attempt short, besides its cutoff and a signal.
-pub table Upset    | text: Str {
-  changed_inputs   | "the inputs changed"
-  removed_answer   | "the answer was removed"
-  displaced_folder | "the shift's folder was moved, replaced or removed"
-  written_by_hand  | "the answer was written by hand"
-}
-
-// What has been done to a run from outside, at any time since it began.
-pub data Disruptions {
-  input_changes: Int = 0,  // Those that it has acted on.
-  was_answer_removed: Bool = false,
-  halted_by: Upset? = none,  // It ends the run, as a signal would.
-}
 
 pub type Watch {
   folder: Path,
@@ -37,9 +23,9 @@ pub type Watch {
   pub readonly latest: Look,
   // What the rounds take the inputs to hold. It ignores changes after the last call.
   pub readonly assumed: Look,
-  changed: List<Text> = [],  // The inputs that call for a new round.
-  changed_at: MonotonicTime,
-  has_answer: Bool,                  // Any answer counts, even a stale one.
+  changed_inputs: List<Text> = [],  // Those that call for a new round.
+  upset_at: MonotonicTime,
+  is_answer_in_place: Bool,          // Even a stale one counts.
   is_removal_pending: Bool = false,  // The answer's removal calls for a new round.
   pub readonly disruptions: Disruptions = Disruptions {},
 }
@@ -52,7 +38,7 @@ pub fn Watch.new(
   assignment: Assignment,
   site: Site,
   first: Look,
-  has_answer: Bool,
+  is_answer_in_place: Bool,
   last_call: Moment,
 ) -> Watch {
   claim result.last_call == last_call
@@ -64,8 +50,8 @@ pub fn Watch.new(
     last_call,
     latest: first,
     assumed: first,
-    changed_at: Clock.monotonic(),
-    has_answer,
+    upset_at: Clock.monotonic(),
+    is_answer_in_place,
   }
 }
 
@@ -73,16 +59,18 @@ pub fn Watch.bring_last_call_forward(edit self, to: Moment) { @last_call = min(@
 
 // The change to act on. It stays until `settle`, or for good if it has halted the run.
 pub fn Watch.upset(self) -> Upset? {
-  if @disruptions.halted_by is some(halt) { return halt }
-  if not @changed.is_empty() { return :changed_inputs }
+  if @disruptions.halted_by is some(halt) { return :halted(halt) }
+  if not @changed_inputs.is_empty() { return :changed_inputs }
   if @is_removal_pending { :removed_answer } else { none }
 }
 
-pub fn Watch.has_changed(self) -> Bool { @upset() is not none }
+pub fn Watch.is_upset(self) -> Bool { @upset() is not none }
 
 pub fn Watch.is_halted(self) -> Bool { @disruptions.halted_by is not none }
 
-pub fn Watch.has_lost_answer(self) -> Bool { @disruptions.was_answer_removed and not @has_answer }
+pub fn Watch.has_lost_answer(self) -> Bool {
+  @disruptions.was_answer_removed and not @is_answer_in_place
+}
 
 // A signal doesn't cut it short, since the report rests on it.
 pub fn Watch.look(edit self) {
@@ -96,15 +84,15 @@ pub fn Watch.look(edit self) {
 // A disk error shows nothing, and may well pass.
 pub fn Watch.look_at_shift(edit self) {
   // In this order, an answer that went with its folder isn't taken for one that was removed.
-  (has_answer, is_displaced) = tasks.uncanceled(
+  (is_answer_in_place, is_displaced) = tasks.uncanceled(
     forever,
-    () => (@site.has_answer(), @site.is_displaced()),
+    () => (@site.is_answer_in_place(), @site.is_displaced()),
   ) catch _ {
     return
   }
 
   if is_displaced { @halt(:displaced_folder) }
-  if not @is_halted() { @note_answer(has_answer) }
+  if not @is_halted() { @note_answer(is_answer_in_place) }
 }
 
 // Publishing has to call this too, or an answer could come and go between two looks.
@@ -113,20 +101,20 @@ pub fn Watch.note_answer(edit self, is_in_place: Bool) {
   claim @is_removal_pending == old @is_removal_pending
     or (last Clock.now returned now and now < @last_call)
 
-  if @has_answer and not is_in_place {
-    io.print_error("warning: {Upset.removed_answer.text}")
+  if @is_answer_in_place and not is_in_place {
+    io.print_error("warning: {Upset.removed_answer.describe()}")
     @disruptions.was_answer_removed = true
-    @changed_at = Clock.monotonic()
+    @upset_at = Clock.monotonic()
     if Clock.now() < @last_call { @is_removal_pending = true }
   }
 
-  @has_answer = is_in_place
+  @is_answer_in_place = is_in_place
 }
 
-pub fn Watch.halt(edit self, upset: Upset) {
+pub fn Watch.halt(edit self, cause: Halt) {
   if @is_halted() { return }
-  io.print_error("warning: {upset.text}, so the run is ending")
-  @disruptions.halted_by = upset
+  io.print_error("warning: {Upset.halted(cause).describe()}, so the run is ending")
+  @disruptions.halted_by = cause
 }
 
 // Routes that are planned while an input is unreadable can never be current. So whatever that holds
@@ -143,7 +131,7 @@ pub fn Watch.begin_attempt(edit self) -> Basis {
 
 // Keeps looking while `work` runs, and cancels it if there's a change to act on.
 pub fn Watch.during<R>(edit self, work: fn() -> R) -> R {
-  tasks.cancel_when_with(edit self, work, watch => watch.look_until(now => now.has_changed()))
+  tasks.cancel_when_with(edit self, work, watch => watch.look_until(now => now.is_upset()))
 }
 
 // Waits for a change to act on, or until the last call.
@@ -163,15 +151,15 @@ pub fn Watch.settle(edit self) {
     edit self,
     () => wait_until(last_call),
     watch => watch.look_until(now => {
-      now.is_halted() or Clock.monotonic() - now.changed_at >= quiet_time
+      now.is_halted() or Clock.monotonic() - now.upset_at >= quiet_time
     }),
   )
 
   if Clock.now() >= last_call or tasks.is_canceled() { @look() }
   @assume_latest()
   @is_removal_pending = false
-  if not @changed.is_empty() { @disruptions.input_changes += 1 }
-  @changed.clear()
+  if not @changed_inputs.is_empty() { @disruptions.input_changes += 1 }
+  @changed_inputs.clear()
 }
 
 fn wait_until(moment: Moment) { _ = clock.sleep_until(moment, process.clock_check_interval) }
@@ -190,7 +178,7 @@ fn Watch.look_until(edit self, is_done: fn(Watch) -> Bool) {
 
 fn Watch.take_in(edit self, take seen: Look) {
   // After the last call, a change stops no attempt and starts no round.
-  claim @changed == old @changed or (last Clock.now returned now and now < @last_call)
+  claim @changed_inputs == old @changed_inputs or (last Clock.now returned now and now < @last_call)
 
   // The inputs may only seem to have changed because they went with the folder.
   if @is_halted() {
@@ -211,13 +199,13 @@ fn Watch.take_in(edit self, take seen: Look) {
   @latest = seen
   if differing.is_empty() or Clock.now() >= @last_call { return }
 
-  unnamed = differing.filter(name => not @changed.has(name))
+  unnamed = differing.filter(name => not @changed_inputs.has(name))
   if not unnamed.is_empty() {
     io.print_error("warning: the inputs have changed: {unnamed.join(", ")}")
   }
 
-  @changed.append(unnamed)
-  @changed_at = Clock.monotonic()
+  @changed_inputs.append(unnamed)
+  @upset_at = Clock.monotonic()
   @assume_latest()
 }
 

@@ -12,7 +12,7 @@ pub fn forecasts(problem: Problem, left: Duration) -> Text {
   var rows: List<List<Text>> = [["mode", "quality", "quickest", "allowance", "chance in time"]]
   for contender in problem.best_first() {
     forecast = contender.forecast
-    longest = problem.longest_limit(contender.mode, left, has_answer: true)
+    longest = problem.longest_limit(contender.mode, left, keeps_reserve: false)
     rows.push([
       contender.mode.name,
       "{contender.mode.quality}",
