@@ -1,11 +1,13 @@
 // One attempt: run a mode, check its answer, and publish that.
 import exec
 import ./assignment { Assignment }
+import ./digest { Digest }
+import ./grade { Grade }
 import ./history { Outcome }
 import ./inputs { Look }
 import ./job { Mode, Name, Quality }
 import ./process { Exit, Invocation }
-import ./shift { ByHand, Digest, Grade, Shift }
+import ./shift { ByHand, Shift }
 import ./span { Span }
 import ./upset { Upset }
 import ./watch { Watch }

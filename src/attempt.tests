@@ -1,4 +1,4 @@
-import ./samples { stoppable }
+import ./samples { graded, stoppable }
 
 fn ended(ending: Ending, is_stopped_early: Bool) -> Attempt {
   mode = stoppable(exact: 80).better[1]
@@ -11,20 +11,20 @@ fn in_history(ending: Ending) -> Outcome? {
 }
 
 test in_history {
-  :published(Grade { mode: "rough", quality: 40 }) => :succeeded
-  :unfinished(:exited(9))                          => :failed
-  :unfinished(:killed(11))                         => :failed
-  :unfinished(:out_of_time(:exited(0)))            => :abandoned
-  :unfinished(:interrupted)                        => none
-  :unfinished(:not_started("no log"))              => none
-  :unchecked(:exited(1))                           => :failed
-  :unchecked(:out_of_time(:killed(9)))             => :failed
-  :unchecked(:interrupted)                         => none
-  :unchecked(:not_started("no log"))               => none
-  :overtaken(:changed_inputs)                      => none
-  :too_late                                        => none
-  :outranked(Grade { mode: "rough", quality: 40 }) => none
-  :disk_failed("full")                             => none
+  :published(graded("rough", 40))       => :succeeded
+  :unfinished(:exited(9))               => :failed
+  :unfinished(:killed(11))              => :failed
+  :unfinished(:out_of_time(:exited(0))) => :abandoned
+  :unfinished(:interrupted)             => none
+  :unfinished(:not_started("no log"))   => none
+  :unchecked(:exited(1))                => :failed
+  :unchecked(:out_of_time(:killed(9)))  => :failed
+  :unchecked(:interrupted)              => none
+  :unchecked(:not_started("no log"))    => none
+  :overtaken(:changed_inputs)           => none
+  :too_late                             => none
+  :outranked(graded("rough", 40))       => none
+  :disk_failed("full")                  => none
 }
 
 test "an attempt that was stopped early counts as abandoned, unless a change discarded it" (

@@ -1,7 +1,7 @@
 // The answer that a run's last look found, and how far the run can vouch for it.
+import ./grade { Grade }
 import ./inputs { Look }
 import ./process { Exit }
-import ./shift { Grade }
 
 // The exit code and the report's doubts both follow from this.
 pub type Status =

@@ -1,7 +1,8 @@
 import ./inputs { Input }
+import ./samples { graded }
 
-const rough = Grade { mode: "rough", quality: 40 }
-const tuned = Grade { mode: "tuned", quality: 70 }
+const rough = graded("rough", 40)
+const tuned = graded("tuned", 70)
 
 // The status of rough's routes, which no record of the inputs goes with.
 fn status_at_first(has_inputs: Bool, is_seen: Bool, published: Grade?) -> Status {

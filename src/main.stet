@@ -6,6 +6,7 @@ import sockets
 import unix { Stderr }
 import ./assignment { Assignment }
 import ./attempt
+import ./grade
 import ./history
 import ./inputs
 import ./job { Name }
@@ -53,7 +54,7 @@ fn show_plan(assignment: Assignment) -> u8 {
   look = inputs.first_look(assignment.folder, assignment.job.inputs)
   problem = Problem(assignment.job, history.load(assignment.history_file()))
   answer = shift.published_in(assignment.shift_folder(), assignment.job.modes())
-  held = shift.if_current(answer, look)?.quality
+  held = grade.if_current(answer, look)?.quality
   now = Clock.now()
   left = assignment.due - now
   Console.print(assignment.title())

@@ -1,8 +1,8 @@
 // What a run's rounds did. It knows nothing of what has become of their answer since.
 import ./attempt { Attempt }
+import ./grade { Grade }
 import ./job { Mode }
 import ./moves { Problem }
-import ./shift { Grade }
 import ./span { Span }
 
 // Its attempts, in order.

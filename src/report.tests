@@ -2,9 +2,9 @@
 import server/scenarios { run_command, write_file }
 import ./attempt { Attempt, Ending }
 import ./fake_dairy { Behavior, answer, attempted, behave, give_history, in_dairy }
+import ./grade { Grade }
 import ./job { Quality }
-import ./samples { dairy, dairy_json, past_runs, spotless, stoppable }
-import ./shift { Grade }
+import ./samples { dairy, dairy_json, graded, past_runs, spotless, stoppable }
 
 with scenarios
 
@@ -145,7 +145,7 @@ test "every mode above the answer gets a line, best first, and no other does" {
     (99, "exact"),
     (100, ""),
   )
-  grade = Grade { mode: "earlier", quality: Quality(quality) }
+  grade = graded("earlier", Quality(quality))
   stint = Stint { counted_on: grade, left_at_start: 0s, left_at_end: 0s }
   report = Report { ..report_on(stint), finding: none }
   explanation = report.explain(Problem(dairy(), []))
@@ -153,7 +153,7 @@ test "every mode above the answer gets a line, best first, and no other does" {
 }
 
 test "stopped routes are reported as such, and their own mode still gets a line" {
-  grade = Grade { mode: "exact", quality: 80, is_stopped_early: true }
+  grade = graded("exact", 80, is_stopped_early: true)
   report = report_on(Stint { counted_on: grade, left_at_start: 0s, left_at_end: 0s })
   [headline, line] = report.explain(Problem(dairy(), [])).lines() else panic("it has two lines")
   expect headline == "Published: exact, stopped early, quality 80 of 100."
@@ -162,9 +162,9 @@ test "stopped routes are reported as such, and their own mode still gets a line"
 
 // The exit code after publishing an answer with `left` to go.
 fn exit_code_after(had_answer: Bool, left: Duration) -> u8 {
-  earlier: Grade? = if had_answer { Grade { mode: "rough", quality: 40 } } else { none }
+  earlier: Grade? = if had_answer { graded("rough", 40) } else { none }
   var stint = Stint { counted_on: earlier, left_at_start: 1h, left_at_end: left }
-  ending: Ending = :published(Grade { mode: "tuned", quality: 70 })
+  ending: Ending = :published(graded("tuned", 70))
   stint.add(Attempt { mode: dairy().better[0], started: Moment.epoch(), took: 10m, ending }, left)
   report_on(stint).exit_code()
 }

@@ -4,12 +4,13 @@ import clock
 import tasks
 import ./assignment { Assignment }
 import ./attempt { Attempt }
+import ./grade { Grade }
 import ./job { Job, Mode }
 import ./moves { Position, Problem }
 import ./plan
 import ./process
 import ./record { Stint }
-import ./shift { Grade, Shift }
+import ./shift { Shift }
 import ./span { Span }
 import ./watch { Watch }
 import ./wording

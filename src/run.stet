@@ -6,6 +6,7 @@ import ./assignment { Assignment }
 import ./attempt
 import ./finding { Finding }
 import ./forecast { Forecast }
+import ./grade { Grade, if_current }
 import ./history { PastRun }
 import ./inputs { Basis }
 import ./job { Job }
@@ -14,7 +15,7 @@ import ./process { Invocation }
 import ./record { Record, Round, Stint }
 import ./report { Report }
 import ./rounds
-import ./shift { ByHand, Grade, Shift, if_current }
+import ./shift { ByHand, Shift }
 import ./span { WrittenSpan }
 import ./watch { Watch }
 import ./wording

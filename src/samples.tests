@@ -1,7 +1,8 @@
 // The job and the histories that tests share.
 import json
+import ./grade { Grade }
 import ./history { Outcome, PastRun }
-import ./job { Job, Mode, Quality }
+import ./job { Job, Mode, Name, Quality }
 import ./span { Span, WrittenSpan }
 
 pub const dairy_json = """
@@ -37,4 +38,9 @@ pub fn past_runs(mode: Str, outcome: Outcome, took: Span, count: Size = 1) -> Li
 // Thirty runs of each mode, which all succeeded and took as long as the job estimates.
 pub fn spotless() -> List<PastRun> {
   dairy_modes().flat_map(mode => past_runs(mode.name, :succeeded, mode.estimate.length, 30))
+}
+
+// For tests that never read the routes.
+pub fn graded(mode: Name, quality: Quality, is_stopped_early: Bool = false) -> Grade {
+  Grade { mode, quality, is_stopped_early, digest: 0 }
 }

@@ -1,40 +1,17 @@
 // A shift's folder, and the answer that's published there.
 //
-// `answer` is a link to a file named `checked.MODE.QUALITY.DIGEST`. So one rename publishes an
-// answer, its quality and the digest of its bytes together, and no crash can leave them
-// disagreeing. If the job has inputs, the name also ends in `.TAG`, and `inputs.TAG` records what
-// they held, so the same goes for that.
-//
-// Routes that were stopped early have passed the check too, but their name begins with `stopped`.
-// Older versions left out the digest, and had a longer tag.
-import codec
+// `answer` is a link to a checked file, whose name gives its quality, the digest of its bytes and
+// the record of its inputs. So one rename publishes them together, and no crash can leave them
+// disagreeing.
 import error
 import file_details
 import io
 import json
-import sha256
+import ./digest { Digest, digest_of }
+import ./file_names
+import ./grade { Grade }
 import ./inputs { Basis, Look }
-import ./job { Mode, Name, Quality }
-
-// The hex digits in a digest or a tag. With the longest name and quality, a file's name just fits
-// in 255 bytes.
-const hash_size = 12
-const older_tag_size = 26
-
-// The start of the SHA-256 of some routes.
-pub type Digest = Int where 0 <= it < 1 << (4 * hash_size)
-
-// Where an answer came from.
-pub data Grade {
-  mode: Name,
-  quality: Quality,
-  is_stopped_early: Bool = false,
-  basis: Basis = Basis {},
-  digest: Digest = 0,
-}
-
-// What a file's name says. Its grade has no basis or digest yet.
-data Label { grade: Grade, digest: Digest?, tag: Text? }
+import ./job { Mode, Name }
 
 // The answer isn't one that this program published.
 pub data ByHand { answer: Text }
@@ -154,21 +131,19 @@ pub fn published_in(path: Path, modes: [Mode], first_digest: Digest? = none) -> 
   // The answer has the bytes that its name says.
   claim if succeeds and result is some(found) {
     last digest_of(_) returned found.digest
-      and last parse_file_name(_) returned some(label)
+      and last file_names.parse(_) returned some(label)
       and (label.digest is none or label.digest == found.digest)
   }
 
   // Stopped routes stay so, and never take on their mode's full quality.
   claim if succeeds and result is some(found) {
-    last parse_file_name(_) returned some(parsed)
-      and found.is_stopped_early == parsed.grade.is_stopped_early
-      and (not found.is_stopped_early
-        or found.quality == parsed.grade.quality
-        or any mode in modes {
-          worth = mode.stopped_quality else parsed.grade.quality
-          mode.name == found.mode
-            and found.quality == if worth < mode.quality { worth } else { max(mode.quality - 1, 1) }
-        })
+    last file_names.parse(_) returned some(parsed)
+      and found.is_stopped_early == parsed.is_stopped_early
+      and (not found.is_stopped_early or found.quality == parsed.quality or any mode in modes {
+        worth = mode.stopped_quality else parsed.quality
+        mode.name == found.mode
+          and found.quality == if worth < mode.quality { worth } else { max(mode.quality - 1, 1) }
+      })
   }
 
   // Nor do they keep that mode from improving on them, unless it's worth just 1.
@@ -181,41 +156,30 @@ pub fn published_in(path: Path, modes: [Mode], first_digest: Digest? = none) -> 
   answer: Path = "{path}/answer"
   if not is_in_place(answer) { return none }
   target = file_details.link_target(answer) catch io.Error { reason: :invalid, .. } { [] }
-  label = parse_file_name(target) else fail ByHand { answer: answer.display() }
+  label = file_names.parse(target) else fail ByHand { answer: answer.display() }
 
   // `plan` takes no lock, so by now a run may have pointed the link at other routes.
   digest = digest_of("{path}/{target.utf8_lossy()}")
-  if (label.digest else first_digest) is some(expected) and digest != expected {
+  if label.expected_digest(first_digest) is some(expected) and digest != expected {
     fail ByHand { answer: answer.display() }
   }
 
   basis = if label.tag is some(tag) { read_basis(path, tag) } else { Basis {} }
-  Grade { ..label.grade, quality: label.grade.worth_today(modes), basis, digest }
-}
+  as_published = Grade {
+    mode: label.mode,
+    quality: label.quality,
+    is_stopped_early: label.is_stopped_early,
+    basis,
+    digest,
+  }
 
-fn digest_of(routes: Path) -> Digest {
-  parse_digest(inputs.fingerprint(routes).first_bytes(hash_size)) else panic("it's in hex")
-}
-
-// job.json may have changed since, and qualities from two versions of it can't be compared. So the
-// answer is worth what `modes` says, and the quality in its name only counts if that has gone.
-fn Grade.worth_today(self, modes: [Mode]) -> Quality {
-  mode = modes.first_where(other => other.name == @mode) else return @quality
-  if not @is_stopped_early { return mode.quality }
-  min(mode.stopped_quality else @quality, max(mode.quality - 1, 1))
-}
-
-// A stale answer counts as none.
-pub fn if_current(answer: Grade?, look: Look) -> Grade? {
-  claim result == if answer is some(grade) and look.confirms(grade.basis) { answer } else { none }
-
-  if look.matches((try answer).basis) { answer } else { none }
+  Grade { ..as_published, quality: as_published.worth_today(modes) }
 }
 
 // A lost record leaves the answer stale. A disk error fails, since it may pass, and current routes
 // would have been replaced meanwhile.
 fn read_basis(path: Path, tag: Str) -> Basis {
-  record = io.read_text("{path}/inputs.{tag}") catch io.Error {
+  record = io.read_text("{path}/{file_names.for_record(tag)}") catch io.Error {
     reason: :missing | :denied | :not_utf8,
     ..,
   } {
@@ -265,16 +229,6 @@ pub fn Shift.publish(self, grade: Grade, look: Look) -> Placing {
 // An earlier attempt may have made the link, and then failed to sync it.
 pub fn Shift.sync(self) { @folder.sync() }
 
-fn Grade.holds_against(self, rival: Grade, look: Look) -> Bool {
-  if look.matches(@basis) {
-    return @quality >= rival.quality or not look.matches(rival.basis)
-  }
-
-  // Stopped routes may be worse than the answer that their mode set out to improve on. A change
-  // that has made both stale doesn't make them any better.
-  rival.is_stopped_early and @quality >= rival.quality and look.finds_alike(@basis, rival.basis)
-}
-
 // Current routes are only ever replaced by better current ones.
 spec fn may_replace(new: Grade, was: Grade?, look: Look) -> Bool {
   if was is some(standing) and look.confirms(standing.basis) {
@@ -285,87 +239,38 @@ spec fn may_replace(new: Grade, was: Grade?, look: Look) -> Bool {
 }
 
 fn Shift.replace_answer(self, grade: Grade) {
-  if grade.tag() is some(tag) { @folder.save("inputs.{tag}", json.encode(grade.basis)) }
-  @rescue(grade.file_name())
-  @folder.rename("candidate", grade.file_name())
+  if file_names.tag_for(grade.basis) is some(tag) {
+    @folder.save(file_names.for_record(tag), json.encode(grade.basis))
+  }
+
+  name = file_names.for_routes(grade)
+  @rescue(name)
+  @folder.rename("candidate", name)
   @folder.remove("answer.new", durable: false)
-  file_details.make_symlink_below(@folder, "answer.new", grade.file_name())
+  file_details.make_symlink_below(@folder, "answer.new", name)
   @folder.rename("answer.new", "answer")
 }
 
 // Without this, each change to the inputs or fresh start would leave its routes on the disk.
 fn Shift.remove_outdated(self, answer: Grade) {
   for name in @folder.list_names() {
-    if not answer.supersedes(name) { continue }
+    if not file_names.is_superseded(name, answer) { continue }
     @rescue(name)
     @folder.remove(name, durable: false)
   }
 }
 
-// Whether a file is for other inputs, or has other routes of the same grade.
-fn Grade.supersedes(self, name: Str) -> Bool {
-  if @tag() is some(current) and tag_in(name) is some(tag) and tag != current { return true }
-  label = parse_file_name(name) else return false
-  label.grade == Grade { ..self, basis: Basis {}, digest: 0 } and name != @file_name()
-}
-
 // Routes may have been written by hand through a link that has since been moved aside. This gives
 // them a name that's never replaced or removed.
 fn Shift.rescue(self, name: Str) {
-  expected = parse_file_name(name)?.digest else return
+  expected = file_names.parse(name)?.expected_digest() else return
   digest = digest_of("{@site.path}/{name}") catch io.Error { reason: :missing | :denied, .. } {
     return
   }
 
   if digest == expected { return }
 
-  kept = "by-hand.{digest.hex(hash_size)}"
+  kept = file_names.for_handwritten(digest)
   @folder.rename(name, kept)
   Log.line("warning: {name} was written by hand, and has been kept as {kept}")
-}
-
-fn Grade.tag(self) -> Text? {
-  if @basis.fingerprints.is_empty() { return none }
-  codec.hex(sha256.sha256(json.encode(@basis))).first_bytes(hash_size)
-}
-
-fn Grade.file_name(self) -> Text {
-  kind: Str = if @is_stopped_early { "stopped" } else { "checked" }
-  name = "{kind}.{@mode}.{@quality}.{@digest.hex(hash_size)}"
-  if @tag() is some(tag) { "{name}.{tag}" } else { name }
-}
-
-// The tag of a checked file or a record.
-fn tag_in(name: Str) -> Text? {
-  tag = name.strip_prefix("inputs.") else return parse_file_name(name)?.tag
-  if is_hex(tag, hash_size) or is_hex(tag, older_tag_size) { tag } else { none }
-}
-
-fn is_hex(text: Str, size: Int) -> Bool { text.size == size and codec.from_hex(text) is not none }
-
-fn parse_digest(text: Str) -> Digest? {
-  if is_hex(text, hash_size) { Digest.of(try text.parse_digits(16)) } else { none }
-}
-
-fn parse_file_name(bytes: [u8]) -> Label? {
-  parts = (try bytes.utf8()).split('.').list()
-  [kind, mode, quality, ..] = parts else return none
-  if kind is not ("checked" | "stopped") { return none }
-  grade = Grade {
-    mode: try Name.of(mode),
-    quality: try Quality.of(try quality.to_int()),
-    is_stopped_early: kind == "stopped",
-  }
-
-  match parts[3..] {
-    [] => Label { grade, digest: none, tag: none }
-    [tag] if is_hex(tag, older_tag_size) => Label { grade, digest: none, tag }
-    [digest] => Label { grade, digest: try parse_digest(digest), tag: none }
-    [digest, tag] if is_hex(tag, hash_size) => Label {
-      grade,
-      digest: try parse_digest(digest),
-      tag,
-    }
-    else => none
-  }
 }

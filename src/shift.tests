@@ -1,6 +1,7 @@
 import system { FakeDisk }
 import ./inputs { Input }
-import ./samples { stoppable }
+import ./job { Quality }
+import ./samples { graded, stoppable }
 
 with Fs, Disk, FileInfo, FileControl = FakeDisk.new()
 
@@ -13,7 +14,7 @@ fn Shift.offer(self, routes: Str, grade: Grade, look: Look = Look {}) -> Placing
 // Each offer is a run of its own, whose answer is its quality in digits. These tests list no modes,
 // so an answer keeps the quality that it was published with.
 fn offer(quality: Quality) -> Quality {
-  Shift.open("monday", []).offer("{quality}", Grade { mode: "mode", quality }).answer.quality
+  Shift.open("monday", []).offer("{quality}", graded("mode", quality)).answer.quality
 }
 
 // Also checks that the answer is the one that its grade says it is.
@@ -58,7 +59,7 @@ test "an answer that someone wrote by hand is left alone" {
 
 test "removing the answer or its file starts the shift afresh" {
   _ = offer(100)
-  file = published_in("monday", [])?.file_name() else panic("there's an answer")
+  file = file_names.for_routes(published_in("monday", []) else panic("there's an answer"))
   io.remove("monday/{each("answer", file)}")
   expect offer(40) == 40 and standing() == 40
 }
@@ -82,16 +83,9 @@ test "an answer that's reported as published outlasts a power cut, even after a 
   _ = shift.publish(Grade { mode: "better", quality: 100, digest }, Look {}) catch _ {}
   Fs.failing_changes = []
 
-  reported = shift.offer("40", Grade { mode: "fallback", quality: 40 }).answer.quality
+  reported = shift.offer("40", graded("fallback", 40)).answer.quality
   Disk.restart(each(0..8))
   expect standing() == reported
-}
-
-test "a grade reads back from its file's name" (grade: Grade) {
-  name = grade.file_name()
-  label = parse_file_name(name) else panic("it reads back")
-  expect label.grade == Grade { ..grade, basis: Basis {}, digest: 0 }
-  expect label.digest == grade.digest and label.tag == grade.tag()
 }
 
 test "the longest name and the highest quality can be published" {
@@ -131,7 +125,7 @@ fn farms_are(farms: Str) -> Look {
 
 // Offers routes that were planned for some farms, at a time when there may be others.
 fn offer_for(planned_for: Str, quality: Quality, farms_now: Str) {
-  grade = Grade { mode: "mode", quality, basis: farms_are(planned_for).basis() }
+  grade = Grade { ..graded("mode", quality), basis: farms_are(planned_for).basis() }
   _ = Shift.open("monday", []).offer("{planned_for} {quality}", grade, farms_are(farms_now))
 }
 
@@ -177,7 +171,7 @@ test "no power cut or disk error parts an answer from the record of its inputs" 
 
 test "an answer whose record is lost matches no inputs" {
   offer_for("Ash", 70, "Ash")
-  tag = published_in("monday", [])?.tag() else panic("it has a record")
+  tag = file_names.tag_for(farms_are("Ash").basis()) else panic("it has a record")
   record = "monday/inputs.{tag}"
   match each("removed", "damaged", "private") {
     "removed" => io.remove("monday/inputs.{tag}")
@@ -199,7 +193,7 @@ test "routes for earlier inputs don't pile up" {
 
 // Publishes routes that say whether they were stopped early.
 fn offer_from(mode: Name, quality: Quality, is_stopped_early: Bool, look: Look = Look {}) {
-  grade = Grade { mode, quality, is_stopped_early, basis: look.basis() }
+  grade = Grade { ..graded(mode, quality, is_stopped_early), basis: look.basis() }
   _ = Shift.open("monday", []).offer("{is_stopped_early}", grade, look)
 }
 
@@ -254,7 +248,7 @@ test "stopped routes for earlier inputs don't pile up" {
 }
 
 test "any other bytes in the answer were written by hand" (published: Text, written: Text) {
-  grade = Grade { mode: "mode", quality: 40 }
+  grade = graded("mode", 40)
   _ = Shift.open("monday", []).offer(published, grade)
   io.save("monday/answer", written)
   if written == published {
@@ -305,7 +299,7 @@ test "it keeps the record of its inputs, and goes with that when it's replaced" 
 
 test "routes from earlier fresh starts don't pile up" {
   for text in ["Ash", "Elm", "Oak"] {
-    _ = Shift.open("monday", []).offer(text, Grade { mode: "mode", quality: 40 })
+    _ = Shift.open("monday", []).offer(text, graded("mode", 40))
     io.remove("monday/answer")
   }
 

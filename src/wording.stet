@@ -2,10 +2,10 @@
 import io
 import unicode
 import ./assignment { Assignment }
+import ./grade { Grade }
 import ./inputs { Look }
 import ./moves { Problem }
 import ./plan { Plan }
-import ./shift { Grade }
 import ./span { Span }
 
 pub fn forecasts(problem: Problem, left: Duration) -> Text {
