@@ -1,13 +1,14 @@
 // One attempt: run a mode, check its answer, and publish that.
 import exec
 import ./assignment { Assignment }
-import ./digest { Digest }
 import ./grade { Grade }
 import ./history { Outcome }
 import ./inputs { Look }
 import ./job { Mode, Name, Quality }
+import ./logs
+import ./lookup { ByHand }
 import ./process { Exit, Invocation }
-import ./shift { ByHand, Shift }
+import ./shift { Shift, was_published }
 import ./span { Span }
 import ./upset { Upset }
 import ./watch { Watch }
@@ -169,12 +170,6 @@ fn worth_of_routes(mode: Mode, exit: Exit) -> Quality? {
   }
 }
 
-// These routes were published, and not turned down for an answer that this run may not have
-// checked.
-pub spec fn was_published(digest: Digest) -> Bool {
-  any Shift.publish(_, offered) returned placing { placing.is_new and offered.digest == digest }
-}
-
 // Runs today's check on the published answer, which came from `mode`.
 pub fn recheck(assignment: Assignment, shift: Shift, mode: Name) -> Exit {
   claim before Invocation.run_for(_, limit) { limit == assignment.job.check_limit.length }
@@ -189,7 +184,7 @@ fn run_planner(assignment: Assignment, shift: Shift, mode: Mode, cutoff: Moment)
     words: assignment.job.command + mode.arguments,
     folder: assignment.folder,
     output: :file(shift.candidate(), :truncate),
-    error: log_stream(shift, mode.name),
+    error: logs.stream(shift.site, mode.name),
   }
 
   planner.run_until(cutoff, assignment.job.stop_grace.length)
@@ -200,21 +195,11 @@ fn run_check(assignment: Assignment, shift: Shift, mode: Name, routes: Path) -> 
     words: assignment.job.check,
     folder: assignment.folder,
     input: :file(routes, :read),
-    output: log_stream(shift, mode),
+    output: logs.stream(shift.site, mode),
     error: :same_as_output,
   }
 
   checker.run_for(assignment.job.check_limit.length)
-}
-
-// Routes matter more than a log. Each command asks afresh, since the last may have filled it.
-fn log_stream(shift: Shift, mode: Name) -> exec.Stdio {
-  shift.prepare_log(mode) catch e {
-    Log.line("warning: running without a log: {e}")
-    return :discard
-  }
-
-  :file(shift.log(mode), :append)
 }
 
 fn offer(

@@ -10,6 +10,7 @@ import ./grade
 import ./history
 import ./inputs
 import ./job { Name }
+import ./lookup
 import ./moves { Position, Problem }
 import ./output { ErrorQueue, OutputQueue, QueuedErrors, QueuedOutput }
 import ./plan
@@ -53,7 +54,7 @@ fn run_job(assignment: Assignment) -> u8 {
 fn show_plan(assignment: Assignment) -> u8 {
   look = inputs.first_look(assignment.folder, assignment.job.inputs)
   problem = Problem(assignment.job, history.load(assignment.history_file()))
-  answer = shift.published_in(assignment.shift_folder(), assignment.job.modes())
+  answer = lookup.published_in(assignment.shift_folder(), assignment.job.modes())
   held = grade.if_current(answer, look)?.quality
   now = Clock.now()
   left = assignment.due - now

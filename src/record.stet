@@ -3,6 +3,7 @@ import ./attempt { Attempt }
 import ./grade { Grade }
 import ./job { Mode }
 import ./moves { Problem }
+import ./shift
 import ./span { Span }
 
 // Its attempts, in order.
@@ -41,7 +42,7 @@ pub fn Stint.tries_of(self, mode: Mode) -> List<Attempt> {
 }
 
 pub spec fn Stint.names_own_routes(self) -> Bool {
-  if @last_published is some(grade) { attempt.was_published(grade.digest) } else { true }
+  if @last_published is some(grade) { shift.was_published(grade.digest) } else { true }
 }
 
 pub spec fn Stint.has_tried_in_last_round(self, mode: Mode) -> Bool {

@@ -10,12 +10,13 @@ import ./grade { Grade, if_current }
 import ./history { PastRun }
 import ./inputs { Basis }
 import ./job { Job }
+import ./lookup { ByHand }
 import ./moves { Problem }
 import ./process { Invocation }
 import ./record { Record, Round, Stint }
 import ./report { Report }
 import ./rounds
-import ./shift { ByHand, Shift }
+import ./shift { Shift, was_published }
 import ./span { WrittenSpan }
 import ./watch { Watch }
 import ./wording
@@ -61,7 +62,7 @@ pub fn to_the_end(assignment: Assignment) -> u8 {
   // published, which it only does after the check, or the job's check has just passed it.
   claim if succeeds and (result == 0 or result == 3) {
     last Shift.published returned some(seen)
-      and (attempt.was_published(seen.digest)
+      and (was_published(seen.digest)
         or (last Invocation.run_for(checker, _) returned :exited(0)
           and checker.words == assignment.job.check
           and any Shift.open(_, _) returned opened {
@@ -73,16 +74,15 @@ pub fn to_the_end(assignment: Assignment) -> u8 {
   process.require_program(job.command, assignment.folder)
   process.require_program(job.check, assignment.folder)
   look = inputs.first_look(assignment.folder, job.inputs)
-  var shift = Shift.open(assignment.shift_folder(), job.modes())
-  found = shift.first_look()
+  shift = Shift.open(assignment.shift_folder(), job.modes())
   Console.print(assignment.title())
-  wording.announce_staleness(found, look)
+  wording.announce_staleness(shift.found, look)
 
   var problem = Problem(job, history.load(assignment.history_file()))
   var watch =
-    Watch(assignment, shift.site, look, found is not none, problem.last_call(assignment.due))
+    Watch(assignment, shift.site, look, shift.found is not none, problem.last_call(assignment.due))
   var record = Record {
-    latest: rounds.play(assignment, shift, edit problem, if_current(found, look), edit watch),
+    latest: rounds.play(assignment, shift, edit problem, if_current(shift.found, look), edit watch),
   }
 
   var finding: Finding? = none
@@ -95,7 +95,7 @@ pub fn to_the_end(assignment: Assignment) -> u8 {
       and left.is_upset() == watch.is_upset()
 
     if assignment.stays_to_watch { keep_watching(assignment, edit watch) }
-    finding = take_stock(assignment, shift, found, record, edit watch)
+    finding = take_stock(assignment, shift, record, edit watch)
     if not calls_for_more(record.latest, watch) { break }
 
     watch.settle()
@@ -142,13 +142,7 @@ fn keep_watching(assignment: Assignment, edit watch: Watch) {
 }
 
 // Finds out what's in place, whether it's current, and if need be whether it passes today's check.
-fn take_stock(
-  assignment: Assignment,
-  shift: Shift,
-  found: Grade?,
-  record: Record,
-  edit watch: Watch,
-) -> Finding? {
+fn take_stock(assignment: Assignment, shift: Shift, record: Record, edit watch: Watch) -> Finding? {
   claim if result is some(finding) and finding.status is :checked {
     watch.latest.confirms(finding.answer.basis)
       and last Shift.published returned some(seen)
@@ -161,16 +155,18 @@ fn take_stock(
   claim if (old watch).is_upset() { watch.is_upset() }
   claim watch.last_call == old watch.last_call
   claim if result is not none and not watch.is_halted() {
-    Shift.published returned some(_) or found is not none or record.last_published() is not none
+    Shift.published returned some(_)
+      or shift.found is not none
+      or record.last_published() is not none
   }
 
   published = record.last_published()
-  first = try look_at_answer(shift, found, published, record.latest.last_published, edit watch)
+  first = try look_at_answer(shift, published, record.latest.last_published, edit watch)
   if first.status is :checked or tasks.is_canceled() or watch.is_upset() { return first }
 
   verdict = watch.during(() => attempt.recheck(assignment, shift, first.answer.mode))
   watch.look()
-  var second = try look_at_answer(shift, found, published, first.answer, edit watch)
+  var second = try look_at_answer(shift, published, first.answer, edit watch)
   second.add_recheck(first.answer, verdict)
   second
 }
@@ -179,7 +175,6 @@ fn take_stock(
 // fail and still take effect. But a halted run has lost its shift, and has to go by `last_known`.
 fn look_at_answer(
   shift: Shift,
-  found: Grade?,
   published: Grade?,
   last_known: Grade?,
   edit watch: Watch,
@@ -188,7 +183,7 @@ fn look_at_answer(
 
   var answer = last_known, is_seen = false
   if not watch.is_halted() {
-    expected = published else found
+    expected = published else shift.found
     (answer, is_seen) = (read_answer(shift, expected), true) catch e {
       if e is ByHand(_) {
         watch.halt(:written_by_hand)
@@ -203,7 +198,7 @@ fn look_at_answer(
   }
 
   if watch.has_lost_answer() { return none }
-  Finding(try answer, is_seen, watch.latest, found, published)
+  Finding(try answer, is_seen, watch.latest, shift.found, published)
 }
 
 // An answer that can't be read may not be the expected one, so it isn't known to match any input.

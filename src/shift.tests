@@ -1,6 +1,7 @@
 import system { FakeDisk }
-import ./inputs { Input }
-import ./job { Quality }
+import ./inputs { Basis, Input }
+import ./job { Name, Quality }
+import ./lookup { ByHand, published_in }
 import ./samples { graded, stoppable }
 
 with Fs, Disk, FileInfo, FileControl = FakeDisk.new()
@@ -283,8 +284,8 @@ fn publish_without_digest(name: Str) {
 test "an answer with no digest is trusted, but not if it changes during a run" {
   publish_without_digest("checked.mode.70")
   io.save("monday/answer", "edited before the run")
-  var shift = Shift.open("monday", [])
-  expect shift.first_look()?.quality == 70 and shift.published()?.quality == 70
+  shift = Shift.open("monday", [])
+  expect shift.found?.quality == 70 and shift.published()?.quality == 70
   io.save("monday/answer", "edited during it")
   expect shift.published() fails ByHand { .. }
 }

@@ -5,7 +5,7 @@ import tasks
 import ./assignment { Assignment }
 import ./inputs { Basis, Look }
 import ./process
-import ./shift { Site }
+import ./site { Site }
 import ./upset { Disruptions, Halt, Upset }
 
 // The pause between looks. After a look that took longer, it's that long, to leave the planner some
