@@ -1,35 +1,21 @@
 // One attempt: run a mode, check its answer, and publish that.
 import exec
 import ./assignment { Assignment }
+import ./digest { Digest }
+import ./ending { Attempt, Ending, Fate }
 import ./grade { Grade }
-import ./history { Outcome }
-import ./inputs { Look }
+import ./inputs { Basis, Look }
 import ./job { Mode, Name, Quality }
 import ./logs
 import ./lookup { ByHand }
 import ./process { Exit, Invocation }
 import ./shift { Shift, was_published }
-import ./span { Span }
+import ./span
 import ./upset { Upset }
 import ./watch { Watch }
 
-pub type Ending =
-  | published(Grade)
-  | unfinished(Exit)  // The planner didn't succeed.
-  | unchecked(Exit)   // The check didn't succeed.
-  | overtaken(Upset)
-  | too_late
-  | outranked(Grade)  // These routes are no better than the answer, or only it is current.
-  | disk_failed(Text)
-
-pub data Attempt {
-  mode: Mode,
-  started: Moment,
-  took: Span,                      // The planner's time alone.
-  is_stopped_early: Bool = false,  // The planner gave routes when it was stopped at its cutoff.
-  has_passed: Bool = false,        // The check passed its routes, whatever became of them.
-  ending: Ending,
-}
+// What a planner has left in the candidate.
+data Routes { mode: Name, quality: Quality, is_stopped_early: Bool, basis: Basis }
 
 // `watch` has just looked at the inputs.
 pub fn make(
@@ -106,18 +92,20 @@ pub fn make(
   }
 
   // Such routes are checked unless there's a change to act on, and never count as a finished run.
-  claim if mode.stopped_quality is not none and result.ending is not :overtaken(_) {
+  claim if mode.stopped_quality is not none
+      and result.ending is not :overtaken(_)
+      and result.fate() is not some(:discarded(_, _)) {
     after Invocation.run_until(_, _, _) returned :out_of_time(:exited(0)) { run_check called }
   }
 
   claim if result.outcome() is :succeeded { last Invocation.run_until returned :exited(0) }
 
   claim result.mode == mode
-  claim result.has_passed == (last run_check returned :exited(0))
-  claim if result.ending is :outranked(_) { Shift.publish returned _ }
-  claim if result.ending is :published(grade) {
+  claim result.has_passed() == (last run_check returned :exited(0))
+  claim if result.fate() is some(:outranked(_)) { Shift.publish returned _ }
+  claim if result.fate() is some(:published(grade)) {
     was_published(grade.digest)
-      and if result.is_stopped_early {
+      and if result.ending is :stopped(_) {
         grade.is_stopped_early and mode.stopped_quality == grade.quality
       } else {
         grade.quality >= mode.quality
@@ -129,44 +117,73 @@ pub fn make(
   began = Clock.monotonic()
   exit = watch.during(() => run_planner(assignment, shift, mode, cutoff))
   took = Clock.monotonic() - began
-  worth = worth_of_routes(mode, exit)
-  is_stopped_early = worth is not none and exit is :out_of_time(_)
-  as_checked = shift.stat_candidate() catch _ { none }
-  verdict: Exit? = if worth is not none and not watch.is_upset() {
-    watch.during(() => run_check(assignment, shift, mode.name, shift.candidate()))
+  ending: Ending = if routes_given(mode, exit, basis) is some(routes) {
+    fate = check_and_offer(assignment, shift, routes, counts_on_answer, edit watch)
+    if routes.is_stopped_early { :stopped(fate) } else { :finished(fate) }
+  } else if look_for_upset(edit watch) is some(upset) {
+    :overtaken(upset)
   } else {
-    none
+    :unfinished(exit)
   }
-
-  // A failure gets this look too, since a change may have caused it.
-  if not watch.is_upset() { watch.look() }
-  ending: Ending = match verdict {
-    _ if watch.upset() is some(upset) => :overtaken(upset)
-    none => :unfinished(exit)
-    some(:exited(0)) if worth is some(quality) => {
-      digest = shift.digest_candidate(as_checked)
-      grade = Grade { mode: mode.name, quality, is_stopped_early, basis, digest }
-      offer(assignment, shift, grade, watch.latest, counts_on_answer)
-    } catch e {
-      if e is ByHand(_) { :overtaken(:halted(:written_by_hand)) } else { :disk_failed("{e}") }
-    }
-    some(other) => :unchecked(other)
-  }
-
-  if ending is :published(_) | :outranked(_) { watch.note_answer(true) }
-  if ending is :overtaken(:halted(:written_by_hand)) { watch.halt(:written_by_hand) }
 
   // A partial answer may have filled the disk.
   shift.discard_candidate() catch e { Log.line("warning: {e}") }
-  Attempt { mode, started, took, is_stopped_early, has_passed: verdict is some(:exited(0)), ending }
+  Attempt { mode, started, took, ending }
 }
 
 // Returns none if what the planner printed has to be discarded.
-fn worth_of_routes(mode: Mode, exit: Exit) -> Quality? {
-  match exit {
-    :exited(0) => mode.quality
-    :out_of_time(:exited(0)) => mode.stopped_quality
-    else => none
+fn routes_given(mode: Mode, exit: Exit, take basis: Basis) -> Routes? {
+  (quality, is_stopped_early) = match exit {
+    :exited(0) => (mode.quality, false)
+    :out_of_time(:exited(0)) => (try mode.stopped_quality, true)
+    else => return none
+  }
+
+  Routes { mode: mode.name, quality, is_stopped_early, basis }
+}
+
+fn look_for_upset(edit watch: Watch) -> Upset? {
+  if not watch.is_upset() { watch.look() }
+  watch.upset()
+}
+
+fn check_and_offer(
+  assignment: Assignment,
+  shift: Shift,
+  routes: Routes,
+  counts_on_answer: Bool,
+  edit watch: Watch,
+) -> Fate {
+  if watch.upset() is some(upset) { return :discarded(upset, has_passed: false) }
+
+  as_checked = shift.stat_candidate() catch _ { none }
+  verdict = watch.during(() => run_check(assignment, shift, routes.mode, shift.candidate()))
+  has_passed = verdict is :exited(0)
+
+  // Routes that the check rejects get this look too, since a change may be the reason.
+  if look_for_upset(edit watch) is some(upset) { return :discarded(upset, has_passed) }
+  if not has_passed { return :unchecked(verdict) }
+
+  fate = {
+    grade = routes.graded(shift.digest_candidate(as_checked))
+    offer(assignment, shift, grade, watch.latest, counts_on_answer)
+  } catch e {
+    if e is not ByHand(_) { return :disk_failed("{e}") }
+    watch.halt(:written_by_hand)
+    return :discarded(:halted(:written_by_hand), has_passed)
+  }
+
+  if fate is :published(_) | :outranked(_) { watch.note_answer(true) }
+  fate
+}
+
+fn Routes.graded(self, digest: Digest) -> Grade {
+  Grade {
+    mode: @mode,
+    quality: @quality,
+    is_stopped_early: @is_stopped_early,
+    basis: @basis,
+    digest,
   }
 }
 
@@ -208,7 +225,7 @@ fn offer(
   grade: Grade,
   look: Look,
   counts_on_answer: Bool,
-) -> Ending {
+) -> Fate {
   claim before Shift.publish(_, offered, judged) {
     identical(offered, grade) and identical(judged, look)
   }
@@ -230,58 +247,33 @@ fn offer(
   if placing.is_new { :published(placing.answer) } else { :outranked(placing.answer) }
 }
 
-pub fn Attempt.outcome(self) -> Outcome {
-  // A success frees the reserve, and tells the forecasts how long the mode takes to finish.
-  claim (result is :succeeded) == (@ending is :published(_) and not @is_stopped_early)
-
-  match @ending {
-    _ if @is_stopped_early => :abandoned
-    :published(_) => :succeeded
-    :unfinished(:out_of_time(_) | :interrupted) | :overtaken(_) => :abandoned
-    :unfinished(_) | :unchecked(_) | :too_late | :outranked(_) | :disk_failed(_) => :failed
-  }
-}
-
-// Whether it says something about the mode, and not just about this machine or its operator.
-pub fn Attempt.belongs_in_history(self) -> Bool {
-  match @ending {
-    :overtaken(_) => false
-    _ if @is_stopped_early => true
-    :published(_) => true
-    :unfinished(exit) | :unchecked(exit) => not (exit is :interrupted | :not_started(_))
-    :too_late | :outranked(_) | :disk_failed(_) => false
-  }
-}
-
-pub fn Attempt.describe(self) -> Text {
-  took = span.describe(@took)
-  if @is_stopped_early {
-    return "was stopped after {took}, {describe_stopped_routes(@ending)}"
-  }
-
-  match @ending {
-    :published(_) => "finished in {took}, and passed the check"
-    :unfinished(:out_of_time(stopped)) if @mode.stopped_quality is not none => {
+pub fn describe(made: Attempt) -> Text {
+  took = span.describe(made.took)
+  match made.ending {
+    :unfinished(:out_of_time(stopped)) if made.mode.stopped_quality is not none => {
       "was abandoned after {took}, and its routes were discarded: it {describe_stop(stopped)}"
     }
     :unfinished(:out_of_time(_)) => "was abandoned after {took}"
     :unfinished(:not_started(cause)) => "couldn't start: {cause}"
     :unfinished(exit) => "{describe_exit(exit)} after {took}"
-    :unchecked(exit) => "finished in {took}, but the check {describe_verdict(exit)}"
-    :overtaken(upset) => "was discarded after {took}, because {upset.describe()}"
-    :too_late => "finished in {took}, but too late to replace the published answer"
-    :outranked(_) => "finished in {took}, but its routes weren't both current and better"
-    :disk_failed(cause) => "finished in {took}, but couldn't be published: {cause}"
+    :overtaken(upset) | :finished(:discarded(upset, _)) => {
+      "was discarded after {took}, because {upset.describe()}"
+    }
+    :finished(:published(_)) => "finished in {took}, and passed the check"
+    :finished(:unchecked(exit)) => "finished in {took}, but the check {describe_verdict(exit)}"
+    :finished(:too_late) => "finished in {took}, but too late to replace the published answer"
+    :finished(:outranked(_)) => "finished in {took}, but its routes weren't both current and better"
+    :finished(:disk_failed(cause)) => "finished in {took}, but couldn't be published: {cause}"
+    :stopped(fate) => "was stopped after {took}, {describe_stopped_routes(fate)}"
   }
 }
 
-fn describe_stopped_routes(ending: Ending) -> Text {
-  match ending {
+fn describe_stopped_routes(fate: Fate) -> Text {
+  match fate {
     :published(_) => "and its routes passed the check and were published"
-    :unfinished(_) => panic("a planner that gave routes has them checked")
     :unchecked(:exited(code)) => "but the check rejected what it printed, with code {code}"
     :unchecked(exit) => "but its routes were discarded: the check {describe_exit(exit)}"
-    :overtaken(upset) => "but its routes were discarded: {upset.describe()}"
+    :discarded(upset, _) => "but its routes were discarded: {upset.describe()}"
     :too_late => "but its routes came too late to replace the published answer"
     :outranked(_) => "but its routes didn't improve on the published answer"
     :disk_failed(cause) => "but its routes couldn't be published: {cause}"

@@ -1,5 +1,5 @@
 // What a run's rounds did. It knows nothing of what has become of their answer since.
-import ./attempt { Attempt }
+import ./ending { Attempt }
 import ./grade { Grade }
 import ./job { Mode }
 import ./moves { Problem }
@@ -22,7 +22,7 @@ pub data Stint {
 
 // Adds an attempt that ended with `left` to go.
 pub fn Stint.add(edit self, take made: Attempt, left: Duration) {
-  if made.ending is :published(grade) {
+  if made.fate() is some(:published(grade)) {
     if @counted_on is none and left < 0s { @late_by = -left }
     @counted_on = grade
     @last_published = grade
@@ -30,7 +30,7 @@ pub fn Stint.add(edit self, take made: Attempt, left: Duration) {
 
   // A change that's undone can make an answer current again, and publishing may fail and still take
   // effect.
-  if made.ending is :outranked(grade) { @counted_on = grade }
+  if made.fate() is some(:outranked(grade)) { @counted_on = grade }
 
   @rounds[@rounds.size - 1].push(made)
 }

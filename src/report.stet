@@ -132,14 +132,16 @@ fn Report.fate(self, problem: Problem, contender: Contender) -> Text {
       "went stale and were replaced"
     }
 
-    return "{made.describe()}, but its routes {loss}"
+    return "{attempt.describe(made)}, but its routes {loss}"
   }
 
   if tries.size > tries_to_list {
-    return "had {tries.size} tries, and the last {tries[tries.size - 1].describe()}"
+    return "had {tries.size} tries, and the last {attempt.describe(tries[tries.size - 1])}"
   }
 
-  if not tries.is_empty() { return tries.map(made => made.describe()).join("; then it ") }
+  if not tries.is_empty() {
+    return tries.map(made => attempt.describe(made)).join("; then it ")
+  }
 
   need = contender.forecast.quickest() + problem.wrap_up_for(contender.mode)
   needs = "wasn't tried: it needs at least {span.describe(need)}"

@@ -1,6 +1,6 @@
 // What the report says, compared with what happened on the simulated machine.
 import server/scenarios { run_command, write_file }
-import ./attempt { Attempt, Ending }
+import ./ending { Attempt, Ending }
 import ./fake_dairy { Behavior, answer, attempted, behave, give_history, in_dairy }
 import ./grade { Grade }
 import ./job { Quality }
@@ -164,7 +164,7 @@ test "stopped routes are reported as such, and their own mode still gets a line"
 fn exit_code_after(had_answer: Bool, left: Duration) -> u8 {
   earlier: Grade? = if had_answer { graded("rough", 40) } else { none }
   var stint = Stint { counted_on: earlier, left_at_start: 1h, left_at_end: left }
-  ending: Ending = :published(graded("tuned", 70))
+  ending: Ending = :finished(:published(graded("tuned", 70)))
   stint.add(Attempt { mode: dairy().better[0], started: Moment.epoch(), took: 10m, ending }, left)
   report_on(stint).exit_code()
 }

@@ -3,7 +3,8 @@
 import clock
 import tasks
 import ./assignment { Assignment }
-import ./attempt { Attempt }
+import ./attempt
+import ./ending { Attempt }
 import ./grade { Grade }
 import ./job { Job, Mode }
 import ./moves { Position, Problem }
@@ -153,8 +154,8 @@ pub fn play(
         edit watch,
       )
       ended = Clock.now()
-      Console.print("{assignment.time_of_day(ended)} {mode.name} {made.describe()}")
-      if mode == job.fallback and made.has_passed {
+      Console.print("{assignment.time_of_day(ended)} {mode.name} {attempt.describe(made)}")
+      if mode == job.fallback and made.has_passed() {
         problem.fallback.forecast.allow_for(made.took)
         watch.bring_last_call_forward(problem.last_call(assignment.due))
       }
@@ -225,7 +226,7 @@ pub spec fn is_from_success(allowance: Span, job: Job) -> Bool {
 }
 
 spec fn is_success(made: Attempt, job: Job) -> Bool {
-  made.mode == job.fallback and made.has_passed
+  made.mode == job.fallback and made.has_passed()
 }
 
 // There was an answer to begin with, or one has been published.
