@@ -8,13 +8,7 @@ const score_tolerance = 0.005
 // A mode is dependable if it has at least this chance of succeeding within its limit.
 const dependable_chance = 0.85
 
-pub table Reason    | text: Str {
-  too_slow          | "even the fallback seems too slow, but it's the best hope"
-  nothing_else_fits | "nothing better fits before the fallback's reserve"
-  secure_first      | "securing an answer first"
-  go_straight       | "going straight for a better answer, with the fallback in reserve"
-  improve           | "improving on the published answer"
-}
+pub type Reason = too_slow | nothing_else_fits | secure_first | go_straight | improve
 
 // Only the first move is fixed, since there's a new plan however that ends.
 pub data Plan { move: Move, reason: Reason, odds: Odds }

@@ -5,6 +5,8 @@ import ./fake_dairy { Behavior, answer, attempted, behave, give_history, in_dair
 import ./grade { Grade }
 import ./job { Quality }
 import ./samples { dairy, dairy_json, graded, past_runs, spotless, stoppable }
+import ./span
+import ./wording
 
 with scenarios
 
@@ -116,7 +118,7 @@ fn report_on(take stint: Stint) -> Report {
 // The exact mode's fate in a run that found no answer.
 fn exact_fate(left_at_start: Duration, left_at_end: Duration) -> Text {
   report = report_on(Stint { counted_on: none, left_at_start, left_at_end })
-  fate_in(report.explain(Problem(dairy(), [])), "exact")
+  fate_in(wording.explain(report, Problem(dairy(), [])), "exact")
     .replace("wasn't tried: ", "")
     .replace("it needs at least 20m14s, and ", "")
 }
@@ -132,7 +134,7 @@ test exact_fate {
 
 test "a mode with a stopped_quality is said to need time for both the stop and the check" {
   report = report_on(Stint { counted_on: none, left_at_start: 1218s, left_at_end: 0s })
-  expect fate_in(report.explain(Problem(stoppable(exact: 80), [])), "exact")
+  expect fate_in(wording.explain(report, Problem(stoppable(exact: 80), [])), "exact")
     == "wasn't tried: it needs at least 20m19s, and the run began with 20m18s left."
 }
 
@@ -148,14 +150,15 @@ test "every mode above the answer gets a line, best first, and no other does" {
   grade = graded("earlier", Quality(quality))
   stint = Stint { counted_on: grade, left_at_start: 0s, left_at_end: 0s }
   report = Report { ..report_on(stint), finding: none }
-  explanation = report.explain(Problem(dairy(), []))
+  explanation = wording.explain(report, Problem(dairy(), []))
   expect explanation.lines()[1..].map(line => line.trim().cut(' ').0).join(" ") == modes
 }
 
 test "stopped routes are reported as such, and their own mode still gets a line" {
   grade = graded("exact", 80, is_stopped_early: true)
   report = report_on(Stint { counted_on: grade, left_at_start: 0s, left_at_end: 0s })
-  [headline, line] = report.explain(Problem(dairy(), [])).lines() else panic("it has two lines")
+  [headline, line] =
+    wording.explain(report, Problem(dairy(), [])).lines() else panic("it has two lines")
   expect headline == "Published: exact, stopped early, quality 80 of 100."
   expect line.starts_with("  exact (100) ")
 }
@@ -173,10 +176,4 @@ test exit_code_after {
   false, 0s   => 0
   false, -1us => 3
   true, -1us  => 0
-}
-
-test time_left {
-  0s, 2350ms     => "no time left"
-  2290ms, 2350ms => "2.2s left"
-  2310ms, 2350ms => "slightly too little time left"
 }

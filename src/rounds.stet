@@ -154,7 +154,7 @@ pub fn play(
         edit watch,
       )
       ended = Clock.now()
-      Console.print("{assignment.time_of_day(ended)} {mode.name} {attempt.describe(made)}")
+      wording.announce_ending(assignment, made, ended)
       if mode == job.fallback and made.has_passed() {
         problem.fallback.forecast.allow_for(made.took)
         watch.bring_last_call_forward(problem.last_call(assignment.due))

@@ -1,6 +1,5 @@
 // A whole run: it takes the shift, makes its rounds of attempts, again after each change to the
 // inputs or removal of the answer, and reports how they went.
-import io
 import tasks
 import ./assignment { Assignment }
 import ./attempt
@@ -47,7 +46,7 @@ pub fn to_the_end(assignment: Assignment) -> u8 {
   }
 
   // Unless it's interrupted, it doesn't end with rounds that a change cut short.
-  claim before Report.explain(ended, _) {
+  claim before wording.explain(ended, _) {
     last rounds.play(_, _, _, _, left) returned played
       and (played.is_interrupted or ended.disruptions.halted_by is not none or not left.is_upset())
   }
@@ -104,10 +103,10 @@ pub fn to_the_end(assignment: Assignment) -> u8 {
   }
 
   report = Report { record, finding, disruptions: watch.disruptions }
-  if report.warning() is some(warning) { io.print_error("warning: {warning}") }
+  wording.announce_doubt(report)
 
   tasks.uncanceled(forever, () => {
-    conclude(assignment, shift, report.explain(problem))
+    conclude(assignment, shift, wording.explain(report, problem))
 
     // This comes last because it may have to wait for other runs.
     remember(assignment, report.record.rounds())

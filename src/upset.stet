@@ -12,12 +12,3 @@ pub data Disruptions {
   was_answer_removed: Bool = false,
   halted_by: Halt? = none,
 }
-
-pub fn Upset.describe(self) -> Text {
-  match self {
-    :changed_inputs => "the inputs changed"
-    :removed_answer => "the answer was removed"
-    :halted(:displaced_folder) => "the shift's folder was moved, replaced or removed"
-    :halted(:written_by_hand) => "the answer was written by hand"
-  }
-}

@@ -1,12 +1,12 @@
 // Keeps an eye on the inputs and the shift during a run, and decides which changes it acts on.
 import clock
-import io
 import tasks
 import ./assignment { Assignment }
 import ./inputs { Basis, Look }
 import ./process
 import ./site { Site }
 import ./upset { Disruptions, Halt, Upset }
+import ./wording
 
 // The pause between looks. After a look that took longer, it's that long, to leave the planner some
 // of the machine.
@@ -102,7 +102,7 @@ pub fn Watch.note_answer(edit self, is_in_place: Bool) {
     or (last Clock.now returned now and now < @last_call)
 
   if @is_answer_in_place and not is_in_place {
-    io.print_error("warning: {Upset.removed_answer.describe()}")
+    wording.announce_removal()
     @disruptions.was_answer_removed = true
     @upset_at = Clock.monotonic()
     if Clock.now() < @last_call { @is_removal_pending = true }
@@ -113,7 +113,7 @@ pub fn Watch.note_answer(edit self, is_in_place: Bool) {
 
 pub fn Watch.halt(edit self, cause: Halt) {
   if @is_halted() { return }
-  io.print_error("warning: {Upset.halted(cause).describe()}, so the run is ending")
+  wording.announce_halt(cause)
   @disruptions.halted_by = cause
 }
 
@@ -191,7 +191,7 @@ fn Watch.take_in(edit self, take seen: Look) {
     match input.reading {
       :holds(_) => if input != @assumed.inputs[at] { differing.push_unique(input.name) }
       :unreadable(cause) => if @latest.inputs[at].reading is :holds(_) {
-        io.print_error("warning: can't read an input: {cause}")
+        wording.announce_unreadable(cause)
       }
     }
   }
@@ -200,10 +200,7 @@ fn Watch.take_in(edit self, take seen: Look) {
   if differing.is_empty() or Clock.now() >= @last_call { return }
 
   unnamed = differing.filter(name => not @changed_inputs.has(name))
-  if not unnamed.is_empty() {
-    io.print_error("warning: the inputs have changed: {unnamed.join(", ")}")
-  }
-
+  if not unnamed.is_empty() { wording.announce_changes(unnamed) }
   @changed_inputs.append(unnamed)
   @upset_at = Clock.monotonic()
   @assume_latest()

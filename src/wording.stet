@@ -1,12 +1,22 @@
-// Puts forecasts and plans into words.
+// What a run says: here as it goes, and in the parts how things ended. Only trouble with a file is
+// worded elsewhere, where it's met.
+part wording_of_endings, wording_of_report
+
+import exec
 import io
 import unicode
 import ./assignment { Assignment }
+import ./ending { Attempt, Fate }
+import ./finding { Status }
 import ./grade { Grade }
 import ./inputs { Look }
-import ./moves { Problem }
-import ./plan { Plan }
+import ./moves { Contender, Problem }
+import ./plan { Plan, Reason }
+import ./process { Exit }
+import ./record { Record }
+import ./report { Report, find_obstacle }
 import ./span { Span }
+import ./upset { Disruptions, Halt, Upset }
 
 pub fn forecasts(problem: Problem, left: Duration) -> Text {
   var rows: List<List<Text>> = [["mode", "quality", "quickest", "allowance", "chance in time"]]
@@ -34,11 +44,15 @@ pub fn announce(assignment: Assignment, problem: Problem, plan: Plan, now: Momen
     io.print_error("warning: {too_slow(problem, assignment.due - now)}")
   }
 
-  Console.print("{assignment.time_of_day(now)} {name}: {plan.reason.text}")
+  Console.print("{assignment.time_of_day(now)} {name}: {describe_reason(plan.reason)}")
   cutoff = assignment.time_of_day(now + plan.move.limit)
   odds =
     "expected quality {plan.odds.quality.to_fixed(1)}, risk of a miss {percent(plan.odds.miss)}"
   Console.print("         to be abandoned at {cutoff}; {odds}")
+}
+
+pub fn announce_ending(assignment: Assignment, made: Attempt, now: Moment) {
+  Console.print("{assignment.time_of_day(now)} {made.mode.name} {describe_attempt(made)}")
 }
 
 // Warns of a wait that begins at `now`.
@@ -56,6 +70,18 @@ pub fn announce_watch(assignment: Assignment, last_call: Moment, now: Moment) {
   )
 }
 
+pub fn announce_changes(inputs: [Text]) {
+  io.print_error("warning: the inputs have changed: {inputs.join(", ")}")
+}
+
+pub fn announce_unreadable(cause: Str) { io.print_error("warning: can't read an input: {cause}") }
+
+pub fn announce_removal() { io.print_error("warning: {describe_upset(:removed_answer)}") }
+
+pub fn announce_halt(cause: Halt) {
+  io.print_error("warning: {describe_upset(:halted(cause))}, so the run is ending")
+}
+
 // Says so if the answer is stale.
 pub fn announce_staleness(answer: Grade?, look: Look) {
   grade = answer else return
@@ -63,7 +89,15 @@ pub fn announce_staleness(answer: Grade?, look: Look) {
   if not names.is_empty() { Console.print("The published answer is {staleness(names)}.") }
 }
 
-pub fn staleness(inputs: [Text]) -> Text { "stale: it isn't known to match {inputs.join(", ")}" }
+fn staleness(inputs: [Text]) -> Text { "stale: it isn't known to match {inputs.join(", ")}" }
+
+table describe_reason(reason: Reason) -> Str {
+  :too_slow          => "even the fallback seems too slow, but it's the best hope"
+  :nothing_else_fits => "nothing better fits before the fallback's reserve"
+  :secure_first      => "securing an answer first"
+  :go_straight       => "going straight for a better answer, with the fallback in reserve"
+  :improve           => "improving on the published answer"
+}
 
 fn too_slow(problem: Problem, left: Duration) -> Text {
   shortage = if left < 0s {
