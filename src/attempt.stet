@@ -24,9 +24,55 @@ pub fn make(
   counts_on_answer: Bool,
   edit watch: Watch,
 ) -> Attempt {
-  claim before Shift.publish(_, _) {
-    last run_planner returned :exited(0) | :out_of_time(:exited(0))
+  claim Watch.begin_attempt.calls.size == 1
+    and Invocation.run_until.calls.size <= 1
+    and Invocation.run_for.calls.size <= 1
+
+  // The planner starts once the inputs are noted, on a new file, with this cutoff and the job's
+  // grace.
+  claim before Invocation.run_until(_, until, grace) {
+    Watch.begin_attempt returned _
+      and Shift.prepare_candidate returned _
+      and until == cutoff
+      and grace == assignment.job.stop_grace.length
+  }
+
+  // The check starts once the file's state is noted, with the job's limit. Only a mode with a
+  // stopped_quality, whose wrap-up allows for it, is checked after a stop.
+  claim before Invocation.run_for(_, limit) {
+    Shift.stat_candidate called
+      and limit == assignment.job.check_limit.length
+      and last Invocation.run_until returned exit
+      and (exit is :exited(0)
+        or (exit is :out_of_time(:exited(0)) and mode.stopped_quality is not none))
+  }
+
+  // Such a mode's stopped routes are always checked, unless an upset discards them.
+  claim if mode.stopped_quality is not none and result.fate() is not some(:discarded(_, _)) {
+    after Invocation.run_until(_, _, _) returned :out_of_time(:exited(0)) { run_check called }
+  }
+
+  // Routes are only offered if a look after the check left no upset, and are judged by that look.
+  claim never uses Shift.publish except [offer]
+  claim before offer(given, _, _, look, counted) {
+    given.due == assignment.due
+      and counted == counts_on_answer
       and last run_check returned :exited(0)
+      and after run_check(_) returned _ { Watch.look returned _ }
+      and last Watch.look(looked) returned _
+      and not looked.is_upset()
+      and identical(look, looked.latest)
+  }
+
+  // They carry what the inputs held before the planner started, and the digest of a file that was
+  // as it had been before the check.
+  claim before offer(_, _, grade) {
+    last Watch.begin_attempt returned basis
+      and identical(grade.basis, basis)
+      and last Shift.digest_candidate(_, checked) returned digest
+      and grade.digest == digest
+      and (checked is none or last Shift.stat_candidate returned checked)
+      and Shift.stat_candidate.calls.size == 1
   }
 
   // What's published is this mode's output, under its own grade, and the job's check has read it.
@@ -45,61 +91,9 @@ pub fn make(
       and identical(checker.input, :file(shift.candidate(), :read))
   }
 
-  // Routes carry what the inputs held before the planner started. They're only offered if a look
-  // after the check left no change to act on, and they're judged by that look.
-  claim before Invocation.run_until(_, _, _) { Watch.begin_attempt returned _ }
-  claim Watch.begin_attempt.calls.size == 1
-  claim before offer(given, _, grade, look, counted) {
-    given.due == assignment.due
-      and counted == counts_on_answer
-      and last run_check returned :exited(0)
-      and after run_check(_) returned _ { Watch.look returned _ }
-      and last Watch.look(looked) returned _
-      and not looked.is_upset()
-      and identical(look, looked.latest)
-      and last Watch.begin_attempt returned basis
-      and identical(grade.basis, basis)
-  }
-
-  // They also carry the digest of a file that was as it had been before the check.
-  claim before run_check(_) { Shift.stat_candidate called }
-  claim before offer(_, _, grade) {
-    last Shift.digest_candidate(_, checked) returned digest
-      and grade.digest == digest
-      and (checked is none or last Shift.stat_candidate returned checked)
-      and Shift.stat_candidate.calls.size == 1
-  }
-
-  claim never uses Shift.publish except [offer]
-
-  claim before Invocation.run_until(_, _, _) { Shift.prepare_candidate returned _ }
-
-  // The planner gets this cutoff, and stopping or checking it gets no longer than the job allows.
-  claim before Invocation.run_until(_, until, grace) {
-    until == cutoff and grace == assignment.job.stop_grace.length
-  }
-
-  claim before Invocation.run_for(_, limit) { limit == assignment.job.check_limit.length }
-  claim Invocation.run_until.calls.size <= 1 and Invocation.run_for.calls.size <= 1
-
-  // Only a mode with a stopped_quality, whose wrap-up allows for it, is checked after a stop.
-  claim before Invocation.run_for(_, _) {
-    last Invocation.run_until returned exit
-      and (exit is :exited(0)
-        or (exit is :out_of_time(:exited(0)) and mode.stopped_quality is not none))
-  }
-
-  // Such routes are checked unless there's a change to act on, and never count as a finished run.
-  claim if mode.stopped_quality is not none
-      and result.ending is not :overtaken(_)
-      and result.fate() is not some(:discarded(_, _)) {
-    after Invocation.run_until(_, _, _) returned :out_of_time(:exited(0)) { run_check called }
-  }
-
+  // The result tells what happened.
+  claim result.mode == mode and result.has_passed() == (last run_check returned :exited(0))
   claim if result.outcome() is :succeeded { last Invocation.run_until returned :exited(0) }
-
-  claim result.mode == mode
-  claim result.has_passed() == (last run_check returned :exited(0))
   claim if result.fate() is some(:outranked(_)) { Shift.publish returned _ }
   claim if result.fate() is some(:published(grade)) {
     was_published(grade.digest)

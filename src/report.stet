@@ -17,6 +17,8 @@ pub type Obstacle =
   | out_of_tries
 
 pub fn Report.exit_code(self) -> u8 {
+  claim if result == 0 or result == 3 { @finding is some(found) and found.status is :checked }
+
   if @disruptions.halted_by is not none { return 1 }
   finding = @finding else return 1
   match finding.status {

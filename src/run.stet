@@ -144,7 +144,10 @@ fn keep_watching(assignment: Assignment, edit watch: Watch) {
 fn take_stock(assignment: Assignment, shift: Shift, record: Record, edit watch: Watch) -> Finding? {
   claim if result is some(finding) and finding.status is :checked {
     watch.latest.confirms(finding.answer.basis)
-      and last Shift.published returned some(seen)
+  }
+
+  claim if result is some(finding) and finding.status is :checked {
+    last Shift.published returned some(seen)
       and (record.last_published()?.digest == seen.digest
         or (last Invocation.run_for(checker, _) returned :exited(0)
           and checker.words == assignment.job.check
