@@ -58,6 +58,15 @@ for command in run_job plan_job; do
   [ ! -e mine/ran ] || fail "a planner ran"
 done
 
+echo "Routes that are written over the answer are kept, even if that's then removed."
+make_job rescued "$(meddler '
+  [ -e done ] || { touch done; echo my own routes > shifts/s/answer; rm shifts/s/answer; exit 1; }
+  echo exact routes')"
+run_job 0 1h
+expect_text err by-hand.ba83d043d481
+[ "$(cat rescued/shifts/s/by-hand.ba83d043d481)" = "my own routes" ] || fail "my routes were lost"
+expect_answer "exact routes"
+
 echo "An edit between runs is found though it keeps the size and the time, and an input has changed."
 make_job edited 'echo $1 routes' inputs='"farms"'
 run_job 0 1h

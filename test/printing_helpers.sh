@@ -58,3 +58,10 @@ run_job 0 7s
 expect_answer "rough routes"
 expect_helper_gone
 expect_text out "exact (100) was abandoned after"
+
+echo "A cutoff that comes while a finished planner's helper is waited for abandons the attempt."
+make_job overdue "$(by_mode 'echo rough routes' 'echo exact routes; sleep 1.7; sleep 60 &')" \
+  has_exact=true exact_estimate=500ms stop_grace=2s
+run_job 0 5s
+expect_answer "rough routes"
+expect_in_report "  exact (100) was abandoned after .*"

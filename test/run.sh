@@ -50,6 +50,7 @@ run_job 0 1m
 expect_helper_gone
 expect_answer "rough routes"
 expect_text out "but the check took too long"
+expect_in_report "  exact (100) .* but the check took too long\."
 
 echo "A planner that's killed by a signal isn't published, and its output is removed."
 make_proven_job killed "$working; $(by_mode 'exit 1' 'kill -KILL $$')"
@@ -100,6 +101,13 @@ for name in job.json history.jsonl shifts; do
   expect_no_warning
 done
 
+echo "A torn line in the history only causes a warning."
+make_job torn "$working"
+echo '{"mode":"exact","outcome":"succ' > torn/history.jsonl
+run_job 0 1h
+expect_text err damaged
+expect_answer "exact routes"
+
 for make in mkfifo mkdir "ln -s /dev/null"; do
   echo "A history that isn't a file only causes warnings: $make."
   rm -rf odd
@@ -117,4 +125,5 @@ for missing in 'check=["./missing"]' shell=./missing; do
   run_job 2 1m
   expect_text err "can't run ./missing"
   [ ! -e $job/ran ] || fail "a planner ran"
+  [ ! -e $job/shifts ] && [ ! -s out ] || fail "a run began"
 done
