@@ -12,6 +12,9 @@ import ./samples { dairy, dairy_json, dairy_modes }
 
 with scenarios
 
+// For a deadline on the day that the clock starts.
+pub const shift_folder: Path = "dairy/shifts/2027-03-01"
+
 pub type Behavior =
   | works
   | is_quick
@@ -54,11 +57,15 @@ pub fn give_job(job: Job) { write_file("dairy/job.json", json.encode(job)) }
 
 pub fn list_inputs(inputs: [Text]) { give_job(Job { ..dairy(), inputs }) }
 
-// Lists farms.csv as the job's input, and writes it.
+// Gives the job two inputs, and writes the farms. The closures are missing.
+pub fn give_job_with_farms(job: Job = dairy(), farms: Str = "Ash") {
+  give_job(Job { ..job, inputs: ["farms.csv", "closures.csv"] })
+  set_farms(farms)
+}
+
 pub fn in_dairy_with_farms(farms: Str, scene: fn()) {
   in_dairy(() => {
-    list_inputs(["farms.csv", "closures.csv"])
-    set_farms(farms)
+    give_job_with_farms(farms: farms)
     scene()
   })
 }
@@ -73,6 +80,12 @@ pub fn hide_farms() {
   main_host().edit_disk(disk => { disk.denied = ["dairy/farms.csv"] })
 }
 
+pub fn by_hand(work: fn() fails io.Error) {
+  main_host().run_function(() => work() catch e { panic("{e}") })
+}
+
+pub fn remove_answer() { by_hand(() => io.remove("{shift_folder}/answer")) }
+
 pub fn give_history(runs: [PastRun]) {
   write_file("dairy/history.jsonl", runs.map(run => "{json.encode(run)}\n").join(""))
 }
@@ -86,6 +99,10 @@ pub fn answer() -> Text? {
 pub fn answer_in(folder: Path) -> Text? {
   main_host().run_function(() => io.read_text("{folder}/answer") catch _ { none })
 }
+
+pub fn in_shift(name: Str) -> Text { "{shift_folder.display()}/{name}" }
+
+pub fn saved_report() -> Text { read_file(in_shift("report.txt")) else "" }
 
 // The modes that have been started, in order.
 pub fn attempted() -> Text {
@@ -162,6 +179,6 @@ fn checker() -> u8 {
 }
 
 fn dispatcher() -> u8 {
-  io.write_stdout(io.read("dairy/shifts/2027-03-01/answer"))
+  io.write_stdout(io.read("{shift_folder}/answer"))
   0
 }

@@ -1,13 +1,12 @@
 // These tests run the real main on a simulated machine, whose clock starts just after 09:00.
 import json
-import server/scenarios {
-  CommandResult, move_clock, read_file, run_command, start_command, wait, write_file,
-}
+import server/scenarios { CommandResult, move_clock, read_file, run_command, start_command, wait }
 import ./fake_dairy {
-  Behavior, answer, answer_in, attempted, behave, behave_all, give_history, in_dairy, reject,
+  Behavior, answer, answer_in, attempted, behave, behave_all, give_history, give_job, in_dairy,
+  reject, saved_report,
 }
 import ./history { Outcome, PastRun }
-import ./samples { dairy_json, past_runs, spotless }
+import ./samples { dairy, spotless }
 
 with scenarios
 
@@ -83,8 +82,7 @@ test "modes that hang are abandoned in time for the fallback, and the drop is ex
       """
     expect result.exit_code == 0 and result.stderr == "" and result.stdout.ends_with(explanation)
     expect attempted() == "exact tuned rough" and answer() == "rough routes\n"
-    expect read_file("dairy/shifts/2027-03-01/report.txt")
-      == "Shift 2027-03-01, due 2027-03-01 11:00:00 UTC\n{explanation}"
+    expect saved_report() == "Shift 2027-03-01, due 2027-03-01 11:00:00 UTC\n{explanation}"
   })
 }
 
@@ -143,7 +141,9 @@ test "each try of a fallback that's short of time has its warning, and is in the
 
 test "a last resort that hangs is stopped after the job's overtime" {
   in_dairy(() => {
-    write_file("dairy/job.json", dairy_json.replace(`"check":`, `"overtime": "90.5s", "check":`))
+    var job = dairy()
+    job.overtime.length = 90500ms
+    give_job(job)
     behave("rough", :hangs)
     result = run_command("run dairy --by 1m")
     expect result.exit_code == 1 and result.stdout.ends_with("(40) was abandoned after 4m30s.\n")
@@ -198,15 +198,6 @@ test "the history gets each attempt's outcome, and the planner's time without th
   })
 }
 
-test "one slow success at the end of a long history enlarges the next run's reserve" {
-  in_dairy(() => {
-    give_history(spotless() + spotless() + past_runs("rough", :succeeded, 4m))
-    behave("tuned", :hangs)
-    running = start_command("run dairy --by 20m")
-    expect running.wait_for_exit(20m - 6m - 14s) is none and attempted() == "tuned rough"
-  })
-}
-
 test "a fallback that hangs gives way to another mode, that day and the next" {
   in_dairy(() => {
     behave("rough", :hangs)
@@ -225,7 +216,7 @@ test "SIGTERM stops the attempt and keeps the answer, and isn't held against the
     running.signal(:term)
     expect running.wait_for_exit(6s) == 143 and answer() == "rough routes\n"
     expect read_file("dairy/history.jsonl")?.contains("exact") == false
-    expect read_file("dairy/shifts/2027-03-01/report.txt") == """
+    expect saved_report() == """
       Shift 2027-03-01, due 2027-03-01 11:00:00 UTC
       Published: rough, quality 40 of 100.
         exact (100) was interrupted after 3m35s.
@@ -240,7 +231,10 @@ test "raising the qualities in job.json doesn't let a lesser mode replace the be
     _ = run_command("run dairy --by 1h")
     expect answer() == "exact routes\n"
 
-    write_file("dairy/job.json", dairy_json.replace("100,", "150,").replace("70,", "110,"))
+    var job = dairy()
+    job.better[0].quality = 110
+    job.better[1].quality = 150
+    give_job(job)
     expect run_command("run dairy --by 15m").exit_code == 0 and answer() == "exact routes\n"
     expect run_command("plan dairy --by 15m").stdout.contains("Nothing can improve")
   })

@@ -3,29 +3,17 @@ import file_details
 import io
 import server/scenarios { HostProcess, main_host, run_command, start_command }
 import ./fake_dairy {
-  Behavior, answer, answer_in, attempted, behave, give_history, give_job, in_dairy, list_inputs,
-  recorded, reject, set_farms,
+  Behavior, answer, answer_in, attempted, behave, by_hand, give_job_with_farms, in_dairy, in_shift,
+  recorded, reject, remove_answer, set_farms, shift_folder,
 }
-import ./job { Job }
-import ./samples { dairy, past_runs }
 
 with scenarios
-
-const shift_folder: Path = "dairy/shifts/2027-03-01"
-
-fn by_hand(work: fn() fails io.Error) {
-  main_host().run_function(() => work() catch e { panic("{e}") })
-}
 
 type Watching = nothing | inputs | until_last_call
 
 // Rough takes 2m, and tuned then has until 14s before the deadline.
 fn start_run(watching: Watching, length: Duration) -> HostProcess {
-  if watching is not :nothing {
-    list_inputs(["farms.csv"])
-    set_farms("Ash")
-  }
-
+  if watching is not :nothing { give_job_with_farms() }
   start_command(
     "run dairy --by {length}{if watching is :until_last_call { " --watch" } else { "" }}"
   )
@@ -83,8 +71,6 @@ test "whenever and however the folder goes, the run soon ends, and publishes not
       == if displacement is :removed { none } else { before }
   })
 }
-
-fn remove_answer() { by_hand(() => io.remove("{shift_folder}/answer")) }
 
 // The last call comes after 872s. A second removal finds the routes that the first one led to.
 test "whenever the answer is removed, the run says so, and ends with routes in place" {
@@ -183,57 +169,9 @@ test "an answer that can't be looked at in the end isn't vouched for" {
     behave("tuned", :crashes)
     running = start_run(:nothing, 18m)
     _ = running.wait_for_exit(3m)
-    main_host().edit_disk(disk => { disk.denied = ["dairy/shifts/2027-03-01/answer"] })
+    main_host().edit_disk(disk => { disk.denied = [in_shift("answer")] })
     expect running.wait_for_exit(15m) == 1 and not running.stderr().contains("removed")
     expect running.stdout().contains("but the run's last look couldn't confirm that.")
-  })
-}
-
-// With these records, exact goes first in each round. Rough takes 2m, so once it has succeeded,
-// the last call comes after 992s.
-test "a fallback that has succeeded is on time again, however quick it used to be" {
-  set_time_limit(120s)
-  usual = each(20s, 1m, 110s)
-  (moment, is_removal) =
-    each((130s, false), (130s, true), (985s, false), (985s, true), (1000s, false))
-  in_dairy(() => {
-    var job = dairy()
-    job.inputs = ["farms.csv"]
-    job.fallback.estimate.length = usual
-    job.better = [job.better[1]]
-    job.better[0].estimate.length = 10s
-    give_job(job)
-    give_history(
-      past_runs("exact", :succeeded, 10s, 30) + past_runs("rough", :succeeded, usual, 30)
-    )
-    set_farms("Ash")
-    behave("exact", :lacks_input)
-    running = start_command("run dairy --by 20m --watch")
-    _ = running.wait_for_exit(moment)
-    expect attempted() == "exact rough"
-
-    behave("exact", :hangs)
-    if is_removal { remove_answer() } else { set_farms("Elm") }
-    expect running.wait_for_exit(20m - moment) == 0
-    farms: Str = if is_removal or moment > 992s { "Ash" } else { "Elm" }
-    expect answer() == "rough {farms} routes\n"
-  })
-}
-
-test "a success moves the last call, even if a change then discards its routes" {
-  in_dairy(() => {
-    var job = Job { ..dairy(), better: [], inputs: ["farms.csv"] }
-    job.fallback.estimate.length = 20s
-    give_job(job)
-    set_farms("Ash")
-    behave("rough", :slows_the_check)
-    running = start_command("run dairy --by 09:20 --watch")
-    _ = running.wait_for_exit(128900ms)
-    behave("rough", :is_quick)
-    set_farms("Elm")
-    _ = running.wait_for_exit(10s)
-    expect running.stdout().contains("rough was discarded after 2m")
-    expect running.stdout().contains("watching the inputs until 09:16:3")
   })
 }
 

@@ -1,8 +1,9 @@
 // Runs that end with an earlier run's answer, on the simulated machine.
-import io
-import server/scenarios { main_host, read_file, run_command, start_command, write_file }
-import ./fake_dairy { answer, behave, checks_run, in_dairy, reject }
-import ./samples { dairy_json }
+import server/scenarios { read_file, run_command, start_command }
+import ./fake_dairy {
+  answer, behave, checks_run, give_job, in_dairy, reject, remove_answer, saved_report,
+}
+import ./samples { dairy }
 
 with scenarios
 
@@ -17,8 +18,6 @@ fn after_a_run(scene: fn()) {
   })
 }
 
-fn saved_report() -> Text { read_file("dairy/shifts/2027-03-01/report.txt") else "" }
-
 test "an answer that passes is checked once, without a word or a line in the history" {
   after_a_run(() => {
     past = read_file("dairy/history.jsonl")
@@ -30,12 +29,11 @@ test "an answer that passes is checked once, without a word or a line in the his
 }
 
 test "the report and a warning say how the check ended, and the answer keeps its place" {
-  (limit, verdict) = each(("10s", "rejected it with code 1"), ("8s", "took too long"))
+  (limit, verdict) = each((10s, "rejected it with code 1"), (8s, "took too long"))
   after_a_run(() => {
-    write_file(
-      "dairy/job.json",
-      dairy_json.replace(`"check":`, `"check_limit": "` + limit + `", "check":`),
-    )
+    var job = dairy()
+    job.check_limit.length = limit
+    give_job(job)
     reject(["tuned"])
     past = read_file("dairy/history.jsonl")
     result = run_command("run dairy --by 4m")
@@ -49,7 +47,7 @@ test "the report and a warning say how the check ended, and the answer keeps its
     }
 
     expect answer() == "intricate tuned routes\n" and read_file("dairy/history.jsonl") == past
-    main_host().run_function(() => io.remove("dairy/shifts/2027-03-01/answer"))
+    remove_answer()
     expect run_command("run dairy --by 4m").exit_code == 0 and answer() == "rough routes\n"
   })
 }

@@ -1,10 +1,10 @@
 // What the report says, compared with what happened on the simulated machine.
-import server/scenarios { run_command, write_file }
+import server/scenarios { run_command }
 import ./ending { Attempt, Ending }
-import ./fake_dairy { Behavior, answer, attempted, behave, give_history, in_dairy }
+import ./fake_dairy { Behavior, answer, attempted, behave, give_history, give_job, in_dairy }
 import ./grade { Grade }
 import ./job { Quality }
-import ./samples { dairy, dairy_json, graded, past_runs, spotless, stoppable }
+import ./samples { dairy, graded, past_runs, spotless, stoppable }
 import ./span
 import ./wording
 
@@ -60,16 +60,13 @@ test "whatever the modes do, the reason given for not trying one is true" (
 
 test "a mode that fitted at first isn't said not to, after a fallback that hangs" {
   in_dairy(() => {
-    write_file(
-      "dairy/job.json",
-      dairy_json
-        .replace("2m", "1s")
-        .replace("10m", "4s")
-        .replace(
-          `"check":`,
-          `"stop_grace": "200ms", "check_limit": "200ms", "margin": "100ms", "check":`,
-        ),
-    )
+    var job = dairy()
+    job.fallback.estimate.length = 1s
+    job.better[0].estimate.length = 4s
+    job.stop_grace.length = 200ms
+    job.check_limit.length = 200ms
+    job.margin.length = 100ms
+    give_job(job)
     give_history(past_runs("rough", :succeeded, 1s, 30) + past_runs("tuned", :succeeded, 4s, 30))
     behave("rough", :hangs)
     expect fate_in(run_command("run dairy --by 6s").stdout, "tuned")
@@ -95,10 +92,10 @@ test "each shortage of time has its own explanation" {
 test "a new fallback that's rated above the published answer isn't said to be short of time" {
   in_dairy(() => {
     _ = run_command("run dairy --by 4m")
-    write_file(
-      "dairy/job.json",
-      dairy_json.replace(`"rough", "quality": 40`, `"new", "quality": 41`),
-    )
+    var job = dairy()
+    job.fallback.name = "new"
+    job.fallback.quality = 41
+    give_job(job)
     expect fate_in(run_command("run dairy --by 4m").stdout, "new")
       == "wasn't tried: the fallback only runs while there's no answer."
   })

@@ -1,7 +1,7 @@
 // Runs that wait and try again, on the simulated machine.
 import unix { SignalKind }
-import server/scenarios { move_clock, read_file, run_command, start_command }
-import ./fake_dairy { answer, attempted, behave, behave_all, in_dairy, recorded }
+import server/scenarios { move_clock, run_command, start_command }
+import ./fake_dairy { answer, attempted, behave, behave_all, in_dairy, recorded, saved_report }
 
 with scenarios
 
@@ -61,7 +61,7 @@ test "the report lists three tries, and counts four" {
     behave("exact", :crashes)
     expect running.wait_for_exit(2h) == 0
 
-    report = read_file("dairy/shifts/2027-03-01/report.txt") else ""
+    report = saved_report()
     expect report.count("; then it ") == if listed { 2 } else { 0 }
     expect report.contains("exact (100) had 4 tries, and the last failed with code 9 after 40m.")
       == not listed
@@ -91,7 +91,7 @@ test "a signal ends a wait at once, with the report" {
     tried = attempted()
     running.signal(signal)
     expect running.wait_for_exit(100ms) == exit_code and attempted() == tried
-    expect read_file("dairy/shifts/2027-03-01/report.txt")?.contains("had 21 tries") == true
+    expect saved_report().contains("had 21 tries")
   })
 }
 

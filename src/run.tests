@@ -1,5 +1,4 @@
 // The rules that must always hold, tried on the whole program while things go wrong.
-import json
 import sim
 import unix { SignalKind }
 import server/scenarios {
@@ -8,7 +7,7 @@ import server/scenarios {
 }
 import ./fake_dairy {
   Behavior, answer, attempted, behave, behave_all, give_history, give_job, hide_farms, in_dairy,
-  in_dairy_with_farms, reject, run_in_dairy, set_farms,
+  in_dairy_with_farms, in_shift, reject, run_in_dairy, saved_report, set_farms,
 }
 import ./job { Job, Mode }
 import ./samples { dairy, spotless, stoppable }
@@ -203,7 +202,7 @@ fn Ratings.write_job(self) {
   job = dairy()
   fallback = Mode { ..job.fallback, quality: @of("rough") }
   better = job.better.map(mode => Mode { ..mode, quality: @of(mode.name) })
-  write_file("dairy/job.json", json.encode(Job { ..job, fallback, better }))
+  give_job(Job { ..job, fallback, better })
 }
 
 data Rerun { ratings: Ratings, tuned_works: Bool, exact_works: Bool }
@@ -418,8 +417,8 @@ test "each stop signal ends the attempt, leaves no partial answer and writes the
     set_disk_fault(:slow(100ms))
     running.signal(signal)
     expect running.wait_for_exit(9s) == exit_code and attempted() == "tuned" and answer() is none
-    expect read_file("dairy/shifts/2027-03-01/candidate") is none
-    expect read_file("dairy/shifts/2027-03-01/report.txt")?.contains("was interrupted") == true
+    expect read_file(in_shift("candidate")) is none
+    expect saved_report().contains("was interrupted")
   })
 }
 
@@ -439,7 +438,7 @@ test "a disk that fails as one answer is published doesn't cost the fallback its
 
 test "a colleague's private logs only cause warnings" {
   in_dairy(() => {
-    logs = ["rough", "tuned", "exact"].map(mode => "dairy/shifts/2027-03-01/{mode}.log")
+    logs = ["rough", "tuned", "exact"].map(mode => in_shift("{mode}.log"))
     for log in logs { write_file(log, "private") }
     main_host().edit_disk(disk => { disk.denied = logs })
     for _ in 0..2 {

@@ -1,8 +1,8 @@
 // Runs whose inputs have changed since the last one, on the simulated machine.
-import server/scenarios { read_file, remove_file, run_command, start_command, write_file }
+import server/scenarios { remove_file, run_command, start_command, write_file }
 import ./fake_dairy {
   answer, attempted, behave, behave_all, checks_run, in_dairy, in_dairy_with_farms, list_inputs,
-  reject, set_farms,
+  reject, saved_report, set_farms,
 }
 
 with scenarios
@@ -115,7 +115,7 @@ test "a stale answer that can't be replaced stays, after rounds, and is checked 
     expect result.exit_code == exit_code and checks_run() == checks + 1
     expect answer() == "exact Ash routes\n" and result.stderr.contains("try again")
     expect result.stderr.ends_with("warning: the answer is from an earlier run, and {doubt}\n")
-    for report in [result.stdout, read_file("dairy/shifts/2027-03-01/report.txt") else ""] {
+    for report in [result.stdout, saved_report()] {
       expect report.contains("of 100, from an earlier run, but {doubt}.\n  exact (100) ")
       expect report.contains("  rough (40) had ")
     }

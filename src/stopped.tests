@@ -1,10 +1,10 @@
 // Runs whose planner gives routes when it's stopped, on the simulated machine.
 import server/scenarios { main_host, read_file, run_command, start_command }
 import ./fake_dairy {
-  Behavior, answer, attempted, behave, checks_run, give_history, give_job, in_dairy, recorded,
-  set_farms, reject,
+  Behavior, answer, attempted, behave, checks_run, give_history, give_job, give_job_with_farms,
+  in_dairy, recorded, reject, saved_report, set_farms,
 }
-import ./job { Job, Quality }
+import ./job { Quality }
 import ./samples { past_runs, spotless, stoppable }
 
 with scenarios
@@ -33,7 +33,7 @@ test "stopped routes are checked, published and reported, and the attempt counts
   with_stoppable_exact(() => {
     result = run_command("run dairy --by 30m")
     expect result.exit_code == 0 and result.stderr == "" and answer() == stopped_routes
-    for report in [result.stdout, read_file("dairy/shifts/2027-03-01/report.txt") else ""] {
+    for report in [result.stdout, saved_report()] {
       expect report.ends_with("""
         {headline}.
           exact (100) was stopped after 27m44s, and its routes passed the check and were published.
@@ -163,14 +163,9 @@ test "a signal discards them, whether it comes before the cutoff, in the grace o
   })
 }
 
-fn watch_farms(job: Job) {
-  give_job(Job { ..job, inputs: ["farms.csv"] })
-  set_farms("Ash")
-}
-
 test "a change before the last call discards them, though the planner exits with 0" {
   with_stoppable_exact(() => {
-    watch_farms(stoppable(exact: 80))
+    give_job_with_farms(stoppable(exact: 80))
     running = start_command("run dairy --by 30m")
     _ = running.wait_for_exit(10m)
     set_farms("Elm")
@@ -187,7 +182,7 @@ test "so does a change that comes in the grace or in the check" {
     (1h + 41m + 22s, "was stopped after 1h41m, but its routes were discarded: the inputs changed"),
   )
   with_stoppable_exact(() => {
-    watch_farms(stoppable(exact: 80))
+    give_job_with_farms(stoppable(exact: 80))
     give_history(spotless())
     behave("tuned", :works)
     behave("exact", :yields_intricate_routes)
@@ -203,7 +198,7 @@ test "so does a change that comes in the grace or in the check" {
 
 test "they replace a stale answer of any quality" {
   with_stoppable_exact(() => {
-    watch_farms(stoppable(exact: 80))
+    give_job_with_farms(stoppable(exact: 80))
     behave("exact", :is_quick)
     _ = run_command("run dairy --by 1h")
     set_farms("Elm")
@@ -218,7 +213,7 @@ test "they replace a stale answer of any quality" {
 test "a change after the last call doesn't let them replace better routes for the same farms" {
   (worth, routes) = each((70, "tuned Ash routes\n"), (71, "unfinished exact Ash routes\n"))
   with_stoppable_exact(() => {
-    watch_farms(stoppable(exact: worth))
+    give_job_with_farms(stoppable(exact: worth))
     behave("tuned", :is_quick)
     running = start_command("run dairy --by 30m")
     _ = running.wait_for_exit(29m)
@@ -232,7 +227,7 @@ test "if they replace better routes that have gone stale, the report says why" {
   with_stoppable_exact(() => {
     var job = stoppable(exact: 50)
     job.better[1].estimate.length = 20s
-    watch_farms(job)
+    give_job_with_farms(job)
     give_history(spotless() + past_runs("exact", :abandoned, 3h, 30))
     behave("rough", :is_quick)
     behave("tuned", :works)

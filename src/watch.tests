@@ -1,9 +1,9 @@
 // Runs whose inputs change under them, on the simulated machine. With no history, the last call is
 // 3m28s before the deadline.
-import server/scenarios { move_clock, read_file, run_command, start_command, write_file }
+import server/scenarios { move_clock, run_command, start_command, write_file }
 import ./fake_dairy {
   Behavior, answer, attempted, behave, behave_all, checks_run, hide_farms, in_dairy,
-  in_dairy_with_farms, recorded, set_farms,
+  in_dairy_with_farms, recorded, saved_report, set_farms,
 }
 
 with scenarios
@@ -204,7 +204,7 @@ test "a signal ends the wait for a quiet second, with the report" {
     _ = running.wait_for_exit(600ms)
     running.signal(:term)
     expect running.wait_for_exit(100ms) == 143 and attempted() == "rough exact"
-    report = read_file("dairy/shifts/2027-03-01/report.txt") else ""
+    report = saved_report()
     expect report.contains("but it's stale") and report.contains("acted on 1 change")
   })
 }
@@ -261,7 +261,7 @@ test "a signal ends the watching at once, with a last look and the report" {
     if is_moved { set_farms("Elm") }
     running.signal(:term)
     expect running.wait_for_exit(100ms) == 143 and answer() == "exact Ash routes\n"
-    report = read_file("dairy/shifts/2027-03-01/report.txt") else ""
+    report = saved_report()
     expect report.contains("Published: exact") and report.contains("stale") == is_moved
   })
 }
