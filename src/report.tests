@@ -1,7 +1,9 @@
 // What the report says, compared with what happened on the simulated machine.
 import server/scenarios { run_command }
 import ./ending { Attempt, Ending }
-import ./fake_dairy { Behavior, answer, attempted, behave, give_history, give_job, in_dairy }
+import ./fake_dairy {
+  Behavior, answer, attempted, behave, give_history, give_job, in_dairy, saved_report,
+}
 import ./grade { Grade }
 import ./job { Quality }
 import ./samples { dairy, graded, past_runs, spotless, stoppable }
@@ -17,7 +19,35 @@ fn fate_in(output: Str, mode: Str) -> Text {
   line.cut_text(") ").1 else panic("a fate follows the quality")
 }
 
-// With or without the history, tuned needs at least 5m14s, exact 20m14s, and the reserve is 3m14s.
+// Runs the job, and compares each reason for not trying a mode with what happened. With or without
+// the history, tuned needs at least 5m14s, and exact 20m14s.
+fn expect_true_reasons(at_start: Duration, reserve: Duration) {
+  due = Clock.now() + at_start
+  output = run_command("run dairy --by {at_start}").stdout
+  at_end = due - Clock.now()
+  routes = answer() else ""
+
+  for (mode, need) in [("exact", 20m + 14s), ("tuned", 5m + 14s)] {
+    if routes.contains(mode) { break }
+    fate = fate_in(output, mode)
+    expect fate != "not mentioned"
+    expect fate.starts_with("wasn't tried") == not attempted().contains(mode)
+    if attempted().contains(mode) { continue }
+
+    expect fate.contains("it needs at least {span.describe(need)}, and ")
+    if fate.contains("the run began with") {
+      expect at_start < need
+    } else if fate.contains("that didn't fit before the fallback's reserve") {
+      expect routes == "" and at_start - reserve < need
+    } else if fate.contains("the other attempts ended with") {
+      expect attempted() != "" and at_end < need
+    } else {
+      expect fate.contains("the other attempts left less before the fallback's reserve")
+      expect routes == "" and at_end - reserve < need
+    }
+  }
+}
+
 test "whatever the modes do, the reason given for not trying one is true" (
   rough: Behavior,
   tuned: Behavior,
@@ -30,31 +60,18 @@ test "whatever the modes do, the reason given for not trying one is true" (
     behave("rough", rough)
     behave("tuned", tuned)
     behave("exact", exact)
-    at_start = Int(length) * 10s
-    due = Clock.now() + at_start
-    output = run_command("run dairy --by {at_start}").stdout
-    at_end = due - Clock.now()
-    routes = answer() else ""
+    expect_true_reasons(Int(length) * 10s, reserve: 3m + 14s)
+  })
+}
 
-    for (mode, need) in [("exact", 20m + 14s), ("tuned", 5m + 14s)] {
-      if routes.contains(mode) { break }
-      fate = fate_in(output, mode)
-      expect fate != "not mentioned"
-      expect fate.starts_with("wasn't tried") == not attempted().contains(mode)
-      if attempted().contains(mode) { continue }
-
-      expect fate.contains("it needs at least {span.describe(need)}, and ")
-      if fate.contains("the run began with") {
-        expect at_start < need
-      } else if fate.contains("that didn't fit before the fallback's reserve") {
-        expect routes == "" and at_start - 194s < need
-      } else if fate.contains("the other attempts ended with") {
-        expect attempted() != "" and at_end < need
-      } else {
-        expect fate.contains("the other attempts left less before the fallback's reserve")
-        expect routes == "" and at_end - 194s < need
-      }
-    }
+// A run with no answer ends after its last call. So only a reserve that's longer than the sample
+// job's can leave enough time for a mode at the end.
+test "a mode that a failing fallback's long reserve has crowded out is said to be so" {
+  in_dairy(() => {
+    give_history(past_runs("rough", :succeeded, 10m, 30))
+    behave("rough", :crashes)
+    expect_true_reasons(21m, reserve: 15m + 14s)
+    expect fate_in(saved_report(), "tuned").ends_with("left less before the fallback's reserve.")
   })
 }
 
