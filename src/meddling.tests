@@ -117,7 +117,7 @@ test "before the last call, a removal stops the attempt and starts a round" {
 }
 
 // The last call comes after 572s, and tuned ends after 600s.
-test "after it, the attempt carries on, and the fallback only runs if that leaves no answer" {
+test "after the last call, a removal stops nothing, and the fallback only runs if it's needed" {
   (tuned, tried, routes, exit_code) = each(
     (Behavior.works, "rough tuned", "tuned routes\n", 0),
     (Behavior.crashes, "rough tuned rough", "rough routes\n", 0),

@@ -25,12 +25,12 @@ test "a slow command is stopped at the cutoff" {
   expect Exec.signals[0] == :term
 }
 
-test "one that ignores SIGTERM is killed after the grace" {
+test "a command that ignores SIGTERM is killed after the grace" {
   expect timed(Script { steps: [:sleep(1h)], ignores_signals: true })
     == (:out_of_time(:killed(9)), 65)
 }
 
-test "one that exits within the grace is still out of time, and its code is kept" {
+test "a command that exits within the grace is still out of time, and its code is kept" {
   code = each(0, 3)
   expect timed(Script { steps: [:sleep(62s)], code, ignores_signals: true })
     == (:out_of_time(:exited(code)), 62)

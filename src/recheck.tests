@@ -18,7 +18,7 @@ fn after_a_run(scene: fn()) {
   })
 }
 
-test "an answer that passes is checked once, without a word or a line in the history" {
+test "an earlier answer that passes is checked once, without a word or a line in the history" {
   after_a_run(() => {
     past = read_file("dairy/history.jsonl")
     result = run_command("run dairy --by 4m")
@@ -28,7 +28,7 @@ test "an answer that passes is checked once, without a word or a line in the his
   })
 }
 
-test "the report and a warning say how the check ended, and the answer keeps its place" {
+test "the report and a warning say how the check of an earlier answer ended, and it keeps its place" {
   (limit, verdict) = each((10s, "rejected it with code 1"), (8s, "took too long"))
   after_a_run(() => {
     var job = dairy()
@@ -62,7 +62,7 @@ test "an earlier answer is checked after attempts that fail, and not after one t
   })
 }
 
-test "a signal during an attempt skips the check" {
+test "a signal during an attempt skips the check of an earlier answer" {
   after_a_run(() => {
     running = start_command("run dairy --by 1h")
     _ = running.wait_for_exit(1s)
@@ -71,7 +71,7 @@ test "a signal during an attempt skips the check" {
   })
 }
 
-test "a signal during the check stops it, and the report says so" {
+test "a signal during the check of an earlier answer stops it, and the report says so" {
   after_a_run(() => {
     running = start_command("run dairy --by 4m")
     _ = running.wait_for_exit(1s)
@@ -81,7 +81,7 @@ test "a signal during the check stops it, and the report says so" {
   })
 }
 
-test "plan doesn't run the check" {
+test "plan doesn't check an earlier answer" {
   after_a_run(() => {
     reject(["tuned"])
     expect run_command("plan dairy --by 4m").exit_code == 0 and checks_run() == 1

@@ -10,7 +10,7 @@ fn odds_for(past: [PastRun], left: Duration, held: Quality?, move: Move) -> Text
 
 // With no history, a mode has a 20% chance of ending at half its estimate, 40% at its estimate, 20%
 // at one and a half times that, and 20% of hanging. These odds were worked out from that by hand.
-test "one attempt" {
+test "a single attempt has the odds of its own forecast" {
   expect odds_for([], 50m, 70, Move { choice: :better(1), limit: 49m }) == "88.00 0.000"
 }
 

@@ -45,7 +45,7 @@ test "stopped routes are checked, published and reported, and the attempt counts
   })
 }
 
-test "they're discarded unless the planner exits with 0 and the check passes them" {
+test "stopped routes are discarded unless the planner exits with 0 and the check passes them" {
   discarded = "and its routes were discarded: it"
   (behavior, fate) = each(
     (Behavior.yields_and_fails, "abandoned after 27m44s, {discarded} failed with code 9"),
@@ -65,7 +65,7 @@ test "they're discarded unless the planner exits with 0 and the check passes the
   })
 }
 
-test "a mode with no stopped_quality has them discarded unchecked" {
+test "a mode with no stopped_quality has its stopped routes discarded unchecked" {
   with_stoppable_exact(() => {
     give_job(stoppable(tuned: 50))
     expect run_command("run dairy --by 30m").stdout.contains("(100) was abandoned after 27m49s.\n")
@@ -73,7 +73,7 @@ test "a mode with no stopped_quality has them discarded unchecked" {
   })
 }
 
-test "a later run values them by today's stopped_quality, or else as they were published" {
+test "a later run values stopped routes by today's stopped_quality, or else as they were published" {
   today: Quality? = each(90, 60, none)
   worth = today else 80
   after_a_stop(() => {
@@ -87,7 +87,7 @@ test "a later run values them by today's stopped_quality, or else as they were p
   })
 }
 
-test "the same mode improves on them by finishing" {
+test "a mode improves on its own stopped routes by finishing" {
   after_a_stop(() => {
     give_job(stoppable(exact: each(80, none)))
     behave("exact", :works)
@@ -113,7 +113,7 @@ test "an answer that stopped routes don't improve on still needs today's check" 
   })
 }
 
-test "routes that are only as good don't replace them" {
+test "stopped routes aren't replaced by others that are only as good" {
   after_a_stop(() => {
     behave("exact", :yields_intricate_routes)
     expect run_command("run dairy --by 30m").stdout.contains("{headline}, from an earlier run.")
@@ -147,7 +147,7 @@ test "a publish that fails and still takes effect doesn't pass stopped routes of
 }
 
 // Exact is stopped at 29m41s, exits at 29m45s, and has been checked at 29m54s.
-test "a signal discards them, whether it comes before the cutoff, in the grace or in the check" {
+test "a signal discards stopped routes, before the cutoff, in the grace or in the check" {
   (signaled_at, outcomes) = each(
     (10m, "tuned failed, rough succeeded"),
     (30m - 18s, "tuned failed, rough succeeded"),
@@ -163,7 +163,7 @@ test "a signal discards them, whether it comes before the cutoff, in the grace o
   })
 }
 
-test "a change before the last call discards them, though the planner exits with 0" {
+test "a change before the last call discards stopped routes, though the planner exits with 0" {
   with_stoppable_exact(() => {
     give_job_with_farms(stoppable(exact: 80))
     running = start_command("run dairy --by 30m")
@@ -176,7 +176,7 @@ test "a change before the last call discards them, though the planner exits with
 }
 
 // With a good record, exact goes first, and exits after 1h41m17s, to leave time for tuned.
-test "so does a change that comes in the grace or in the check" {
+test "a change in the grace or in the check discards stopped routes" {
   (changed_at, fate) = each(
     (1h + 41m + 15s, "was discarded after 1h41m, because the inputs changed"),
     (1h + 41m + 22s, "was stopped after 1h41m, but its routes were discarded: the inputs changed"),
@@ -196,7 +196,7 @@ test "so does a change that comes in the grace or in the check" {
   })
 }
 
-test "they replace a stale answer of any quality" {
+test "stopped routes replace a stale answer of any quality" {
   with_stoppable_exact(() => {
     give_job_with_farms(stoppable(exact: 80))
     behave("exact", :is_quick)
@@ -210,7 +210,7 @@ test "they replace a stale answer of any quality" {
   })
 }
 
-test "a change after the last call doesn't let them replace better routes for the same farms" {
+test "a late change doesn't let stopped routes replace better ones for the same farms" {
   (worth, routes) = each((70, "tuned Ash routes\n"), (71, "unfinished exact Ash routes\n"))
   with_stoppable_exact(() => {
     give_job_with_farms(stoppable(exact: worth))
@@ -223,7 +223,7 @@ test "a change after the last call doesn't let them replace better routes for th
 }
 
 // The farms change after the last call, while tuned is running, so exact begins with the new ones.
-test "if they replace better routes that have gone stale, the report says why" {
+test "if stopped routes replace better ones that have gone stale, the report says why" {
   with_stoppable_exact(() => {
     var job = stoppable(exact: 50)
     job.better[1].estimate.length = 20s
