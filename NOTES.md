@@ -50,6 +50,7 @@ There are none.
   cutoff, while the planner is stopping or they're being checked.
 - Stopped routes are checked even if they can't improve on the answer. They never replace one that's
   as good and was planned for the same inputs, even if both have gone stale.
+- A process that the planner didn't start, such as a server that it calls, isn't waited for.
 - A `stopped_quality` of `null` is refused.
 - SIGINT, SIGTERM and SIGHUP stop the attempt or the wait, write the report, and end the program by
   that signal.
@@ -75,14 +76,18 @@ There are none.
 - A link to nothing is a missing input, and an empty file isn't. Inputs are told apart by how they're
   spelled in `job.json`, and taking one off the list doesn't make an answer stale.
 - An answer whose record of its inputs is missing, damaged or private is stale.
-- Changes with no quiet second between them count as one, and each of their inputs is named once.
+- A look that takes over half a second is followed by as long a pause.
+- Changes with no quiet second between them count as one, and each of their inputs is named once. The
+  report counts the changes, and explains each better mode by what happened since the last.
 - If a change is undone, the answer is current again, and keeps its place against lesser routes. That
-  holds after the last call too, where the round would otherwise have replaced it.
+  holds after the last call too, where the round would otherwise have replaced it, and though the
+  planner may have read the other bytes.
 - `plan` takes `--watch` as `run` does, but doesn't stay.
 - Removing the file that `answer` links to counts as removing the answer, and so does removing a
   stale one. After the last call, a removal gives the fallback its tries afresh, but no other mode,
   unless the round had already ended.
-- An `answer` that isn't a link to a checked file counts as written by hand, whatever its bytes.
+- An `answer` that isn't a link to a checked file counts as written by hand, whatever its bytes. One
+  from a version that kept no digest is trusted as a run finds it, but mustn't change during that run.
 - If routes were written by hand through the link, and that's then moved or removed, they're renamed
   to `by-hand.DIGEST`, with a warning, when publishing would otherwise replace or remove their file.
 - Moving the job's folder ends even a run that was started inside it. The report then names no
